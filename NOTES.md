@@ -1,0 +1,15 @@
+# Notes
+
+## Open questions about the spec
+1. **Which history is the worst,** when one was warmer and the other was frozen for longer? Neither is dropped. Mixed packs carry the longest total of each kind, so they may be held for two reasons that no single pack had together.
+2. **Does unmonitored time also use up the warm allowance?** Here it doesn't: each kind has its own total and its own limit. A pharmacist who wants to assume the worst can make the two limits add up to the maker's allowance.
+3. **What happened between two readings?** Here a reading that's out of range counts from the reading before it to the one after it, since the temperature may have crossed the line at any time in between. That errs toward holding stock.
+4. **Do packs arrive from the supplier with no exposure?** Here they do. So packs that may come back have to be moved to a named place, and not dispensed and then received again.
+
+## Rules that must always hold
+1. No pack is lost or invented. Every pack received is in exactly one place, or was dispensed or discarded.
+2. Going back into a cold fridge never takes any exposure away.
+3. Once packs of one batch share a place, any pack taken from there carries the worst of their histories.
+4. Packs are charged for all the warm, frozen and unmonitored time of the places that they were in, while they were there, and for no other. A missing log never counts as cold.
+5. Every portion that's over a limit is listed for review, and no other is.
+6. A record that can't be read, or can't be true, stops the run. It's never skipped to give an all-clear.
