@@ -1,0 +1,19 @@
+// Short ways to write times, limits and logs in tests.
+import ./limits { Celsius, Limits }
+import ./temperatures { Log, Reading }
+
+pub fn minute(n: Int) -> Moment { Moment.epoch() + n * 1m }
+
+pub const usual_limits = Limits {
+  warm_above: 8,
+  frozen_at: 0,
+  max_warm: 1h,
+  max_frozen: 0s,
+  max_unmonitored: 2h,
+  max_gap: 15m,
+}
+
+// Each reading is a minute and a temperature.
+pub fn log_of(readings: [(Int, Celsius)]) -> Log {
+  Log.new(readings.map(((at, celsius)) => Reading { time: minute(at), celsius }))
+}

@@ -1,0 +1,79 @@
+import ./helpers { log_of, minute, usual_limits }
+
+fn spell(start: Int, end: Int, extreme: Celsius? = none) -> Spell {
+  Spell { start: minute(start), end: minute(end), extreme }
+}
+
+fn Log.between(self, kind: Kind, start: Int, end: Int) -> List<Spell> {
+  @spells(kind, usual_limits, minute(start), minute(end))
+}
+
+test "a warm spell runs from the last cold reading to the next, and keeps its peak" {
+  log = log_of([(0, 5), (10, 5), (20, 9), (30, 14.5), (40, 10), (50, 5), (60, 5)])
+  expect log.between(:warm, 0, 60) == [spell(10, 50, 14.5)]
+  expect log.between(:frozen, 0, 60) == [] and log.between(:unmonitored, 0, 60) == []
+}
+
+test "only the part of a spell within the stay counts" {
+  log = log_of([(0, 5), (10, 20), (20, 9), (30, 9), (40, 5)])
+  expect log.between(:warm, 22, 35) == [spell(22, 35, 9)]
+  expect log.between(:warm, 40, 50) == [] and log.between(:warm, 15, 15) == []
+}
+
+test "the top of the range isn't warm, and the freezing point is frozen" {
+  log = log_of([(0, 8), (10, 0.1), (20, 0), (30, -2), (40, 8)])
+  expect log.between(:warm, 0, 40) == []
+  expect log.between(:frozen, 0, 40) == [spell(10, 40, -2)]
+}
+
+test "time is unmonitored before the log, in its gaps and after it" {
+  log = log_of([(10, 5), (25, 5), (60, 5)])
+  expect log.between(:unmonitored, 0, 100) == [spell(0, 10), spell(40, 60), spell(75, 100)]
+  expect log_of([]).between(:unmonitored, 0, 100) == [spell(0, 100)]
+}
+
+test "a lone reading that's out of range still counts, even at the end of the stay" {
+  expect log_of([(50, -4)]).between(:frozen, 0, 100) == [spell(35, 65, -4)]
+  expect log_of([(0, 5), (10, -4)]).between(:frozen, 0, 10) == [spell(0, 10, -4)]
+}
+
+test "readings may be out of order, and a tie hides neither extreme" {
+  log = log_of([(20, 5), (10, 5), (10, 12), (10, -1), (10, 5), (0, 5)])
+  expect log.between(:warm, 0, 20) == [spell(0, 20, 12)]
+  expect log.between(:frozen, 0, 20) == [spell(0, 20, -1)]
+}
+
+type Minute = Int where 0 <= it <= 120
+type Degrees = Int where -1 <= it <= 10
+
+// Looks at every reading for one minute, with no sorting or searching.
+fn is_exposed(readings: [(Minute, Degrees)], kind: Kind, now: Int) -> Bool {
+  latest = readings.map(((at, _)) => at).filter(at => at <= now).max()
+  next = readings.map(((at, _)) => at).filter(at => at > now).min()
+  near = readings.filter(((at, _)) => {
+    (at == latest and now - at < 15) or (at == next and at - now <= 15)
+  })
+
+  match kind {
+    :warm => near.any(((_, degrees)) => degrees > 8)
+    :frozen => near.any(((_, degrees)) => degrees <= 0)
+    :unmonitored => not readings.any(((at, _)) => now - 15 < at <= now)
+  }
+}
+
+test "spells match a minute-by-minute model" (
+  readings: List<(Minute, Degrees)>,
+  kind: Kind,
+  a: Minute,
+  b: Minute,
+) {
+  log = log_of(readings.map(((at, degrees)) => (Int(at), Celsius.units(degrees * 1_000_000))))
+  (start, end) = (min(a, b), max(a, b))
+  spells = log.between(kind, start, end)
+  for now in -20..140 {
+    expect spells.any(found => found.start <= minute(now) < found.end)
+      == (start <= now < end and is_exposed(readings, kind, now))
+  }
+
+  for at in 1..spells.size { expect spells[at - 1].end < spells[at].start }
+}
