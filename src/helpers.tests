@@ -1,8 +1,12 @@
 // Short ways to write times, limits and logs in tests.
 import ./limits { Celsius, Limits }
-import ./temperatures { Log, Reading }
+import ./temperatures { Log, Reading, Spell }
 
 pub fn minute(n: Int) -> Moment { Moment.epoch() + n * 1m }
+
+pub fn spell(start: Int, end: Int, extreme: Celsius? = none) -> Spell {
+  Spell { start: minute(start), end: minute(end), extreme }
+}
 
 pub const usual_limits = Limits {
   warm_above: 8,

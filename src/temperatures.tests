@@ -1,8 +1,4 @@
-import ./helpers { log_of, minute, usual_limits }
-
-fn spell(start: Int, end: Int, extreme: Celsius? = none) -> Spell {
-  Spell { start: minute(start), end: minute(end), extreme }
-}
+import ./helpers { log_of, minute, spell, usual_limits }
 
 fn Log.between(self, kind: Kind, start: Int, end: Int) -> List<Spell> {
   @spells(kind, usual_limits, minute(start), minute(end))

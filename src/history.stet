@@ -1,0 +1,104 @@
+// The exposure that packs have built up, and how they came by it.
+import ./limits { Kind, Limits }
+import ./places { Place }
+import ./temperatures { Spell }
+
+pub type Event =
+  | spell(Spell)
+  | mixed(time: Moment, lesser_total: Duration)  // The other packs had only `lesser_total`.
+
+// One event, with the running total of its kind of exposure.
+pub data Entry { place: Place, event: Event, total: Duration }
+
+// Entries are linked from the newest back, so that a split shares them and copies none.
+type Link { entry: Entry, earlier: Frozen<Link>? }
+  // Each total is the one before it plus the new spell, so the spells account for all of it.
+  claim @entry.total == (@earlier?.entry.total else 0s) + @entry.event.length()
+
+// The record of one kind of exposure.
+type Trail { newest: Frozen<Link>? = none }
+
+// Each kind has its own trail, since after a mix the warmest history needn't be the most frozen.
+pub type History { trails: [Trail; Kind.all.size] }
+
+pub fn Event.length(self) -> Duration {
+  match self {
+    :spell(spell) => spell.length()
+    :mixed(_, _) => 0s
+  }
+}
+
+fn Trail.total(self) -> Duration { @newest?.entry.total else 0s }
+
+fn Trail.add(edit self, place: Place, event: Event) {
+  entry = Entry { place, event, total: @total() + event.length() }
+  @newest = Frozen.of(Link { entry, earlier: @newest })
+}
+
+pub fn History.new() -> History {
+  claim every kind: Kind { result.total(kind) == 0s }
+
+  History { trails: [Trail {}; Kind.all.size] }
+}
+
+pub fn History.total(self, kind: Kind) -> Duration { @trails[Int(kind)].total() }
+
+pub fn History.add(edit self, kind: Kind, place: Place, spell: Spell) {
+  claim @total(kind) == (old self).total(kind) + spell.length()
+  claim every other: Kind { other == kind or @total(other) == (old self).total(other) }
+
+  @trails[Int(kind)].add(place, :spell(spell))
+}
+
+// Returns the history of packs that can no longer be told apart.
+pub fn History.mixed_with(self, other: History, place: Place, time: Moment) -> History {
+  claim every kind: Kind { result.total(kind) == max(@total(kind), other.total(kind)) }
+
+  var mixed = self
+  for at, edit trail in mixed.trails {
+    theirs = other.trails[at]
+    if theirs.total() == trail.total() { continue }
+    lesser_total = min(trail.total(), theirs.total())
+    if theirs.total() > trail.total() { trail = theirs }
+    trail.add(place, :mixed(time, lesser_total))
+  }
+
+  mixed
+}
+
+pub fn History.exceeds(self, limits: Limits, kind: Kind) -> Bool {
+  @total(kind) > limits.allowance(kind)
+}
+
+pub fn History.needs_review(self, limits: Limits) -> Bool {
+  claim result
+    == (@total(:warm) > limits.max_warm
+      or @total(:frozen) > limits.max_frozen
+      or @total(:unmonitored) > limits.max_unmonitored)
+
+  Kind.all.any(kind => @exceeds(limits, kind))
+}
+
+// Returns the entries of one kind, oldest first. A scan cuts a spell in two even for the packs that
+// stay behind, so this joins the parts again.
+pub fn History.entries(self, kind: Kind) -> List<Entry> {
+  var entries = List<Entry>(), next = copy @trails[Int(kind)].newest
+  while next is some(link) {
+    if edit entries.last() is some(later) and joined(link.entry, later, kind) is some(whole) {
+      later = whole
+    } else {
+      entries.push(link.entry)
+    }
+
+    next = link.earlier
+  }
+
+  entries.reverse()
+  entries
+}
+
+fn joined(earlier: Entry, later: Entry, kind: Kind) -> Entry? {
+  if earlier.place != later.place { return none }
+  (:spell(first), :spell(second)) = (earlier.event, later.event) else return none
+  Entry { ..later, event: :spell(try first.joined(second, kind)) }
+}
