@@ -8,7 +8,7 @@ pub type Event =
   | mixed(time: Moment, lesser_total: Duration)  // The other packs had only `lesser_total`.
 
 // One event, with the running total of its kind of exposure.
-pub data Entry { place: Place, event: Event, total: Duration }
+pub data Entry { place: Place, event: Event, total: Duration } where total >= 0s
 
 // Entries are linked from the newest back, so that a split shares them and copies none.
 type Link { entry: Entry, earlier: Frozen<Link>? }
@@ -41,7 +41,11 @@ pub fn History.new() -> History {
   History { trails: [Trail {}; Kind.all.size] }
 }
 
-pub fn History.total(self, kind: Kind) -> Duration { @trails[Int(kind)].total() }
+pub fn History.total(self, kind: Kind) -> Duration {
+  claim result >= 0s
+
+  @trails[Int(kind)].total()
+}
 
 pub fn History.add(edit self, kind: Kind, place: Place, spell: Spell) {
   claim @total(kind) == (old self).total(kind) + spell.length()

@@ -1,5 +1,6 @@
 // Finds the warm, frozen and unmonitored spells in a place's temperature log.
 import ./limits { Celsius, Kind, Limits }
+import ./places { Place }
 
 pub data Reading { time: Moment, celsius: Celsius }
 
@@ -41,6 +42,13 @@ pub fn Log.new(take readings: List<Reading>) -> Log {
 
   Log { samples }
 }
+
+pub data Logs { by_place: Map<Place, Log> }
+
+const no_readings = Log {}
+
+// A place that has no log is unmonitored throughout.
+pub fn Logs.of(self, place: Place) -> read Log { @by_place.get(place) else no_readings }
 
 pub fn Log.last_time(self) -> Moment? { @samples.last()?.time }
 

@@ -1,0 +1,52 @@
+// The packs of one batch that are in one place, and so share a history.
+import ./history { History }
+import ./limits { Kind, Limits }
+import ./places { Place }
+import ./scans { Packs }
+import ./temperatures { Log, Spell }
+
+// `history` is complete up to `counted_to`.
+pub data Portion { packs: Packs, history: History, counted_to: Moment }
+
+// Returns the history as it stands at `now`, if the packs have stayed in the place that `log` is
+// for.
+pub fn Portion.history_at(self, now: Moment, place: Place, log: Log, limits: Limits) -> History {
+  require now >= @counted_to
+
+  // Waiting never takes exposure away, however cold the place is.
+  claim every kind: Kind { result.total(kind) >= @history.total(kind) }
+
+  // Each spell that's found in the stay is added once.
+  claim every kind: Kind {
+    result.total(kind) == plus(@history.total(kind), log.spells(kind, limits, @counted_to, now))
+  }
+
+  var history = @history
+  add_spells(edit history, :warm, place, log.spells(:warm, limits, @counted_to, now))
+  add_spells(edit history, :frozen, place, log.spells(:frozen, limits, @counted_to, now))
+  add_spells(edit history, :unmonitored, place, log.spells(:unmonitored, limits, @counted_to, now))
+  history
+}
+
+spec fn plus(total: Duration, spells: [Spell]) -> Duration {
+  claim result >= total
+
+  last = spells.last() else return total
+  plus(total, spells[..spells.size - 1]) + (last.end - last.start)
+}
+
+fn add_spells(edit history: History, kind: Kind, place: Place, spells: [Spell]) {
+  claim history.total(kind) == plus((old history).total(kind), spells)
+  claim every other: Kind {
+    other == kind or history.total(other) == (old history).total(other)
+  }
+
+  for at, spell in spells {
+    invariant history.total(kind) == plus((old history).total(kind), spells[..at])
+    invariant every other: Kind {
+      other == kind or history.total(other) == (old history).total(other)
+    }
+
+    history.add(kind, place, spell)
+  }
+}

@@ -1,0 +1,27 @@
+// What a scan says happened to some packs of a batch.
+import ./places { Place }
+
+pub type Packs = Int where it >= 1
+
+pub type Action =
+  | receive(to: Place)
+  | move(from: Place, to: Place)
+  | dispense(from: Place)
+  | discard(from: Place)
+
+pub data Scan { line: Int, time: Moment, packs: Packs, action: Action }
+  where action.source() != action.destination()
+
+pub fn Action.source(self) -> Place? {
+  match self {
+    :receive(_) => none
+    :move(from, _) | :dispense(from) | :discard(from) => from
+  }
+}
+
+pub fn Action.destination(self) -> Place? {
+  match self {
+    :receive(to) | :move(_, to) => to
+    :dispense(_) | :discard(_) => none
+  }
+}

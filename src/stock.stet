@@ -1,0 +1,156 @@
+// Follows one batch through its scans, splitting and mixing its portions.
+import ./history { History }
+import ./limits { Kind, Limits }
+import ./places { Place }
+import ./portion { Portion }
+import ./scans { Packs, Scan }
+import ./temperatures { Logs }
+
+pub type Count = Int where it >= 0
+
+// Packs of a batch that share a place can't be told apart, so each place has one portion.
+pub type Stock {
+  pub readonly limits: Limits,
+  pub readonly portions: Map<Place, Portion> = Map(),
+  pub readonly received: Count = 0,
+  pub readonly dispensed: Count = 0,
+  pub readonly discarded: Count = 0,
+}
+  // No pack is lost or invented.
+  claim @received == @portions.values().sum(portion => portion.packs) + @dispensed + @discarded
+
+pub type Refusal = too_few(place: Place, packs: Count) | too_many_to_count
+
+pub fn Stock.new(limits: Limits) -> Stock {
+  claim result.received == 0 and result.portions.is_empty()
+
+  Stock { limits }
+}
+
+pub fn Stock.packs_in(self, place: Place) -> Count { @portions.get(place)?.packs else 0 }
+
+// Returns the history of the packs that are in `place`, as it stands at `now`. An empty place has
+// none to pass on.
+pub fn Stock.history_in(self, place: Place, now: Moment, logs: Logs) -> History {
+  claim every kind: Kind { result.total(kind) >= @counted(place, kind) }
+  claim every kind: Kind { @portions.has(place) or result.total(kind) == 0s }
+
+  portion = @portions.get(place) else return History.new()
+  portion.history_at(now, place, logs.of(place), @limits)
+}
+
+// The exposure that has been counted so far for the packs in a place.
+spec fn Stock.counted(self, place: Place, kind: Kind) -> Duration {
+  if @portions.get(place) is some(portion) { portion.history.total(kind) } else { 0s }
+}
+
+// Applies a scan, and returns the history that the scanned packs had when they were picked up.
+// Scans have to come in order of time.
+pub fn Stock.apply(edit self, scan: Scan, logs: Logs) -> History {
+  spec source = scan.action.source()
+  spec destination = scan.action.destination()
+
+  // A scan is refused only if its packs aren't there, or if there are more than an Int can count.
+  claim fails
+    == if source is some(from) {
+      (old self).packs_in(from) < scan.packs
+    } else {
+      old @received + scan.packs > Int.max_value()
+    }
+
+  claim if fails { identical(self, old self) }
+
+  // Exactly the scanned packs leave one place and reach the other.
+  claim if succeeds {
+    every place: Place {
+      @packs_in(place)
+        == (old self).packs_in(place)
+          - (if place == source { scan.packs } else { 0 })
+          + (if place == destination { scan.packs } else { 0 })
+    }
+  }
+
+  claim if succeeds {
+    @received == old @received + (if scan.action is :receive(_) { scan.packs } else { 0 })
+      and @dispensed == old @dispensed + (if scan.action is :dispense(_) { scan.packs } else { 0 })
+      and @discarded == old @discarded + (if scan.action is :discard(_) { scan.packs } else { 0 })
+  }
+
+  // Both parts of a split have all the exposure up to the time of the scan.
+  claim if succeeds and source is some(from) {
+    every kind: Kind {
+      result.total(kind) == (old self).history_in(from, scan.time, logs).total(kind)
+        and (@packs_in(from) == 0 or @counted(from, kind) == result.total(kind))
+    }
+  }
+
+  claim if succeeds and source is none {
+    every kind: Kind { result.total(kind) == 0s }
+  }
+
+  // Where they arrive, all the packs have the worse of the two histories, for each kind.
+  claim if succeeds and destination is some(to) {
+    every kind: Kind {
+      @counted(to, kind)
+        == max(result.total(kind), (old self).history_in(to, scan.time, logs).total(kind))
+    }
+  }
+
+  // Counting goes on from the time of the scan in those two places, and no other is touched.
+  claim if succeeds {
+    every place: Place {
+      if place == source or place == destination {
+        @packs_in(place) == 0 or @portions[place].counted_to == scan.time
+      } else {
+        identical(@portions.get(place), (old @portions).get(place))
+      }
+    }
+  }
+
+  claim @limits == old @limits
+
+  // No pack ever looks safer after a scan than it did before, whether it moved or stayed.
+  claim every place: Place, kind: Kind {
+    @packs_in(place) == 0 or @counted(place, kind) >= (old self).counted(place, kind)
+  }
+
+  claim if succeeds and scan.action is :move(from, to) {
+    every kind: Kind { @counted(to, kind) >= (old self).counted(from, kind) }
+  }
+
+  var carried = History.new(), left_behind = 0
+  if scan.action.source() is some(from) {
+    left_behind = @packs_in(from) - scan.packs
+    if left_behind < 0 { fail Refusal.too_few(from, @packs_in(from)) }
+    carried = @history_in(from, scan.time, logs)
+  } else if scan.packs > Int.max_value() - @received {
+    fail Refusal.too_many_to_count
+  }
+
+  if scan.action.destination() is some(to) {
+    present = @history_in(to, scan.time, logs)
+    history = if @portions.has(to) { present.mixed_with(carried, to, scan.time) } else { carried }
+    prove every kind: Kind {
+      history.total(kind) == max(carried.total(kind), present.total(kind))
+    }
+
+    @portions[to] = Portion { packs: @packs_in(to) + scan.packs, history, counted_to: scan.time }
+  }
+
+  if scan.action.source() is some(from) {
+    if left_behind == 0 {
+      @portions.swap_remove(from)
+    } else {
+      @portions[from] = Portion { packs: left_behind, history: carried, counted_to: scan.time }
+    }
+  }
+
+  match scan.action {
+    :receive(_) => @received += scan.packs
+    :move(_, _) => {}
+    :dispense(_) => @dispensed += scan.packs
+    :discard(_) => @discarded += scan.packs
+  }
+
+  carried
+}
