@@ -1,5 +1,6 @@
 // Short ways to write times, limits and logs in tests.
 import ./limits { Celsius, Limits }
+import ./sheet { BadLine }
 import ./temperatures { Log, Reading, Spell }
 
 pub fn minute(n: Int) -> Moment { Moment.epoch() + n * 1m }
@@ -20,4 +21,10 @@ pub const usual_limits = Limits {
 // Each reading is a minute and a temperature.
 pub fn log_of(readings: [(Int, Celsius)]) -> Log {
   Log.new(readings.map(((at, celsius)) => Reading { time: minute(at), celsius }))
+}
+
+// Returns the line and the message with which `parse` refuses its input.
+pub fn problem_in(parse: fn() fails BadLine) -> Text {
+  parse() catch e { return "{e.line}: {e.message}" }
+  "nothing was refused"
 }

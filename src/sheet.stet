@@ -1,0 +1,82 @@
+// Reads a CSV file a row at a time, and says which line and column is wrong when one is.
+import csv
+import time
+import unicode
+import ./limits { Celsius }
+
+pub data BadLine { line: Int, message: Text }
+
+pub type Sheet { rows: csv.Reader }
+
+const absolute_zero: Celsius = -273.15
+
+// The header needs all of `columns`, in any order and any case. It may have others too.
+pub fn Sheet.new(text: Str, columns: [Str]) -> Sheet {
+  var rows = csv.named_reader(text, ',') catch e { fail malformed(e) }
+  rows.rename_columns(name => name.trim().lower_ascii()) catch e { fail malformed(e) }
+  for column in columns {
+    if not rows.names.any(name => name == column) {
+      fail BadLine { line: rows.line, message: "the header has no column named {column}" }
+    }
+  }
+
+  Sheet { rows }
+}
+
+fn malformed(error: csv.ParseError) -> BadLine {
+  BadLine { line: error.line, message: "{error.kind.message()}" }
+}
+
+// Moves to the next row, or returns false at the end. Spreadsheets often save rows that have only
+// commas, so those count as blank lines.
+pub fn Sheet.next(edit self) -> Bool {
+  while (@rows.next() catch e { fail malformed(e) }) {
+    if not @rows.row.all(cell => cell.is_blank()) { return true }
+  }
+
+  false
+}
+
+pub fn Sheet.line(self) -> Int { @rows.line }
+
+pub fn Sheet.problem(self, message: Str) -> BadLine { BadLine { line: @line(), message } }
+
+pub fn Sheet.cell(self, column: Str) -> Str {
+  unicode.trim(@rows.get(column) else panic("the column was given to Sheet.new"))
+}
+
+pub fn Sheet.expected(self, column: Str, wanted: Str) -> BadLine {
+  found = if @cell(column).is_empty() { "it's blank" } else { "it's \"{@cell(column)}\"" }
+  @problem("{column} should be {wanted}, but {found}")
+}
+
+// Names end up in the report, so one mustn't be able to redraw the terminal or forge a line.
+pub fn Sheet.name(self, column: Str) -> Str {
+  name = @cell(column)
+  if name.is_empty() { fail @expected(column, "a name") }
+  for letter in name.chars {
+    if letter.is_unsafe_to_print() { fail @problem("{column} has a control character in it") }
+  }
+
+  name
+}
+
+pub fn Sheet.time(self, column: Str) -> Moment {
+  time.parse(@cell(column))
+    else fail @expected(column, "a time with its zone, such as 2027-01-04T08:30:00Z")
+}
+
+pub fn Sheet.duration(self, column: Str) -> Duration {
+  if time.parse_duration(@cell(column)) is some(length) and length >= 0s { return length }
+  fail @expected(column, "a length of time, such as 0m, 1h30m or 3d")
+}
+
+// Some loggers write a number such as -999 when their probe fails, and that isn't a temperature.
+pub fn Sheet.celsius(self, column: Str) -> Celsius {
+  celsius = Celsius.read(@cell(column)) else fail @expected(
+    column,
+    "a number such as 4.5, with at most {Celsius.places} decimal places",
+  )
+  if celsius < absolute_zero { fail @expected(column, "above absolute zero") }
+  celsius
+}
