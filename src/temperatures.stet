@@ -50,8 +50,6 @@ const no_readings = Log {}
 // A place that has no log is unmonitored throughout.
 pub fn Logs.of(self, place: Place) -> read Log { @by_place.get(place) else no_readings }
 
-pub fn Log.last_time(self) -> Moment? { @samples.last()?.time }
-
 // Returns the spells of one kind, in order, that packs go through if they stay from `start` to
 // `end`.
 pub fn Log.spells(self, kind: Kind, limits: Limits, start: Moment, end: Moment) -> List<Spell> {

@@ -1,0 +1,56 @@
+// Reads the file of scans, and sorts them into batches.
+import unicode
+import ./places { Places }
+import ./products { Product, Products }
+import ./scans { Action, Packs, Scan }
+import ./sheet { Sheet }
+
+// The scans are in order of time, and those with the same time are in the file's order.
+pub data Batch { product: Product, code: Text, scans: List<Scan> }
+
+const columns: [Str] = ["time", "action", "product", "batch", "packs", "from", "to"]
+
+pub fn parse(text: Str, products: Products, edit places: Places) -> List<Batch> {
+  // Two makers can use the same code, so the key has the product too.
+  var rows = Sheet.new(text, columns), batches = Map<(Text, Text), Batch>()
+  while rows.next() {
+    name = rows.name("product")
+    product = products.find(name) else fail rows.problem("no limits were given for {name}")
+    code = rows.name("batch")
+    scan = parse_scan(rows, edit places)
+    key = (copy product.name, unicode.name_key(code))
+    batches.get_or_insert_by(key, () => Batch { product, code, scans: [] }).scans.push(scan)
+  }
+
+  for _, edit batch in batches { batch.scans.sort_by(scan => scan.time) }
+  batches.values()
+}
+
+fn parse_scan(row: Sheet, edit places: Places) -> Scan {
+  time = row.time("time")
+  packs =
+    parse_packs(row.cell("packs")) else fail row.expected("packs", "a whole number above zero")
+  action = parse_action(row, edit places)
+  if action.source() == action.destination() { fail row.problem("from and to are the same place") }
+
+  // A place that the action doesn't use suggests that the wrong action was chosen.
+  for (column, place) in [("from", action.source()), ("to", action.destination())] {
+    if place is none and not row.cell(column).is_empty() {
+      fail row.expected(column, "blank for this action")
+    }
+  }
+
+  Scan { line: row.line(), time, packs, action }
+}
+
+fn parse_packs(cell: Str) -> Packs? { Packs.of(try cell.to_int()) }
+
+fn parse_action(row: Sheet, edit places: Places) -> Action {
+  match row.cell("action").lower_ascii() {
+    "receive" => :receive(places.find_or_add(row.name("to")))
+    "move" => :move(places.find_or_add(row.name("from")), places.find_or_add(row.name("to")))
+    "dispense" => :dispense(places.find_or_add(row.name("from")))
+    "discard" => :discard(places.find_or_add(row.name("from")))
+    else => fail row.expected("action", "receive, move, dispense or discard")
+  }
+}

@@ -1,0 +1,31 @@
+import ./helpers { log_of, minute, problem_in }
+
+fn read_files(files: [Str]) -> Readings {
+  var places = Places.new(), readings = Readings.new()
+  for rows in files { readings.add_file("time,place,celsius\n{rows}", edit places) }
+  readings
+}
+
+test "a place's readings are gathered from every file" {
+  logs = read_files([
+    "1970-01-01T00:10:00Z,Tote,-0.0625\n1970-01-01T00:10:00Z,Depot,4",
+    "1970-01-01T00:00:00Z,tote,5.5",
+  ]).into_logs()
+
+  expect logs.of(Place(0)) == log_of([(0, 5.5), (10, -0.0625)])
+  expect logs.of(Place(1)) == log_of([(10, 4)])
+  expect logs.of(Place(2)) == log_of([])
+}
+
+test "a missed reading is a gap, but shows that time has passed" {
+  readings = read_files(["1970-01-01T00:50:00Z,Tote,\n1970-01-01T00:00:00Z,Tote,5"])
+  expect readings.latest == minute(50)
+  expect readings.into_logs().of(Place(0)) == log_of([(0, 5)])
+}
+
+test "a reading that isn't a temperature is refused" {
+  expect problem_in(() => _ = read_files(["1970-01-01T00:00:00Z,Tote,-999"]))
+    == `2: celsius should be above absolute zero, but it's "-999"`
+  expect problem_in(() => _ = read_files(["1970-01-01T00:00:00Z,Tote,{each("NaN", "ERR", "41F")}"]))
+    .starts_with("2: celsius should be a number")
+}
