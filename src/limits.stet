@@ -2,11 +2,7 @@
 
 pub type Celsius = Decimal(6)
 
-pub table Kind | label: Str {
-  warm         | "warm"
-  frozen       | "frozen"
-  unmonitored  | "unmonitored"
-}
+pub type Kind = warm | frozen | unmonitored
 
 pub type Allowance = Duration where it >= 0s
 pub type Gap = Duration where it > 0s

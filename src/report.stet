@@ -1,0 +1,107 @@
+// Writes a review for the pharmacist: first the lists to act on, and then the reasons.
+import unicode
+import ./history { Entry }
+import ./limits { Kind }
+import ./places { Places }
+import ./review { Dispensing, Finding, Review }
+import ./wording
+
+// Passes the report to `add` a piece at a time.
+pub fn write<E>(review: Review, places: Places, add: fn(Str) fails E) {
+  held = by_place(review.held, places)
+  dispensed = review.dispensed_over_limit.sorted_by(it => (it.scan.time, it.scan.line))
+
+  add(summary(review))
+  if not held.is_empty() { add("\nHOLD FOR REVIEW\n{stock_table(held, places)}") }
+  if not dispensed.is_empty() {
+    add("\nDISPENSED WHILE OVER A LIMIT\n{dispensed_table(dispensed, places)}")
+  }
+
+  if not review.is_all_clear() { add("\nHOW THE EXPOSURE BUILT UP\n") }
+  for finding in held { add(account(finding, "in", places)) }
+  for Dispensing { finding, scan } in dispensed {
+    add(account(finding, "dispensed at {wording.moment(scan.time)} from", places))
+  }
+}
+
+// Staff clear one fridge at a time.
+fn by_place(findings: [Finding], places: Places) -> List<Finding> {
+  from findings, places
+
+  findings.sorted_by(it => (places.name(it.place), it.batch.product.name[..], it.batch.code[..]))
+}
+
+fn summary(review: Review) -> Text {
+  held = review.held.sum(finding => i128(finding.packs))
+  cleared = review.cleared.sum(finding => i128(finding.packs))
+  verdict = if held == 0 { "nothing to hold" } else { "hold {wording.packs(held)} for review" }
+  "Stock at {wording.moment(review.time)} UTC: {verdict}.\n"
+    + "{wording.packs(review.totals.received)} received = {held} to hold + {cleared} within limits"
+    + " + {review.totals.dispensed} dispensed + {review.totals.discarded} discarded\n"
+}
+
+fn stock_table(findings: [Finding], places: Places) -> Text {
+  finding_table(["Place"], findings.map(it => [copy places.name(it.place)] + cells(it)))
+}
+
+fn dispensed_table(dispensed: [Dispensing], places: Places) -> Text {
+  rows = dispensed.map(it => {
+    [wording.moment(it.scan.time), "{it.scan.line}", copy places.name(it.finding.place)]
+      + cells(it.finding)
+  })
+
+  finding_table(["Time", "Scan line", "Place"], rows)
+}
+
+// Each row has the `leading` columns, and then a finding's `cells`.
+fn finding_table(leading: [Text], rows: [List<Text>]) -> Text {
+  header = leading + ["Product", "Batch", "Packs", "Over the limit"]
+  unicode.format_table([header] + rows, [])
+}
+
+fn cells(finding: Finding) -> List<Text> {
+  Finding { batch, packs, history, .. } = finding
+  reasons = Kind.all
+    .filter(kind => history.exceeds(batch.product.limits, kind))
+    .map(kind => "{kind.name} {wording.length(history.total(kind))}")
+  [batch.product.name, batch.code, "{packs}", reasons.join(", ")]
+}
+
+// Tells the story of one finding. `relation` is the words that go before its place.
+fn account(finding: Finding, relation: Str, places: Places) -> Text {
+  Finding { batch, place, packs, history } = finding
+  var text = "\n{wording.packs(packs)} of {batch.product.name}, batch {batch.code}, "
+    + "{relation} {places.name(place)}\n"
+  if Kind.all.all(kind => history.total(kind) == 0s) { text.add("  no exposure\n") }
+
+  for kind in Kind.all {
+    if history.total(kind) == 0s { continue }
+    verdict = if history.exceeds(batch.product.limits, kind) { "OVER" } else { "within" }
+    text.add("  {kind.name} for {wording.length(history.total(kind))}, {verdict} the limit of ")
+    text.add("{wording.length(batch.product.limits.allowance(kind))}\n")
+
+    rows = history.entries(kind).map(entry => entry_cells(entry, kind, places))
+    table = unicode.format_table(rows, [])
+    for line in table.lines() { text.add("    {line}\n") }
+  }
+
+  text
+}
+
+fn entry_cells(entry: Entry, kind: Kind, places: Places) -> List<Text> {
+  (period, what) = match entry.event {
+    :spell(spell) => {
+      var description = wording.length(spell.length())
+      if spell.extreme is some(celsius) {
+        direction = if kind is :frozen { "down" } else { "up" }
+        description.add(", {direction} to {wording.temperature(celsius)}")
+      }
+
+      ("{wording.moment(spell.start)} to {wording.moment(spell.end)}", description)
+    }
+    :mixed(time, lesser_total) =>
+      (wording.moment(time), "mixed with packs that had {wording.length(lesser_total)}")
+  }
+
+  [period, places.name(entry.place), what, "total {wording.length(entry.total)}"]
+}
