@@ -1,9 +1,10 @@
-// fridgetime --limits FILE --scans FILE LOG...
+// fridgetime --limits FILE --scans FILE [--at TIME] [--all] LOG...
 //
 // Reads the files, and prints the report. No other module reaches outside the program.
 import cli
 import io
 import system
+import time
 import ./batches
 import ./places { Places }
 import ./products
@@ -15,14 +16,16 @@ import ./sheet { BadLine }
 // Adds up the time that medicine has spent warm, frozen or unmonitored, and lists the packs to hold
 // for review. Exits with 1 if any packs are over a limit.
 data Options {
-  limits: cli.File,  // CSV of what the pharmacist allows for each product
-  scans: cli.File,   // CSV of the packs received, moved, dispensed and discarded
-  logs: LogFiles,    // CSV of temperatures, with the columns time, place and celsius
+  limits: cli.File,     // CSV of what the pharmacist allows for each product
+  scans: cli.File,      // CSV of the packs received, moved, dispensed and discarded
+  logs: LogFiles,       // CSV of temperatures, with the columns time, place and celsius
+  at: time.Timestamp?,  // report as of this time, and not the latest one in the files
+  all: Bool,            // also show the packs that are within their limits
 }
 
 type LogFiles = List<cli.File> where it.size > 0
 
-Options is cli.Cli { logs as "LOG" }
+Options is cli.Cli { logs as "LOG", at as "--at TIME" }
 
 table Outcome | exit_code: u8 {
   all_clear   | 0
@@ -50,12 +53,12 @@ fn run(options: Options) -> Outcome {
 
   last_scan = scanned.filter_map(batch => batch.scans.last()?.time).max()
     else fail in_file(options.scans, BadLine { line: 1, message: "there are no scans" })
-  time = max(last_scan, readings.latest else last_scan)
-  found = review.review(scanned, readings.into_logs(), places, time) catch e {
+  now = options.at?.moment() else max(last_scan, readings.latest else last_scan)
+  found = review.review(scanned, readings.into_logs(), places, now) catch e {
     fail in_file(options.scans, e)
   }
 
-  io.with_stdout(add => report.write(found, places, text => add(text))) catch e {
+  io.with_stdout(add => report.write(found, places, options.all, text => add(text))) catch e {
     fail Failure { outcome: :output_lost, message: "the report is incomplete: {e}" }
   }
 

@@ -38,6 +38,50 @@ test "leaving out a log gives no all-clear" with scenarios {
   })
 }
 
+test "--at looks back, and --all shows what isn't held" with scenarios {
+  with_example(() => {
+    expect run_command("{example} --all --at 2027-01-04T10:45:00+01:00").stdout == """
+      Stock at 2027-01-04 09:45 UTC: nothing to hold.
+      146 packs received = 0 to hold + 146 within limits + 0 dispensed + 0 discarded
+
+      WITHIN LIMITS
+      Place        Product  Batch  Packs  Over the limit
+      Depot        Insulin  N41    70     no
+      Depot        Vaccine  V7     30     no
+      Quay Street  Insulin  N41    6      no
+      Tote 1       Insulin  N41    30     no
+      Tote 1       Vaccine  V7     10     no
+
+      HOW THE EXPOSURE BUILT UP
+
+      70 packs of Insulin, batch N41, in Depot
+        no exposure
+
+      30 packs of Vaccine, batch V7, in Depot
+        no exposure
+
+      6 packs of Insulin, batch N41, in Quay Street
+        no exposure
+
+      30 packs of Insulin, batch N41, in Tote 1
+        warm for 45m, within the limit of 2h
+          2027-01-04 09:00 to 2027-01-04 09:45  Tote 1  45m, up to 14.5 °C  total 45m
+
+      10 packs of Vaccine, batch V7, in Tote 1
+        warm for 45m, within the limit of 1h
+          2027-01-04 09:00 to 2027-01-04 09:45  Tote 1  45m, up to 14.5 °C  total 45m
+
+      """
+  })
+}
+
+test "time after the logs end is unmonitored, however far ahead" with scenarios {
+  with_example(() => {
+    result = run_command("{example} --at {each("2027-01-04T14:31:00Z", "9999-12-31T23:59:59Z")}")
+    expect result.exit_code == 1 and result.stdout.contains("145 to hold + 0 within limits")
+  })
+}
+
 test "bad input names its file and line, and gives no report" with scenarios {
   with_example(() => {
     expect run_command("{example} lost.csv") == refusal(`"lost.csv": no such file or folder`)
@@ -58,6 +102,7 @@ test "a wrong command line is refused" with scenarios {
   with_example(() => {
     expect run_command("--limits limits.csv --scans scans.csv").exit_code == 2
     expect run_command("--scans other.csv {example}").exit_code == 2
+    expect run_command("{example} --at 2027-01-04").exit_code == 2
     expect run_command("--help").stdout.contains("usage")
   })
 }

@@ -7,8 +7,9 @@ import ./review { Dispensing, Finding, Review }
 import ./wording
 
 // Passes the report to `add` a piece at a time.
-pub fn write<E>(review: Review, places: Places, add: fn(Str) fails E) {
+pub fn write<E>(review: Review, places: Places, show_cleared: Bool, add: fn(Str) fails E) {
   held = by_place(review.held, places)
+  cleared = by_place(if show_cleared { review.cleared[..] } else { [] }, places)
   dispensed = review.dispensed_over_limit.sorted_by(it => (it.scan.time, it.scan.line))
 
   add(summary(review))
@@ -17,11 +18,15 @@ pub fn write<E>(review: Review, places: Places, add: fn(Str) fails E) {
     add("\nDISPENSED WHILE OVER A LIMIT\n{dispensed_table(dispensed, places)}")
   }
 
-  if not review.is_all_clear() { add("\nHOW THE EXPOSURE BUILT UP\n") }
+  if not cleared.is_empty() { add("\nWITHIN LIMITS\n{stock_table(cleared, places)}") }
+
+  if held.size + dispensed.size + cleared.size > 0 { add("\nHOW THE EXPOSURE BUILT UP\n") }
   for finding in held { add(account(finding, "in", places)) }
   for Dispensing { finding, scan } in dispensed {
     add(account(finding, "dispensed at {wording.moment(scan.time)} from", places))
   }
+
+  for finding in cleared { add(account(finding, "in", places)) }
 }
 
 // Staff clear one fridge at a time.
@@ -64,7 +69,12 @@ fn cells(finding: Finding) -> List<Text> {
   reasons = Kind.all
     .filter(kind => history.exceeds(batch.product.limits, kind))
     .map(kind => "{kind.name} {wording.length(history.total(kind))}")
-  [batch.product.name, batch.code, "{packs}", reasons.join(", ")]
+  [
+    batch.product.name,
+    batch.code,
+    "{packs}",
+    if reasons.is_empty() { "no" } else { reasons.join(", ") },
+  ]
 }
 
 // Tells the story of one finding. `relation` is the words that go before its place.
