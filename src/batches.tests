@@ -5,9 +5,9 @@ import ./products
 fn parse_rows(rows: [Str]) -> List<Batch> {
   var places = Places.new()
   known = products.parse("""
-    product,warm_above,frozen_at,max_warm,max_frozen,max_unmonitored,max_gap
-    Insulin,8,0,1h,0m,2h,15m
-    Vaccine,8,0,1h,0m,2h,15m
+    product,warm_above,never_above,frozen_at,max_warm,max_frozen,max_unmonitored,max_gap
+    Insulin,8,25,0,1h,0m,2h,15m
+    Vaccine,8,25,0,1h,0m,2h,15m
     """)
   parse("time,action,product,batch,packs,from,to\n{rows.join("\n")}", known, edit places)
 }

@@ -11,6 +11,7 @@ pub fn spell(start: Int, end: Int, extreme: Celsius? = none) -> Spell {
 
 pub const usual_limits = Limits {
   warm_above: 8,
+  never_above: 25,
   frozen_at: 0,
   max_warm: 1h,
   max_frozen: 0s,

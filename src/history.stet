@@ -77,6 +77,7 @@ pub fn History.exceeds(self, limits: Limits, kind: Kind) -> Bool {
 pub fn History.needs_review(self, limits: Limits) -> Bool {
   claim result
     == (@total(:warm) > limits.max_warm
+      or @total(:hot) > 0s
       or @total(:frozen) > limits.max_frozen
       or @total(:unmonitored) > limits.max_unmonitored)
 

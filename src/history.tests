@@ -43,6 +43,7 @@ test "packs may use all of an allowance, but no more" {
   expect not History.new().needs_review(usual_limits)
   expect not history_of([(:warm, tote, spell(0, 60, 9))]).needs_review(usual_limits)
   expect history_of([(:warm, tote, spell(0, 61, 9))]).needs_review(usual_limits)
+  expect history_of([(:hot, tote, spell(0, 1, 40))]).needs_review(usual_limits)
   expect history_of([(:frozen, tote, spell(0, 1, 0))]).needs_review(usual_limits)
   expect not history_of([(:unmonitored, tote, spell(0, 120))]).needs_review(usual_limits)
   expect history_of([(:unmonitored, tote, spell(0, 121))]).needs_review(usual_limits)

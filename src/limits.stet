@@ -2,14 +2,16 @@
 
 pub type Celsius = Decimal(6)
 
-pub type Kind = warm | frozen | unmonitored
+// Time that's hot, above the product's ceiling, is warm too.
+pub type Kind = warm | hot | frozen | unmonitored
 
 pub type Allowance = Duration where it >= 0s
 pub type Gap = Duration where it > 0s
 
 pub data Limits {
   warm_above: Celsius,
-  frozen_at: Celsius,  // This temperature is frozen too.
+  never_above: Celsius?,  // A maker's warm allowance usually holds only up to such a ceiling.
+  frozen_at: Celsius,     // This temperature is frozen too.
   max_warm: Allowance,
   max_frozen: Allowance,
   max_unmonitored: Allowance,
@@ -19,6 +21,7 @@ pub data Limits {
 pub fn Limits.allowance(self, kind: Kind) -> Allowance {
   match kind {
     :warm => @max_warm
+    :hot => 0s
     :frozen => @max_frozen
     :unmonitored => @max_unmonitored
   }

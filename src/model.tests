@@ -16,19 +16,19 @@ data Probe { minute: Minute, shelf: Shelf, degrees: Degrees }
 
 // The products differ in every limit, and share a batch code.
 const limits_file = """
-  product,warm_above,frozen_at,max_warm,max_frozen,max_unmonitored,max_gap
-  x,8,0,10m,0m,20m,15m
-  y,6,1,25m,5m,50m,10m
+  product,warm_above,never_above,frozen_at,max_warm,max_frozen,max_unmonitored,max_gap
+  x,8,,0,10m,0m,20m,15m
+  y,6,9,1,25m,5m,50m,10m
   """
-const kinds: [Str] = ["warm", "frozen", "unmonitored"]
+const kinds: [Str] = ["warm", "hot", "frozen", "unmonitored"]
 
-table Drug | warm_above: Int | frozen_at: Int | gap: Int | allowed: [Int; 3] {
-  x        | 8               | 0              | 15       | [10, 0, 20]
-  y        | 6               | 1              | 10       | [25, 5, 50]
+table Drug | warm_above: Int | frozen_at: Int | gap: Int | allowed: [Int; 4] {
+  x        | 8               | 0              | 15       | [10, 0, 0, 20]
+  y        | 6               | 1              | 10       | [25, 0, 5, 50]
 }
 
 // `minutes` has a total for each of `kinds`.
-data Pack { drug: Drug, shelf: Shelf, minutes: [Int; 3] = [0; 3] }
+data Pack { drug: Drug, shelf: Shelf, minutes: [Int; 4] = [0; 4] }
 
 type World {
   probes: List<Probe>,
@@ -40,7 +40,7 @@ type World {
 
 fn stamp(minute: Int) -> Text { time.format(Moment.epoch() + minute * 1m) }
 
-fn exposure(probes: [Probe], pack: Pack, now: Int) -> [Bool; 3] {
+fn exposure(probes: [Probe], pack: Pack, now: Int) -> [Bool; 4] {
   drug = pack.drug
   here = probes.filter(probe => probe.shelf == pack.shelf)
   latest = here.map(probe => probe.minute).filter(minute => minute <= now).max()
@@ -52,6 +52,7 @@ fn exposure(probes: [Probe], pack: Pack, now: Int) -> [Bool; 3] {
 
   [
     near.any(probe => probe.degrees > drug.warm_above),
+    near.any(probe => drug is :y and probe.degrees > 9),
     near.any(probe => probe.degrees <= drug.frozen_at),
     not near.any(probe => probe.minute <= now),
   ]
@@ -85,7 +86,7 @@ fn World.put(edit self, packs: [Pack], shelf: Shelf) {
   for other in copy @packs {
     for edit pack in @packs {
       if pack.drug != other.drug or pack.shelf != other.shelf { continue }
-      for kind in 0..3 {
+      for kind in 0..4 {
         pack.minutes[kind] = max(pack.minutes[kind], other.minutes[kind])
       }
     }
@@ -120,7 +121,7 @@ fn World.step(edit self, step: Step) {
 }
 
 fn is_over(pack: Pack) -> Bool {
-  [0, 1, 2].any(kind => pack.minutes[kind] > pack.drug.allowed[kind])
+  [0, 1, 2, 3].any(kind => pack.minutes[kind] > pack.drug.allowed[kind])
 }
 
 fn hours(minutes: Int) -> Text {
@@ -132,7 +133,7 @@ fn account(packs: [Pack], relation: Str) -> Text {
   pack = packs[0]
   var text =
     "{packs.size.with_noun("pack", "packs")} of {pack.drug}, batch 1, {relation} {pack.shelf}\n"
-  if pack.minutes == [0, 0, 0] { text.add("  no exposure\n") }
+  if pack.minutes == [0; 4] { text.add("  no exposure\n") }
   for kind, minutes in pack.minutes {
     allowed = pack.drug.allowed[kind]
     verdict = if minutes > allowed { "OVER" } else { "within" }

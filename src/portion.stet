@@ -22,9 +22,10 @@ pub fn Portion.history_at(self, now: Moment, place: Place, log: Log, limits: Lim
   }
 
   var history = @history
-  add_spells(edit history, :warm, place, log.spells(:warm, limits, @counted_to, now))
-  add_spells(edit history, :frozen, place, log.spells(:frozen, limits, @counted_to, now))
-  add_spells(edit history, :unmonitored, place, log.spells(:unmonitored, limits, @counted_to, now))
+  for kind in Kind.all {
+    add_spells(edit history, kind, place, log.spells(kind, limits, @counted_to, now))
+  }
+
   history
 }
 

@@ -9,6 +9,7 @@ pub type Products { by_key: Map<Text, Product> }
 const columns: [Str] = [
   "product",
   "warm_above",
+  "never_above",
   "frozen_at",
   "max_warm",
   "max_frozen",
@@ -31,6 +32,7 @@ pub fn parse(text: Str) -> Products {
 fn parse_limits(row: Sheet) -> Limits {
   limits = Limits {
     warm_above: row.celsius("warm_above"),
+    never_above: if row.cell("never_above").is_empty() { none } else { row.celsius("never_above") },
     frozen_at: row.celsius("frozen_at"),
     max_warm: row.duration("max_warm"),
     max_frozen: row.duration("max_frozen"),
@@ -39,6 +41,10 @@ fn parse_limits(row: Sheet) -> Limits {
   }
 
   if limits.frozen_at >= limits.warm_above { fail row.expected("frozen_at", "below warm_above") }
+  if limits.never_above is some(ceiling) and ceiling < limits.warm_above {
+    fail row.expected("never_above", "at least warm_above")
+  }
+
   limits
 }
 

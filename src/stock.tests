@@ -32,7 +32,7 @@ fn stock_after(scans: [(Int, Packs, Action)]) -> Stock {
 // The packs in a place, and their warm, frozen and unmonitored totals at minute 900.
 fn Stock.summary(self, place: Place) -> (Int, List<Duration>) {
   history = @history_in(place, minute(900), logs)
-  (@packs_in(place), Kind.all.map(kind => history.total(kind)))
+  (@packs_in(place), [Kind.warm, Kind.frozen, Kind.unmonitored].map(kind => history.total(kind)))
 }
 
 test "a split leaves the rest alone, and a cold fridge resets nothing" {

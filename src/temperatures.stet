@@ -25,6 +25,14 @@ pub fn Spell.joined(self, next: Spell, kind: Kind) -> Spell? {
 // that overlap, and neither the warmest nor the coldest may be lost.
 data Sample { time: Moment, lowest: Celsius, highest: Celsius }
 
+fn Sample.above(self, line: Celsius) -> Celsius? {
+  if @highest > line { @highest } else { none }
+}
+
+fn Sample.down_to(self, line: Celsius) -> Celsius? {
+  if @lowest <= line { @lowest } else { none }
+}
+
 // The samples are in order of time, and no two have the same time.
 pub type Log { samples: List<Sample> = [] }
 
@@ -56,12 +64,12 @@ pub fn Log.spells(self, kind: Kind, limits: Limits, start: Moment, end: Moment) 
   var stay = Stay { kind, start, end }
   samples = @samples_around(start, end)
   match kind {
-    :warm => stay.add_excursions(samples, limits.max_gap, sample => {
-      if sample.highest > limits.warm_above { sample.highest } else { none }
-    })
-    :frozen => stay.add_excursions(samples, limits.max_gap, sample => {
-      if sample.lowest <= limits.frozen_at { sample.lowest } else { none }
-    })
+    :warm => stay.add_excursions(samples, limits.max_gap, sample => sample.above(limits.warm_above))
+    :hot => if limits.never_above is some(ceiling) {
+      stay.add_excursions(samples, limits.max_gap, sample => sample.above(ceiling))
+    }
+    :frozen =>
+      stay.add_excursions(samples, limits.max_gap, sample => sample.down_to(limits.frozen_at))
     :unmonitored => stay.add_gaps(samples, limits.max_gap)
   }
 

@@ -22,6 +22,13 @@ test "the top of the range isn't warm, and the freezing point is frozen" {
   expect log.between(:frozen, 0, 40) == [spell(10, 40, -2)]
 }
 
+test "time above the ceiling is hot as well as warm, if there is a ceiling" {
+  log = log_of([(0, 5), (10, 25), (20, 40), (30, 5)])
+  expect log.between(:hot, 0, 30) == [spell(10, 30, 40)]
+  expect log.between(:warm, 0, 30) == [spell(0, 30, 40)]
+  expect log.spells(:hot, Limits { ..usual_limits, never_above: none }, minute(0), minute(30)) == []
+}
+
 test "time is unmonitored before the log, in its gaps and after it" {
   log = log_of([(10, 5), (25, 5), (60, 5)])
   expect log.between(:unmonitored, 0, 100) == [spell(0, 10), spell(40, 60), spell(75, 100)]
@@ -40,7 +47,7 @@ test "readings may be out of order, and a tie hides neither extreme" {
 }
 
 type Minute = Int where 0 <= it <= 120
-type Degrees = Int where -1 <= it <= 10
+type Degrees = Int where -1 <= it <= 27
 
 // Looks at every reading for one minute, with no sorting or searching.
 fn is_exposed(readings: [(Minute, Degrees)], kind: Kind, now: Int) -> Bool {
@@ -52,6 +59,7 @@ fn is_exposed(readings: [(Minute, Degrees)], kind: Kind, now: Int) -> Bool {
 
   match kind {
     :warm => near.any(((_, degrees)) => degrees > 8)
+    :hot => near.any(((_, degrees)) => degrees > 25)
     :frozen => near.any(((_, degrees)) => degrees <= 0)
     :unmonitored => not readings.any(((at, _)) => now - 15 < at <= now)
   }
