@@ -1,5 +1,5 @@
 // These tests run the real main on a simulated machine.
-import server/scenarios { CommandResult, run_command, start_command, write_file }
+import server/scenarios { CommandResult, read_file_bytes, run_command, start_command, write_file }
 
 const example_files: [(Str, [u8])] = embed "../example/"
 const example_report: [u8] = embed "../example/report.txt"
@@ -95,6 +95,29 @@ test "bad input names its file and line, and gives no report" with scenarios {
     expect run_command(example) == refusal(
       "scans.csv:2: this takes 1 pack of Insulin, batch N41, from Depot, which has 0 at that time"
     )
+  })
+}
+
+type Input = limits | scans | fridges | totes
+
+// Changes one byte of a file, or cuts the file off there.
+test "damaged input gives a report or a refusal, and never a crash" (
+  input: Input,
+  position: u16,
+  new_byte: u8?,
+) with scenarios {
+  with_example(() => {
+    var bytes = read_file_bytes("{input}.csv") else panic("the example has that file")
+    index = Int(position) % bytes.size
+    if new_byte is some(byte) { bytes[index] = byte } else { bytes.truncate(index) }
+    write_file("{input}.csv", bytes)
+
+    result = run_command(example)
+    if result.exit_code == 2 {
+      expect result.stdout.is_empty() and result.stderr.starts_with("fridgetime: ")
+    } else {
+      expect result.exit_code <= 1 and result.stdout.starts_with("Stock at ")
+    }
   })
 }
 
