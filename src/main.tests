@@ -35,6 +35,8 @@ test "leaving out a log gives no all-clear" with scenarios {
   with_example(() => {
     result = run_command("--limits limits.csv --scans scans.csv fridges.csv")
     expect result.exit_code == 1 and result.stdout.contains("unmonitored for 3h30m, OVER the limit")
+    expect result.stdout.lines()[2]
+      == "There are no readings for Tote 1, Tote 2, so all time there is unmonitored."
   })
 }
 

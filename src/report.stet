@@ -13,6 +13,11 @@ pub fn write<E>(review: Review, places: Places, show_cleared: Bool, add: fn(Str)
   dispensed = review.dispensed_over_limit.sorted_by(it => (it.scan.time, it.scan.line))
 
   add(summary(review))
+  if not review.without_readings.is_empty() {
+    names = review.without_readings.map(place => places.name(place))
+    add("There are no readings for {names.join(", ")}, so all time there is unmonitored.\n")
+  }
+
   if not held.is_empty() { add("\nHOLD FOR REVIEW\n{stock_table(held, places)}") }
   if not dispensed.is_empty() {
     add("\nDISPENSED WHILE OVER A LIMIT\n{dispensed_table(dispensed, places)}")

@@ -22,6 +22,7 @@ pub data Review {
   cleared: List<Finding> = [],
   dispensed_over_limit: List<Dispensing> = [],
   totals: Totals = Totals {},
+  without_readings: List<Place>,  // These often mean a forgotten log or a misspelled name.
 }
 
 pub fn Review.is_all_clear(self) -> Bool { @held.is_empty() and @dispensed_over_limit.is_empty() }
@@ -30,7 +31,8 @@ pub fn Review.is_all_clear(self) -> Bool { @held.is_empty() and @dispensed_over_
 pub fn review(batches: [Batch], logs: Logs, places: Places, time: Moment) -> Review {
   from batches
 
-  var found = Review { time }
+  without_readings = places.all().filter(place => not logs.by_place.has(place))
+  var found = Review { time, without_readings }
   for batch in batches {
     var stock = Stock.new(batch.product.limits)
     for scan in batch.scans {
