@@ -14,3 +14,16 @@
 4. Packs are charged for all the warm, frozen and unmonitored time of the places that they were in, while they were there, and for no other. A missing log never counts as cold.
 5. Every portion that's over a limit is listed for review, and no other is.
 6. A record that can't be read, or can't be true, stops the run. It's never skipped to give an all-clear.
+
+## Other rules that a user would notice
+- Scans with the same time are applied in the file's order. Two identical scans count twice.
+- Names of places, products and batches are compared without regard to case or to spaces at either end. The same batch code under two products is two batches.
+- A place passes on no history once it's empty of that batch.
+- If a place has several readings at one time, both the warmest and the coldest count.
+- A blank temperature is a missed reading, and leaves a gap. One below absolute zero, such as a logger's -999, is refused.
+- The time just before a warm or frozen reading that ends a long gap counts as unmonitored too.
+- A temperature between `frozen_at` and `warm_above` is no exposure. To count chilling below 2 °C, raise `frozen_at`.
+- With `--at`, later scans aren't applied, but the first later reading still counts back if it's out of range.
+- Discarded packs aren't listed, whatever their exposure.
+- A scans file with no scans is refused, as is a scan of a product that has no limits.
+- The report names the places that have no readings at all.
