@@ -42,12 +42,5 @@ fn add_spells(edit history: History, kind: Kind, place: Place, spells: [Spell]) 
     other == kind or history.total(other) == (old history).total(other)
   }
 
-  for at, spell in spells {
-    invariant history.total(kind) == plus((old history).total(kind), spells[..at])
-    invariant every other: Kind {
-      other == kind or history.total(other) == (old history).total(other)
-    }
-
-    history.add(kind, place, spell)
-  }
+  for spell in spells { history.add(kind, place, spell) }
 }
