@@ -29,7 +29,8 @@ pub fn Portion.history_at(self, now: Moment, place: Place, log: Log, limits: Lim
   history
 }
 
-spec fn plus(total: Duration, spells: [Spell]) -> Duration {
+// The total after these spells too.
+pub spec fn plus(total: Duration, spells: [Spell]) -> Duration {
   claim result >= total
 
   last = spells.last() else return total

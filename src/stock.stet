@@ -2,7 +2,7 @@
 import ./history { History }
 import ./limits { Kind, Limits }
 import ./places { Place }
-import ./portion { Portion }
+import ./portion { Portion, plus }
 import ./scans { Packs, Scan }
 import ./temperatures { Logs }
 
@@ -34,6 +34,16 @@ pub fn Stock.packs_in(self, place: Place) -> Count { @portions.get(place)?.packs
 pub fn Stock.history_in(self, place: Place, now: Moment, logs: Logs) -> History {
   claim every kind: Kind { result.total(kind) >= @counted(place, kind) }
   claim every kind: Kind { @portions.has(place) or result.total(kind) == 0s }
+
+  // The packs are charged for their own place's spells, since they were last counted.
+  claim if @portions.get(place) is some(here) {
+    every kind: Kind {
+      result.total(kind) == plus(
+        here.history.total(kind),
+        logs.of(place).spells(kind, @limits, here.counted_to, now),
+      )
+    }
+  }
 
   portion = @portions.get(place) else return History.new()
   portion.history_at(now, place, logs.of(place), @limits)
