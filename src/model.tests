@@ -5,16 +5,18 @@ import server/scenarios { run_command }
 import ./main
 
 type Shelf = a | b | c
+type Code = k | m
 type Minute = Int where 0 <= it <= 90
 type Degrees = Int where -1 <= it <= 10
 type Few = Int where 1 <= it <= 4
 type Wait = Int where 0 <= it <= 12
 
 type Deed = receive(Shelf) | move(Shelf, Shelf) | dispense(Shelf) | discard(Shelf)
-data Step { wait: Wait, drug: Drug, packs: Few, deed: Deed }
+data Lot { drug: Drug, code: Code }
+data Step { wait: Wait, lot: Lot, packs: Few, deed: Deed }
 data Probe { minute: Minute, shelf: Shelf, degrees: Degrees }
 
-// The products differ in every limit, and share a batch code.
+// The products differ in every limit, and share their batch codes.
 const limits_file = """
   product,warm_above,never_above,frozen_at,max_warm,max_frozen,max_unmonitored,max_gap
   x,8,,0,10m,0m,20m,15m
@@ -28,21 +30,29 @@ table Drug | warm_above: Int | frozen_at: Int | gap: Int | allowed: [Int; 4] {
 }
 
 // `minutes` has a total for each of `kinds`.
-data Pack { drug: Drug, shelf: Shelf, minutes: [Int; 4] = [0; 4] }
+data Pack { lot: Lot, shelf: Shelf, minutes: [Int; 4] = [0; 4] }
+
+// Packs that were dispensed while over a limit.
+data Alert { minute: Int, line: Int, packs: List<Pack> }
 
 type World {
   probes: List<Probe>,
   now: Int = 0,
   packs: List<Pack> = [],
   scans: Text = "time,action,product,batch,packs,from,to\n",
-  alerts: List<Text> = [],  // the accounts of packs that were dispensed while over a limit
+  alerts: List<Alert> = [],
+  named: List<Shelf> = [],  // in the order that the files first name them
+  received: Int = 0,
+  dispensed: Int = 0,
+  discarded: Int = 0,
 }
 
 fn stamp(minute: Int) -> Text { time.format(Moment.epoch() + minute * 1m) }
 
-fn exposure(probes: [Probe], pack: Pack, now: Int) -> [Bool; 4] {
-  drug = pack.drug
-  here = probes.filter(probe => probe.shelf == pack.shelf)
+fn shown_time(minute: Int) -> Text { stamp(minute)[..16].replace("T", " ") }
+
+fn exposure(probes: [Probe], drug: Drug, shelf: Shelf, now: Int) -> [Bool; 4] {
+  here = probes.filter(probe => probe.shelf == shelf)
   latest = here.map(probe => probe.minute).filter(minute => minute <= now).max()
   next = here.map(probe => probe.minute).filter(minute => minute > now).min()
   near = here.filter(probe => {
@@ -61,7 +71,7 @@ fn exposure(probes: [Probe], pack: Pack, now: Int) -> [Bool; 4] {
 fn World.wait(edit self, minutes: Int) {
   for _ in 0..minutes {
     for edit pack in @packs {
-      for kind, is_exposed in exposure(@probes, pack, @now) {
+      for kind, is_exposed in exposure(@probes, pack.lot.drug, pack.shelf, @now) {
         if is_exposed { pack.minutes[kind] += 1 }
       }
     }
@@ -74,7 +84,7 @@ fn World.wait(edit self, minutes: Int) {
 fn World.pick(edit self, step: Step, shelf: Shelf) -> List<Pack> {
   var picked = List<Pack>()
   while picked.size < step.packs {
-    at = @packs.find_where(pack => pack.drug == step.drug and pack.shelf == shelf) else break
+    at = @packs.find_where(pack => pack.lot == step.lot and pack.shelf == shelf) else break
     picked.push(@packs.remove(at))
   }
 
@@ -85,7 +95,7 @@ fn World.put(edit self, packs: [Pack], shelf: Shelf) {
   for pack in packs { @packs.push(Pack { ..pack, shelf }) }
   for other in copy @packs {
     for edit pack in @packs {
-      if pack.drug != other.drug or pack.shelf != other.shelf { continue }
+      if pack.lot != other.lot or pack.shelf != other.shelf { continue }
       for kind in 0..4 {
         pack.minutes[kind] = max(pack.minutes[kind], other.minutes[kind])
       }
@@ -106,22 +116,29 @@ fn World.step(edit self, step: Step) {
 
   packs = match from {
     some(shelf) => @pick(step, shelf)
-    none => List.filled(step.packs, Pack { drug: step.drug, shelf: :a })
+    none => List.filled(step.packs, Pack { lot: step.lot, shelf: :a })
   }
 
   if packs.is_empty() { return }
 
-  @scans.add(
-    "{stamp(@now)},{action},{step.drug},1,{packs.size},{from?.name else ""},{to?.name else ""}\n"
-  )
+  @scans.add("{stamp(@now)},{action},{step.lot.drug},{step.lot.code},{packs.size},")
+  @scans.add("{from?.name else ""},{to?.name else ""}\n")
+  for shelf in [from, to].filter_map(it => it) { @named.push_unique(shelf) }
   if to is some(shelf) { @put(packs, shelf) }
+  match step.deed {
+    :receive(_) => @received += packs.size
+    :move(_, _) => {}
+    :dispense(_) => @dispensed += packs.size
+    :discard(_) => @discarded += packs.size
+  }
+
   if step.deed is :dispense(_) and is_over(packs[0]) {
-    @alerts.push(account(packs, "dispensed at {stamp(@now)[..16].replace("T", " ")} from"))
+    @alerts.push(Alert { minute: @now, line: @scans.lines().size, packs })
   }
 }
 
 fn is_over(pack: Pack) -> Bool {
-  [0, 1, 2, 3].any(kind => pack.minutes[kind] > pack.drug.allowed[kind])
+  [0, 1, 2, 3].any(kind => pack.minutes[kind] > pack.lot.drug.allowed[kind])
 }
 
 fn hours(minutes: Int) -> Text {
@@ -129,13 +146,24 @@ fn hours(minutes: Int) -> Text {
   if minutes % 60 == 0 { "{minutes / 60}h" } else { "{minutes / 60}h{minutes % 60}m" }
 }
 
+fn counted(packs: Int) -> Text { "{packs} {if packs == 1 { "pack" } else { "packs" }}" }
+
+fn table_row(packs: [Pack]) -> Text {
+  Pack { lot, shelf, minutes } = packs[0]
+  reasons = [0, 1, 2, 3]
+    .filter(kind => minutes[kind] > lot.drug.allowed[kind])
+    .map(kind => "{kinds[kind]} {hours(minutes[kind])}")
+  verdict = if reasons.is_empty() { "no" } else { reasons.join(", ") }
+  "{shelf}|{lot.drug}|{lot.code}|{packs.size}|{verdict}\n"
+}
+
 fn account(packs: [Pack], relation: Str) -> Text {
   pack = packs[0]
-  var text =
-    "{packs.size.with_noun("pack", "packs")} of {pack.drug}, batch 1, {relation} {pack.shelf}\n"
+  var text = "{counted(packs.size)} of {pack.lot.drug}, batch {pack.lot.code}, "
+    + "{relation} {pack.shelf}\n"
   if pack.minutes == [0; 4] { text.add("  no exposure\n") }
   for kind, minutes in pack.minutes {
-    allowed = pack.drug.allowed[kind]
+    allowed = pack.lot.drug.allowed[kind]
     verdict = if minutes > allowed { "OVER" } else { "within" }
     if minutes > 0 {
       text.add("  {kinds[kind]} for {hours(minutes)}, {verdict} the limit of {hours(allowed)}\n")
@@ -145,53 +173,111 @@ fn account(packs: [Pack], relation: Str) -> Text {
   text
 }
 
-fn World.accounts(self, are_over: Bool) -> Text {
-  var text = ""
-  for shelf in Shelf.all {
-    for drug in Drug.all {
-      packs = @packs.filter(pack => pack.shelf == shelf and pack.drug == drug)
-      if packs.any(pack => is_over(pack) == are_over) { text.add(account(packs, "in")) }
-    }
+fn World.portions(self, are_over: Bool) -> List<List<Pack>> {
+  @packs
+    .filter(pack => is_over(pack) == are_over)
+    .sorted_by(pack => "{pack.shelf}{pack.lot.drug}{pack.lot.code}")
+    .group_by(pack => (pack.shelf, pack.lot))
+    .values()
+}
+
+fn World.summary(self) -> Text {
+  held = @packs.count(pack => is_over(pack))
+  verdict = if held == 0 { "nothing to hold" } else { "hold {counted(held)} for review" }
+  var text = "Stock at {shown_time(@now)} UTC: {verdict}.\n"
+    + "{counted(@received)} received = {held} to hold + {@packs.size - held} within limits"
+    + " + {@dispensed} dispensed + {@discarded} discarded\n"
+
+  unread = @named.filter(shelf => not @probes.any(probe => probe.shelf == shelf))
+  if not unread.is_empty() {
+    names = unread.map(shelf => shelf.name).join(", ")
+    text.add("There are no readings for {names}, so all time there is unmonitored.\n")
   }
 
   text
 }
 
-// Returns the report's accounts without their spells, after checking that each kind's spells add up
-// to the total that's given above them.
-fn checked_accounts(report: Str) -> Text {
-  var text = "", unexplained = 0s
+fn section(heading: Str, rows: [Text]) -> Text {
+  if rows.is_empty() { "" } else { "{heading}\n{rows.join("")}" }
+}
+
+// The report as `outline` should give it.
+fn World.report(self, shows_all: Bool) -> Text {
+  held = @portions(true)
+  cleared = @portions(false).filter(_ => shows_all)
+  alert_rows = @alerts.map(it => "{shown_time(it.minute)}|{it.line}|{table_row(it.packs)}")
+  accounts = held.map(packs => account(packs, "in"))
+    + @alerts.map(it => account(it.packs, "dispensed at {shown_time(it.minute)} from"))
+    + cleared.map(packs => account(packs, "in"))
+
+  columns = "Place|Product|Batch|Packs|Over the limit"
+  @summary()
+    + section("HOLD FOR REVIEW\n{columns}", held.map(packs => table_row(packs)))
+    + section("DISPENSED WHILE OVER A LIMIT\nTime|Scan line|{columns}", alert_rows)
+    + section("WITHIN LIMITS\n{columns}", cleared.map(packs => table_row(packs)))
+    + section("HOW THE EXPOSURE BUILT UP", accounts)
+}
+
+fn cells(line: Str) -> List<Str> {
+  line.split_text("  ").map(cell => cell.trim()).filter(cell => not cell.is_empty())
+}
+
+// Returns the report without its blank lines and its spells, and with bars between its columns.
+fn outline(report: Str) -> Text {
+  report.lines()
+    .filter(line => not line.is_empty() and not line.starts_with("    "))
+    .map(line => if line.starts_with("  ") { "{line}\n" } else { "{cells(line).join("|")}\n" })
+    .join("")
+}
+
+// Each spell that's shown really happened in its place, none overlaps the one before it, and they
+// add up to their running totals and to the total that's given above them.
+fn check_spells(report: Str, probes: [Probe]) {
+  var drug = Drug.x, kind = 0, stated = "0m", total = 0, told_to = 0
   for line in (report.cut_text("BUILT UP\n").1 else "").lines() {
-    if line.starts_with("    ") {
-      if line.words().list() is [day, start, "to", end_day, end, ..] {
-        unexplained -= moment(end_day, end) - moment(day, start)
-      }
-    } else if not line.is_empty() {
-      expect unexplained == 0s
-      if line.words().list() is [_, "for", total, ..] {
-        unexplained = time.parse_duration(total.trim_suffix(",")) else panic("that's a length")
-      }
-
-      text.add("{line}\n")
+    if not line.starts_with("    ") {
+      expect hours(total) == stated
+      (stated, total, told_to) = ("0m", 0, 0)
     }
+
+    match line.words().list() {
+      [_, _, "of", name, ..] => drug = Drug.from_name(name[..1]) else panic("that's a product")
+      [name, "for", length, ..] => {
+        kind = kinds.find(name) else panic("that's a kind")
+        stated = length.trim_suffix(",")
+      }
+      [day, clock, "to", end_day, end_clock, place, length, ..] => {
+        (start, end) = (minute_of(day, clock), minute_of(end_day, end_clock))
+        shelf = Shelf.from_name(place) else panic("that's a place")
+        expect told_to <= start and length.trim_suffix(",") == hours(end - start)
+        for now in start..end { expect exposure(probes, drug, shelf, now)[kind] }
+        (total, told_to) = (total + end - start, end)
+      }
+      else => {}
+    }
+
+    if line.starts_with("    ") { expect line.ends_with("total {hours(total)}") }
   }
 
-  expect unexplained == 0s
-  text
+  expect hours(total) == stated
 }
 
-fn moment(day: Str, clock: Str) -> Moment {
-  time.parse("{day}T{clock}:00Z") else panic("that's a time")
+fn minute_of(day: Str, clock: Str) -> Int {
+  moment = time.parse("{day}T{clock}:00Z") else panic("that's a time")
+  (moment - Moment.epoch()) / 1m
 }
 
 test "the report matches a model of every pack and minute" (
   probes: List<Probe>,
   steps: List<Step>,
   last_wait: Wait,
+  shows_all: Bool,
 ) with scenarios {
   var world = World { probes }
   for drug in Drug.all {
-    world.step(Step { wait: 0, drug, packs: 4, deed: :receive(:a) })
+    for code in Code.all {
+      world.step(Step { wait: 0, lot: Lot { drug, code }, packs: 4, deed: :receive(:a) })
+    }
   }
 
   for step in steps { world.step(step) }
@@ -200,12 +286,12 @@ test "the report matches a model of every pack and minute" (
   log = "time,place,celsius\n"
     + probes.map(probe => "{stamp(probe.minute)},{probe.shelf},{probe.degrees}\n").join("")
   files: [(Str, [u8])] = [("limits", limits_file), ("scans", world.scans), ("log", log)]
-  held = world.packs.count(pack => is_over(pack))
+  options = "--at {stamp(world.now)}{if shows_all { " --all" } else { "" }}"
+  is_all_clear = world.alerts.is_empty() and not world.packs.any(pack => is_over(pack))
   scenarios.run(main.main, autostart: false, files: files, () => {
-    result = run_command("--limits limits --scans scans log --all --at {stamp(world.now)}")
-    expect checked_accounts(result.stdout)
-      == world.accounts(true) + world.alerts.join("") + world.accounts(false)
-    expect result.stdout.contains("= {held} to hold + {world.packs.size - held} within limits")
-    expect result.exit_code == if held > 0 or not world.alerts.is_empty() { 1 } else { 0 }
+    result = run_command("--limits limits --scans scans log {options}")
+    expect outline(result.stdout) == world.report(shows_all)
+    expect result.exit_code == if is_all_clear { 0 } else { 1 }
+    check_spells(result.stdout, probes)
   })
 }
