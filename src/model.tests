@@ -1,7 +1,8 @@
 // Compares the printed report with a model that follows every pack for every minute. The model
 // calls none of the program's code.
+import random
 import time
-import server/scenarios { run_command }
+import server/scenarios { CommandResult, run_command }
 import ./main
 
 type Shelf = a | b | c
@@ -14,7 +15,11 @@ type Wait = Int where 0 <= it <= 12
 type Deed = receive(Shelf) | move(Shelf, Shelf) | dispense(Shelf) | discard(Shelf)
 data Lot { drug: Drug, code: Code }
 data Step { wait: Wait, lot: Lot, packs: Few, deed: Deed }
+data Row { minute: Int, lot: Lot, packs: Int, deed: Deed }  // of the scans file
 data Probe { minute: Minute, shelf: Shelf, degrees: Degrees }
+
+// A row of a log. A missed reading leaves the temperature blank.
+type Logged = depot_log(Probe) | branch_log(Probe) | missed(Minute, Shelf)
 
 // The products differ in every limit, and share their batch codes.
 const limits_file = """
@@ -39,17 +44,28 @@ type World {
   probes: List<Probe>,
   now: Int = 0,
   packs: List<Pack> = [],
-  scans: Text = "time,action,product,batch,packs,from,to\n",
   alerts: List<Alert> = [],
-  named: List<Shelf> = [],  // in the order that the files first name them
+  named: List<Shelf>,  // in the order that the files first name them
   received: Int = 0,
   dispensed: Int = 0,
   discarded: Int = 0,
 }
 
+data Impossible { message: Text }
+
 fn stamp(minute: Int) -> Text { time.format(Moment.epoch() + minute * 1m) }
 
 fn shown_time(minute: Int) -> Text { stamp(minute)[..16].replace("T", " ") }
+
+// The action, from and to of a scan.
+fn Deed.columns(self) -> (Str, Shelf?, Shelf?) {
+  match self {
+    :receive(shelf) => ("receive", none, shelf)
+    :move(source, destination) => ("move", source, destination)
+    :dispense(shelf) => ("dispense", shelf, none)
+    :discard(shelf) => ("discard", shelf, none)
+  }
+}
 
 fn exposure(probes: [Probe], drug: Drug, shelf: Shelf, now: Int) -> [Bool; 4] {
   here = probes.filter(probe => probe.shelf == shelf)
@@ -68,23 +84,25 @@ fn exposure(probes: [Probe], drug: Drug, shelf: Shelf, now: Int) -> [Bool; 4] {
   ]
 }
 
-fn World.wait(edit self, minutes: Int) {
-  for _ in 0..minutes {
-    for edit pack in @packs {
-      for kind, is_exposed in exposure(@probes, pack.lot.drug, pack.shelf, @now) {
-        if is_exposed { pack.minutes[kind] += 1 }
-      }
+fn World.wait_a_minute(edit self) {
+  for edit pack in @packs {
+    for kind, is_exposed in exposure(@probes, pack.lot.drug, pack.shelf, @now) {
+      if is_exposed { pack.minutes[kind] += 1 }
     }
-
-    @now += 1
   }
+
+  @now += 1
 }
 
-// Takes as many of the packs as are there, so that the scans are always possible.
-fn World.pick(edit self, step: Step, shelf: Shelf) -> List<Pack> {
+fn World.pick(edit self, row: Row, line: Int, shelf: Shelf) -> List<Pack> {
   var picked = List<Pack>()
-  while picked.size < step.packs {
-    at = @packs.find_where(pack => pack.lot == step.lot and pack.shelf == shelf) else break
+  while picked.size < row.packs {
+    at = @packs.find_where(pack => pack.lot == row.lot and pack.shelf == shelf)
+      else fail Impossible {
+        message: "scans:{line}: this takes {counted(row.packs)} of {row.lot.drug}, "
+          + "batch {row.lot.code}, from {shelf}, which has {picked.size} at that time",
+      }
+
     picked.push(@packs.remove(at))
   }
 
@@ -103,37 +121,35 @@ fn World.put(edit self, packs: [Pack], shelf: Shelf) {
   }
 }
 
-fn World.step(edit self, step: Step) {
-  @wait(step.wait)
-  (action, from, to): (Str, Shelf?, Shelf?) = match step.deed {
-    :receive(shelf) => ("receive", none, shelf)
-    :move(source, destination) => ("move", source, destination)
-    :dispense(shelf) => ("dispense", shelf, none)
-    :discard(shelf) => ("discard", shelf, none)
-  }
-
-  if from == to { return }
-
+fn World.scan(edit self, row: Row, line: Int) {
+  (_, from, to) = row.deed.columns()
   packs = match from {
-    some(shelf) => @pick(step, shelf)
-    none => List.filled(step.packs, Pack { lot: step.lot, shelf: :a })
+    some(shelf) => @pick(row, line, shelf)
+    none => List.filled(row.packs, Pack { lot: row.lot, shelf: :a })
   }
 
-  if packs.is_empty() { return }
-
-  @scans.add("{stamp(@now)},{action},{step.lot.drug},{step.lot.code},{packs.size},")
-  @scans.add("{from?.name else ""},{to?.name else ""}\n")
-  for shelf in [from, to].filter_map(it => it) { @named.push_unique(shelf) }
   if to is some(shelf) { @put(packs, shelf) }
-  match step.deed {
+  match row.deed {
     :receive(_) => @received += packs.size
     :move(_, _) => {}
     :dispense(_) => @dispensed += packs.size
     :discard(_) => @discarded += packs.size
   }
 
-  if step.deed is :dispense(_) and is_over(packs[0]) {
-    @alerts.push(Alert { minute: @now, line: @scans.lines().size, packs })
+  if row.deed is :dispense(_) and is_over(packs[0]) {
+    @alerts.push(Alert { minute: @now, line, packs })
+  }
+}
+
+// Looks through the whole file each minute, so it needs no sorting.
+fn World.run(edit self, rows: [Row], until: Int) {
+  loop {
+    for index, row in rows {
+      if row.minute == @now { @scan(row, index + 2) }
+    }
+
+    if @now == until { return }
+    @wait_a_minute()
   }
 }
 
@@ -267,31 +283,137 @@ fn minute_of(day: Str, clock: Str) -> Int {
   (moment - Moment.epoch()) / 1m
 }
 
-test "the report matches a model of every pack and minute" (
-  probes: List<Probe>,
-  steps: List<Step>,
-  last_wait: Wait,
-  shows_all: Bool,
-) with scenarios {
-  var world = World { probes }
+// Turns steps into scans, in order of time. Each takes no more packs than are there, except that
+// the step at `slip` takes one too many.
+fn rows_for(steps: [Step], slip: Int?) -> List<Row> {
+  var rows = List<Row>(), counts = Map<(Lot, Shelf), Int>(), minute = 0
   for drug in Drug.all {
     for code in Code.all {
-      world.step(Step { wait: 0, lot: Lot { drug, code }, packs: 4, deed: :receive(:a) })
+      lot = Lot { drug, code }
+      for shelf in [Shelf.a, :b] {
+        rows.push(Row { minute, lot, packs: 4, deed: :receive(shelf) })
+        counts[(lot, shelf)] = 4
+      }
     }
   }
 
-  for step in steps { world.step(step) }
-  world.wait(last_wait)
+  for index, Step { wait, lot, packs: wanted, deed } in steps {
+    minute += wait
+    (_, from, to) = deed.columns()
+    if from == to { continue }
 
-  log = "time,place,celsius\n"
-    + probes.map(probe => "{stamp(probe.minute)},{probe.shelf},{probe.degrees}\n").join("")
-  files: [(Str, [u8])] = [("limits", limits_file), ("scans", world.scans), ("log", log)]
-  options = "--at {stamp(world.now)}{if shows_all { " --all" } else { "" }}"
-  is_all_clear = world.alerts.is_empty() and not world.packs.any(pack => is_over(pack))
+    var packs = Int(wanted)
+    if from is some(shelf) {
+      edit count = counts.get_or_insert((lot, shelf), 0)
+      packs = if index == slip { count + 1 } else { min(packs, count) }
+      count = max(count - packs, 0)
+    }
+
+    if to is some(shelf) { counts.get_or_insert((lot, shelf), 0) += packs }
+    if packs > 0 { rows.push(Row { minute, lot, packs, deed }) }
+  }
+
+  rows
+}
+
+// A batch's scans in one minute keep their order, since that order is part of what they say.
+fn shuffled(rows: [Row], seed: u64) -> List<Row> {
+  var groups = rows.group_by(row => (row.minute, row.lot)).values(), rng = random.new(seed)
+  rng.shuffle(edit groups)
+  groups.flat_map(group => group)
+}
+
+type Records {
+  scans: Text = "time,action,product,batch,packs,from,to\n",
+  depot_log: Text = "time,place,celsius\n",
+  branch_log: Text = "celsius,place,time\n",
+  probes: List<Probe> = [],
+  named: List<Shelf> = [],
+  latest: Int = 0,
+}
+
+fn Records.new(rows: [Row], logged: [Logged]) -> Records {
+  var records = Records {}
+  for Row { minute, lot, packs, deed } in rows {
+    (action, from, to) = deed.columns()
+    records.scans.add("{stamp(minute)},{action},{lot.drug},{lot.code},{packs},")
+    records.scans.add("{from?.name else ""},{to?.name else ""}\n")
+    for shelf in [from, to].filter_map(it => it) { records.mention(minute, shelf) }
+  }
+
+  for entry in logged {
+    match entry {
+      :depot_log(it) => records.depot_log.add("{stamp(it.minute)},{it.shelf},{it.degrees}\n")
+      :branch_log(it) => records.branch_log.add("{it.degrees},{it.shelf},{stamp(it.minute)}\n")
+      :missed(minute, shelf) => {
+        records.depot_log.add("{stamp(minute)},{shelf},\n")
+        records.mention(minute, shelf)
+      }
+    }
+
+    if entry is :depot_log(probe) | :branch_log(probe) {
+      records.probes.push(probe)
+      records.mention(probe.minute, probe.shelf)
+    }
+  }
+
+  records
+}
+
+fn Records.mention(edit self, minute: Int, shelf: Shelf) {
+  @named.push_unique(shelf)
+  @latest = max(@latest, minute)
+}
+
+// Without `at`, the report is as of the latest time in the files.
+fn check_against_model(rows: [Row], logged: [Logged], at: Int?, shows_all: Bool) {
+  records = Records.new(rows, logged)
+  var command = "--limits limits --scans scans depot branch"
+  if at is some(minute) { command.add(" --at {stamp(minute)}") }
+  if shows_all { command.add(" --all") }
+
+  files: [(Str, [u8])] = [
+    ("limits", limits_file),
+    ("scans", records.scans),
+    ("depot", records.depot_log),
+    ("branch", records.branch_log),
+  ]
   scenarios.run(main.main, autostart: false, files: files, () => {
-    result = run_command("--limits limits --scans scans log {options}")
+    result = run_command(command)
+    var world = World { probes: records.probes, named: records.named }
+    world.run(rows, at else records.latest) catch e {
+      expect result == CommandResult { exit_code: 2, stderr: "fridgetime: {e.message}\n" }
+      return
+    }
+
+    is_all_clear = world.alerts.is_empty() and not world.packs.any(pack => is_over(pack))
     expect outline(result.stdout) == world.report(shows_all)
-    expect result.exit_code == if is_all_clear { 0 } else { 1 }
-    check_spells(result.stdout, probes)
+    expect result.exit_code == (if is_all_clear { 0 } else { 1 }) and result.stderr.is_empty()
+    check_spells(result.stdout, records.probes)
   })
+}
+
+// `offset` puts the report's time that far after the last scan, or before it.
+type Offset = Int where -30 <= it <= 12
+
+test "the report matches a model of every pack and minute" (
+  logged: List<Logged>,
+  steps: List<Step>,
+  seed: u64,
+  offset: Offset?,
+  shows_all: Bool,
+) with scenarios {
+  rows = rows_for(steps, none)
+  at = offset.map(minutes => max(rows[rows.size - 1].minute + minutes, 0))
+  check_against_model(shuffled(rows, seed), logged, at, shows_all)
+}
+
+test "a scan of one pack too many stops the run, wherever it comes" (
+  before: List<Step>,
+  slip: Step,
+  after: List<Step>,
+  seed: u64,
+) with scenarios {
+  rows = rows_for(before + [slip] + after, before.size)
+  check_against_model(shuffled(rows, seed), [], none, false)
 }
