@@ -33,13 +33,49 @@ fn Sample.down_to(self, line: Celsius) -> Celsius? {
   if @lowest <= line { @lowest } else { none }
 }
 
-// The samples are in order of time, and no two have the same time.
 pub type Log { samples: List<Sample> = [] }
+  claim in_order(@samples)
+
+// The samples are in order of time, and no two have the same time.
+spec fn in_order(samples: [Sample]) -> Bool {
+  every j in 0..samples.size {
+    every i in 0..j { samples[i].time < samples[j].time }
+  }
+}
+
+spec fn Sample.includes(self, reading: Reading) -> Bool {
+  @time == reading.time and @lowest <= reading.celsius <= @highest
+}
+
+spec fn was_read(readings: [Reading], time: Moment, celsius: Celsius) -> Bool {
+  any reading in readings { reading.time == time and reading.celsius == celsius }
+}
 
 pub fn Log.new(take readings: List<Reading>) -> Log {
+  // No reading is lost, whatever their order and however many share a time, and none is invented.
+  claim every reading in old readings {
+    any sample in result.samples { sample.includes(reading) }
+  }
+
+  claim every sample in result.samples {
+    was_read(old readings, sample.time, sample.lowest)
+      and was_read(old readings, sample.time, sample.highest)
+  }
+
   readings.sort_by(reading => reading.time)
   var samples = List<Sample>()
-  for Reading { time, celsius } in readings {
+  for at, Reading { time, celsius } in readings {
+    invariant in_order(samples)
+    invariant if samples.last() is some(last) { at > 0 and last.time == readings[at - 1].time }
+    invariant every reading in readings[..at] {
+      any sample in samples { sample.includes(reading) }
+    }
+
+    invariant every sample in samples {
+      was_read(readings, sample.time, sample.lowest)
+        and was_read(readings, sample.time, sample.highest)
+    }
+
     if edit samples.last() is some(last) and last.time == time {
       last.lowest = min(last.lowest, celsius)
       last.highest = max(last.highest, celsius)
