@@ -1,5 +1,7 @@
 // Finds the warm, frozen and unmonitored spells in a place's temperature log.
-import ./limits { Celsius, Kind, Limits }
+part proofs/temperatures
+
+import ./limits { Celsius, Gap, Kind, Limits }
 import ./places { Place }
 
 pub data Reading { time: Moment, celsius: Celsius }
@@ -25,12 +27,14 @@ pub fn Spell.joined(self, next: Spell, kind: Kind) -> Spell? {
 // that overlap, and neither the warmest nor the coldest may be lost.
 data Sample { time: Moment, lowest: Celsius, highest: Celsius }
 
-fn Sample.above(self, line: Celsius) -> Celsius? {
-  if @highest > line { @highest } else { none }
-}
-
-fn Sample.down_to(self, line: Celsius) -> Celsius? {
-  if @lowest <= line { @lowest } else { none }
+// Returns the reading that makes this sample warm, hot or frozen, if it is.
+fn Sample.extreme(self, kind: Kind, limits: Limits) -> Celsius? {
+  match kind {
+    :warm if @highest > limits.warm_above => @highest
+    :hot if limits.never_above is some(ceiling) and @highest > ceiling => @highest
+    :frozen if @lowest <= limits.frozen_at => @lowest
+    else => none
+  }
 }
 
 pub type Log { samples: List<Sample> = [] }
@@ -94,19 +98,82 @@ const no_readings = Log {}
 // A place that has no log is unmonitored throughout.
 pub fn Logs.of(self, place: Place) -> read Log { @by_place.get(place) else no_readings }
 
+// Whether the place is warm, hot, frozen or unmonitored at one instant. This is the rule that
+// README.md gives, and it shares no code with the search for spells.
+pub spec fn Log.is_exposed(self, kind: Kind, limits: Limits, now: Moment) -> Bool {
+  shows(@samples, kind, limits, now)
+}
+
+spec fn shows(samples: [Sample], kind: Kind, limits: Limits, now: Moment) -> Bool {
+  if kind is :unmonitored { return not is_monitored(samples, limits.max_gap, now) }
+  any at in 0..samples.size {
+    samples[at].is_out_of_range(kind, limits) and speaks_for(samples, at, limits.max_gap, now)
+  }
+}
+
+spec fn is_monitored(samples: [Sample], max_gap: Duration, now: Moment) -> Bool {
+  any sample in samples { 0s <= now - sample.time < max_gap }
+}
+
+spec fn Sample.is_out_of_range(self, kind: Kind, limits: Limits) -> Bool {
+  match kind {
+    :warm => @highest > limits.warm_above
+    :hot => limits.never_above is some(ceiling) and @highest > ceiling
+    :frozen => @lowest <= limits.frozen_at
+    :unmonitored => false
+  }
+}
+
+// A sample speaks for the time from the one before it to the one after it, up to `max_gap` each
+// way.
+spec fn speaks_for(samples: [Sample], at: Int, max_gap: Duration, now: Moment) -> Bool {
+  0 <= at < samples.size
+    and -max_gap <= now - samples[at].time < max_gap
+    and (at == 0 or samples[at - 1].time <= now)
+    and (at == samples.size - 1 or now < samples[at + 1].time)
+}
+
+pub spec fn covers(spells: [Spell], now: Moment) -> Bool {
+  any spell in spells { spell.start <= now < spell.end }
+}
+
+// The spells lie between the two times, in order, with a break between each and the next.
+spec fn are_apart(spells: [Spell], start: Moment, end: Moment) -> Bool {
+  (every spell in spells { start <= spell.start and spell.end <= end })
+    and every j in 0..spells.size {
+      every i in 0..j { spells[i].end < spells[j].start }
+    }
+}
+
 // Returns the spells of one kind, in order, that packs go through if they stay from `start` to
 // `end`.
 pub fn Log.spells(self, kind: Kind, limits: Limits, start: Moment, end: Moment) -> List<Spell> {
+  claim are_apart(result, start, end)
+
+  // They cover every instant of the stay at which the place was exposed, and no other.
+  claim every now: Moment {
+    covers(result, now) == (start <= now < end and @is_exposed(kind, limits, now))
+  }
+
+  // Packs that are there when a reading is out of range never go uncharged.
+  claim every sample in @samples {
+    if start <= sample.time < end and sample.is_out_of_range(kind, limits) {
+      covers(result, sample.time)
+    }
+  }
+
   var stay = Stay { kind, start, end }
   samples = @samples_around(start, end)
-  match kind {
-    :warm => stay.add_excursions(samples, limits.max_gap, sample => sample.above(limits.warm_above))
-    :hot => if limits.never_above is some(ceiling) {
-      stay.add_excursions(samples, limits.max_gap, sample => sample.above(ceiling))
+  prove every now: Moment {
+    if start <= now < end {
+      shows(samples, kind, limits, now) == @is_exposed(kind, limits, now)
     }
-    :frozen =>
-      stay.add_excursions(samples, limits.max_gap, sample => sample.down_to(limits.frozen_at))
-    :unmonitored => stay.add_gaps(samples, limits.max_gap)
+  }
+
+  if kind is :unmonitored {
+    stay.add_gaps(samples, limits.max_gap)
+  } else {
+    stay.add_excursions(samples, limits)
   }
 
   stay.spells
@@ -114,25 +181,56 @@ pub fn Log.spells(self, kind: Kind, limits: Limits, start: Moment, end: Moment) 
 
 // Returns the samples between the two times, with the nearest one on each side.
 fn Log.samples_around(self, start: Moment, end: Moment) -> [Sample] {
+  claim in_order(result)
+
+  // The samples that are left out make no difference to that time.
+  claim every kind: Kind, limits: Limits, now: Moment {
+    if start <= now < end {
+      shows(result, kind, limits, now) == @is_exposed(kind, limits, now)
+    }
+  }
+
   first = max(@samples.partition_point(sample => sample.time <= start) - 1, 0)
   later = @samples[first..]
-  later.first_items(later.partition_point(sample => sample.time < end) + 1)
+  around = later.first_items(later.partition_point(sample => sample.time < end) + 1)
+  prove every kind: Kind, limits: Limits, now: Moment {
+    if start <= now < end {
+      shows(around, kind, limits, now) == @is_exposed(kind, limits, now)
+    }
+  } by {
+    only_neighbors_matter(@samples, first, first + around.size, kind, limits, now)
+  }
+
+  around
 }
 
 // The spells that have been found so far in one stay.
 type Stay { kind: Kind, start: Moment, end: Moment, spells: List<Spell> = [] }
+  claim are_apart(@spells, @start, @end)
+
+spec fn Stay.is_ready_for(self, from: Moment) -> Bool {
+  every spell in @spells { spell.start <= max(from, @start) }
+}
 
 // Nobody knows when the temperature crossed the line, so a reading that's out of range counts from
 // the one before it to the one after it, but for no more than `max_gap` each way.
-fn Stay.add_excursions(
-  edit self,
-  samples: [Sample],
-  max_gap: Duration,
-  out_of_range: fn(Sample) -> Celsius?,
-) {
+fn Stay.add_excursions(edit self, samples: [Sample], limits: Limits) {
+  proved require @spells.is_empty() and in_order(samples) and @kind is not :unmonitored
+  claim every now: Moment {
+    covers(@spells, now) == (@start <= now < @end and shows(samples, @kind, limits, now))
+  }
+
   for at, sample in samples {
-    celsius = out_of_range(sample) else continue
-    var start = sample.time - max_gap, end = sample.time + max_gap
+    invariant if at == 0 { @spells.is_empty() } else { @is_ready_for(samples[at - 1].time) }
+    invariant every now: Moment {
+      covers(@spells, now)
+        == (@start <= now < @end and any i in 0..at {
+          samples[i].is_out_of_range(@kind, limits) and speaks_for(samples, i, limits.max_gap, now)
+        })
+    }
+
+    celsius = sample.extreme(@kind, limits) else continue
+    var start = sample.time - limits.max_gap, end = sample.time + limits.max_gap
     if samples.get(at - 1) is some(previous) { start = max(start, previous.time) }
     if samples.get(at + 1) is some(next) { end = min(end, next.time) }
     @add(start, end, celsius)
@@ -140,9 +238,23 @@ fn Stay.add_excursions(
 }
 
 // A place is unmonitored before its first reading, and whenever its latest one is too old.
-fn Stay.add_gaps(edit self, samples: [Sample], max_gap: Duration) {
+fn Stay.add_gaps(edit self, samples: [Sample], max_gap: Gap) {
+  proved require @spells.is_empty() and in_order(samples)
+  claim every now: Moment {
+    covers(@spells, now) == (@start <= now < @end and not is_monitored(samples, max_gap, now))
+  }
+
   var monitored_until = @start
-  for sample in samples {
+  for at, sample in samples {
+    invariant monitored_until == if at == 0 { @start } else { samples[at - 1].time + max_gap }
+    invariant @is_ready_for(monitored_until)
+    invariant every now: Moment {
+      covers(@spells, now)
+        == (@start <= now < @end
+          and now < monitored_until
+          and not is_monitored(samples, max_gap, now))
+    }
+
     @add(monitored_until, sample.time, none)
     monitored_until = sample.time + max_gap
   }
@@ -152,6 +264,12 @@ fn Stay.add_gaps(edit self, samples: [Sample], max_gap: Duration) {
 
 // Adds whatever part of a spell falls within the stay. Spells have to come in order of their start.
 fn Stay.add(edit self, from: Moment, to: Moment, extreme: Celsius?) {
+  proved require @is_ready_for(from)
+  claim @is_ready_for(from)
+  claim every now: Moment {
+    covers(@spells, now) == (covers(old @spells, now) or max(from, @start) <= now < min(to, @end))
+  }
+
   start = max(from, @start)
   end = min(to, @end)
   if start >= end { return }

@@ -49,14 +49,17 @@ test "readings may be out of order, and a tie hides neither extreme" {
 type Minute = Int where 0 <= it <= 120
 type Degrees = Int where -1 <= it <= 27
 
-// Looks at every reading for one minute, with no sorting or searching.
-fn is_exposed(readings: [(Minute, Degrees)], kind: Kind, now: Int) -> Bool {
+// The readings that speak for one minute, found with no sorting or searching.
+fn nearby(readings: [(Minute, Degrees)], now: Int) -> List<(Minute, Degrees)> {
   latest = readings.map(((at, _)) => at).filter(at => at <= now).max()
   next = readings.map(((at, _)) => at).filter(at => at > now).min()
-  near = readings.filter(((at, _)) => {
+  readings.filter(((at, _)) => {
     (at == latest and now - at < 15) or (at == next and at - now <= 15)
   })
+}
 
+fn is_exposed(readings: [(Minute, Degrees)], kind: Kind, now: Int) -> Bool {
+  near = nearby(readings, now)
   match kind {
     :warm => near.any(((_, degrees)) => degrees > 8)
     :hot => near.any(((_, degrees)) => degrees > 25)
@@ -80,4 +83,18 @@ test "spells match a minute-by-minute model" (
   }
 
   for at in 1..spells.size { expect spells[at - 1].end < spells[at].start }
+
+  for found in spells {
+    var seen = List<Celsius>()
+    for now in start..end {
+      if not (found.start <= minute(now) < found.end) { continue }
+      for (_, degrees) in nearby(readings, now) { seen.push(Celsius.units(degrees * 1_000_000)) }
+    }
+
+    expect found.extreme == match kind {
+      :warm | :hot => seen.max()
+      :frozen => seen.min()
+      :unmonitored => none
+    }
+  }
 }
