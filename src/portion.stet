@@ -3,7 +3,7 @@ import ./history { History }
 import ./limits { Kind, Limits }
 import ./places { Place }
 import ./scans { Packs }
-import ./temperatures { Log, Spell }
+import ./temperatures { Log, Spell, length_of }
 
 // `history` is complete up to `counted_to`.
 pub data Portion { packs: Packs, history: History, counted_to: Moment }
@@ -16,9 +16,9 @@ pub fn Portion.history_at(self, now: Moment, place: Place, log: Log, limits: Lim
   // Waiting never takes exposure away, however cold the place is.
   claim every kind: Kind { result.total(kind) >= @history.total(kind) }
 
-  // Each spell that's found in the stay is added once.
+  // The packs are charged for all the exposed time of their stay, and for no other.
   claim every kind: Kind {
-    result.total(kind) == plus(@history.total(kind), log.spells(kind, limits, @counted_to, now))
+    result.total(kind) == @history.total(kind) + log.exposure(kind, limits, @counted_to, now)
   }
 
   var history = @history
@@ -29,16 +29,8 @@ pub fn Portion.history_at(self, now: Moment, place: Place, log: Log, limits: Lim
   history
 }
 
-// The total after these spells too.
-pub spec fn plus(total: Duration, spells: [Spell]) -> Duration {
-  claim result >= total
-
-  last = spells.last() else return total
-  plus(total, spells[..spells.size - 1]) + (last.end - last.start)
-}
-
 fn add_spells(edit history: History, kind: Kind, place: Place, spells: [Spell]) {
-  claim history.total(kind) == plus((old history).total(kind), spells)
+  claim history.total(kind) == (old history).total(kind) + length_of(spells)
   claim every other: Kind {
     other == kind or history.total(other) == (old history).total(other)
   }

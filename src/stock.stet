@@ -2,7 +2,7 @@
 import ./history { History }
 import ./limits { Kind, Limits }
 import ./places { Place }
-import ./portion { Portion, plus }
+import ./portion { Portion }
 import ./scans { Packs, Scan }
 import ./temperatures { Logs }
 
@@ -35,13 +35,11 @@ pub fn Stock.history_in(self, place: Place, now: Moment, logs: Logs) -> History 
   claim every kind: Kind { result.total(kind) >= @counted(place, kind) }
   claim every kind: Kind { @portions.has(place) or result.total(kind) == 0s }
 
-  // The packs are charged for their own place's spells, since they were last counted.
+  // The packs are charged for their own place's exposure, since they were last counted.
   claim if @portions.get(place) is some(here) {
     every kind: Kind {
-      result.total(kind) == plus(
-        here.history.total(kind),
-        logs.of(place).spells(kind, @limits, here.counted_to, now),
-      )
+      result.total(kind)
+        == here.history.total(kind) + logs.of(place).exposure(kind, @limits, here.counted_to, now)
     }
   }
 

@@ -96,12 +96,61 @@ pub data Logs { by_place: Map<Place, Log> }
 const no_readings = Log {}
 
 // A place that has no log is unmonitored throughout.
-pub fn Logs.of(self, place: Place) -> read Log { @by_place.get(place) else no_readings }
+pub fn Logs.of(self, place: Place) -> read Log {
+  claim if @by_place.get(place) is some(log) { result == log } else { result.samples.is_empty() }
+
+  @by_place.get(place) else no_readings
+}
+
+// A missing log never counts as cold.
+pub proof fn missing_log_is_unmonitored(
+  logs: Logs,
+  place: Place,
+  limits: Limits,
+  start: Moment,
+  end: Moment,
+) {
+  require not logs.by_place.has(place), start <= end
+
+  claim logs.of(place).exposure(:unmonitored, limits, start, end) == end - start
+
+  steady(logs.of(place), :unmonitored, limits, start, end, true)
+}
 
 // Whether the place is warm, hot, frozen or unmonitored at one instant. This is the rule that
 // README.md gives, and it shares no code with the search for spells.
 pub spec fn Log.is_exposed(self, kind: Kind, limits: Limits, now: Moment) -> Bool {
   shows(@samples, kind, limits, now)
+}
+
+// The exposed time from `start` to `end`, counted a microsecond at a time.
+pub spec fn Log.exposure(self, kind: Kind, limits: Limits, start: Moment, end: Moment) -> Duration {
+  decreases end.micros() - start.micros()
+  claim 0s <= result <= max(end - start, 0s)
+
+  if end <= start { return 0s }
+  last = end - 1us
+  @exposure(kind, limits, start, last) + (if @is_exposed(kind, limits, last) { 1us } else { 0s })
+}
+
+// Cutting a stay in two, as a scan does, leaves its totals the same.
+pub proof fn cut_changes_nothing(
+  log: Log,
+  kind: Kind,
+  limits: Limits,
+  start: Moment,
+  cut: Moment,
+  end: Moment,
+) {
+  require start <= cut <= end
+  decreases end.micros() - cut.micros()
+
+  claim log.exposure(kind, limits, start, cut) + log.exposure(kind, limits, cut, end)
+    == log.exposure(kind, limits, start, end)
+
+  if cut < end {
+    cut_changes_nothing(log, kind, limits, start, cut, end - 1us)
+  }
 }
 
 spec fn shows(samples: [Sample], kind: Kind, limits: Limits, now: Moment) -> Bool {
@@ -137,6 +186,13 @@ pub spec fn covers(spells: [Spell], now: Moment) -> Bool {
   any spell in spells { spell.start <= now < spell.end }
 }
 
+pub spec fn length_of(spells: [Spell]) -> Duration {
+  claim result >= 0s
+
+  last = spells.last() else return 0s
+  length_of(spells[..spells.size - 1]) + (last.end - last.start)
+}
+
 // The spells lie between the two times, in order, with a break between each and the next.
 spec fn are_apart(spells: [Spell], start: Moment, end: Moment) -> Bool {
   (every spell in spells { start <= spell.start and spell.end <= end })
@@ -153,6 +209,10 @@ pub fn Log.spells(self, kind: Kind, limits: Limits, start: Moment, end: Moment) 
   // They cover every instant of the stay at which the place was exposed, and no other.
   claim every now: Moment {
     covers(result, now) == (start <= now < end and @is_exposed(kind, limits, now))
+  }
+
+  claim length_of(result) == @exposure(kind, limits, start, end) by {
+    lengths_add_up(self, kind, limits, result, start, end)
   }
 
   // Packs that are there when a reading is out of range never go uncharged.

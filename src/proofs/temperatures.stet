@@ -27,3 +27,55 @@ proof fn only_neighbors_matter(
 
   prove is_monitored(part, limits.max_gap, now) == is_monitored(samples, limits.max_gap, now)
 }
+
+// A stretch that's exposed throughout counts in full, and one that never is counts for nothing.
+proof fn steady(
+  log: Log,
+  kind: Kind,
+  limits: Limits,
+  start: Moment,
+  end: Moment,
+  is_exposed: Bool,
+) {
+  require start <= end
+  require every now: Moment {
+    if start <= now < end { log.is_exposed(kind, limits, now) == is_exposed }
+  }
+
+  decreases end.micros() - start.micros()
+
+  claim log.exposure(kind, limits, start, end) == if is_exposed { end - start } else { 0s }
+
+  if start < end { steady(log, kind, limits, start, end - 1us, is_exposed) }
+}
+
+proof fn lengths_add_up(
+  log: Log,
+  kind: Kind,
+  limits: Limits,
+  spells: [Spell],
+  start: Moment,
+  end: Moment,
+) {
+  require are_apart(spells, start, end)
+  require every now: Moment {
+    if start <= now < end { covers(spells, now) == log.is_exposed(kind, limits, now) }
+  }
+
+  claim length_of(spells) == log.exposure(kind, limits, start, end)
+
+  if spells.last() is some(last) {
+    earlier = spells[..spells.size - 1]
+    prove every now: Moment {
+      if now < last.start { covers(earlier, now) == covers(spells, now) }
+    }
+
+    lengths_add_up(log, kind, limits, earlier, start, last.start)
+    steady(log, kind, limits, last.start, last.end, true)
+    steady(log, kind, limits, last.end, end, false)
+    cut_changes_nothing(log, kind, limits, start, last.start, last.end)
+    cut_changes_nothing(log, kind, limits, start, last.end, end)
+  } else if start <= end {
+    steady(log, kind, limits, start, end, false)
+  }
+}
