@@ -2,28 +2,45 @@
 import unicode
 import ./places { Places }
 import ./products { Product, Products }
-import ./scans { Action, Packs, Scan }
+import ./scans { Action, Packs, Scan, in_order }
 import ./sheet { Sheet }
 
-// The scans are in order of time, and those with the same time are in the file's order.
-pub data Batch { product: Product, code: Text, scans: List<Scan> }
+pub type Batch {
+  pub readonly product: Product,
+  pub readonly code: Text,
+  pub readonly scans: List<Scan>,
+}
+  claim in_order(@scans)
+
+pub fn Batch.new(take product: Product, take code: Text, take scans: List<Scan>) -> Batch {
+  claim result.product == old product and result.code == old code
+
+  // No scan is lost or repeated, and those with the same time keep their order.
+  claim is_permutation(result.scans, old scans)
+  claim keeps_ties(result.scans, old scans, (a, b) => a.time < b.time)
+
+  scans.sort_by(scan => scan.time)
+  Batch { product, code, scans }
+}
+
+// A batch whose scans are still in the file's order.
+type Draft { product: Product, code: Text, scans: List<Scan> = [] }
 
 const columns: [Str] = ["time", "action", "product", "batch", "packs", "from", "to"]
 
 pub fn parse(text: Str, products: Products, edit places: Places) -> List<Batch> {
   // Two makers can use the same code, so the key has the product too.
-  var rows = Sheet.new(text, columns), batches = Map<(Text, Text), Batch>()
+  var rows = Sheet.new(text, columns), drafts = Map<(Text, Text), Draft>()
   while rows.next() {
     name = rows.name("product")
     product = products.find(name) else fail rows.problem("no limits were given for {name}")
     code = rows.name("batch")
     scan = parse_scan(rows, edit places)
     key = (copy product.name, unicode.name_key(code))
-    batches.get_or_insert_by(key, () => Batch { product, code, scans: [] }).scans.push(scan)
+    drafts.get_or_insert_by(key, () => Draft { product, code }).scans.push(scan)
   }
 
-  for _, edit batch in batches { batch.scans.sort_by(scan => scan.time) }
-  batches.values()
+  drafts.map((_, draft) => Batch.new(draft.product, draft.code, draft.scans))
 }
 
 fn parse_scan(row: Sheet, edit places: Places) -> Scan {

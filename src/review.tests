@@ -10,17 +10,12 @@ const logs = Logs {
 }
 
 fn batch_with(scans: [(Int, Packs, Action)]) -> Batch {
-  var batch = Batch {
-    product: Product { name: "Insulin", limits: usual_limits },
-    code: "B1",
-    scans: [],
-  }
-
+  var rows = List<Scan>()
   for index, (at, packs, action) in scans {
-    batch.scans.push(Scan { line: index + 2, time: minute(at), packs, action })
+    rows.push(Scan { line: index + 2, time: minute(at), packs, action })
   }
 
-  batch
+  Batch.new(Product { name: "Insulin", limits: usual_limits }, "B1", rows)
 }
 
 fn review_at(batches: [Batch], at: Int) -> Review {

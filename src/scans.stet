@@ -25,3 +25,9 @@ pub fn Action.destination(self) -> Place? {
     :dispense(_) | :discard(_) => none
   }
 }
+
+pub spec fn in_order(scans: [Scan]) -> Bool {
+  every j in 0..scans.size {
+    every i in 0..j { scans[i].time <= scans[j].time }
+  }
+}
