@@ -23,6 +23,14 @@ pub fn Batch.new(take product: Product, take code: Text, take scans: List<Scan>)
   Batch { product, code, scans }
 }
 
+// The scans that have been made by `time`, including any at that very time.
+pub spec fn Batch.scans_by(self, time: Moment) -> [Scan] {
+  claim result.size <= @scans.size and result == @scans[..result.size]
+  claim every at, scan in @scans { (at < result.size) == (scan.time <= time) }
+
+  @scans[..@scans.find_where(scan => scan.time > time) else @scans.size]
+}
+
 // A batch whose scans are still in the file's order.
 type Draft { product: Product, code: Text, scans: List<Scan> = [] }
 

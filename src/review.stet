@@ -1,6 +1,7 @@
 // Replays every batch, and decides which packs a pharmacist has to look at.
 import ./batches { Batch }
 import ./history { History }
+import ./ledger
 import ./limits { Kind }
 import ./places { Place, Places }
 import ./scans { Packs, Scan }
@@ -34,16 +35,8 @@ pub fn review(batches: [Batch], logs: Logs, places: Places, time: Moment) -> Rev
   without_readings = places.all().filter(place => not logs.by_place.has(place))
   var found = Review { time, without_readings }
   for batch in batches {
-    var stock = Stock.new(batch.product.limits)
-    for scan in batch.scans {
-      if scan.time > time { break }
-      history = stock.apply(scan, logs) catch e { fail explain(e, scan, batch, places) }
-      if scan.action is :dispense(place) and history.needs_review(stock.limits) {
-        finding = Finding { batch, place, packs: scan.packs, history }
-        found.dispensed_over_limit.push(Dispensing { finding, scan })
-      }
-    }
-
+    (stock, dispensed_over_limit) = replay(batch, logs, places, time)
+    found.dispensed_over_limit.append(dispensed_over_limit)
     (held, cleared) = assess(batch, stock, logs, time)
     found.held.append(held)
     found.cleared.append(cleared)
@@ -53,6 +46,90 @@ pub fn review(batches: [Batch], logs: Logs, places: Places, time: Moment) -> Rev
   }
 
   found
+}
+
+// The scan at `at` dispensed packs that were over a limit.
+spec fn is_over_when_dispensed(batch: Batch, at: Int, logs: Logs) -> Bool {
+  batch.scans.get(at) is some(scan)
+    and scan.action is :dispense(place)
+    and ledger.is_over(batch.scans[..at], logs, batch.product.limits, place, scan.time)
+}
+
+// This has the totals that the ledger gives for its place, after these scans.
+spec fn Finding.has_totals(self, scans: [Scan], logs: Logs, time: Moment) -> Bool {
+  every kind: Kind {
+    @history.total(kind) == ledger.exposure(scans, logs, @batch.product.limits, @place, kind, time)
+  }
+}
+
+// This tells truly of the scan at `at` in its batch.
+spec fn Dispensing.tells_of(self, at: Int, logs: Logs) -> Bool {
+  @finding.batch.scans.get(at) == @scan
+    and @scan.action == :dispense(@finding.place)
+    and @finding.packs == @scan.packs
+    and @finding.has_totals(@finding.batch.scans[..at], logs, @scan.time)
+}
+
+// Applies a batch's scans up to `time`. Returns its stock, and the packs that were over a limit
+// when they were dispensed.
+fn replay(batch: Batch, logs: Logs, places: Places, time: Moment) -> (Stock, List<Dispensing>) {
+  from batch
+  spec scans = batch.scans_by(time)
+
+  claim succeeds == ledger.are_possible(scans)
+  claim if succeeds {
+    result.0.follows(scans, logs) and result.0.limits == batch.product.limits
+  }
+
+  claim if succeeds {
+    every at in 0..scans.size {
+      if is_over_when_dispensed(batch, at, logs) {
+        any listed in result.1 { listed.scan == batch.scans[at] }
+      }
+    }
+  }
+
+  claim if succeeds {
+    every listed in result.1 {
+      identical(listed.finding.batch, batch) and any at in 0..scans.size {
+        is_over_when_dispensed(batch, at, logs) and listed.tells_of(at, logs)
+      }
+    }
+  }
+
+  claim if succeeds {
+    result.1.size == range_list(0, scans.size).count(at => is_over_when_dispensed(batch, at, logs))
+  }
+
+  var stock = Stock.new(batch.product.limits), over_limit = List<Dispensing>()
+  for at, scan in batch.scans {
+    invariant at <= scans.size and ledger.are_possible(batch.scans[..at])
+    invariant stock.follows(batch.scans[..at], logs) and stock.limits == batch.product.limits
+    invariant every i in 0..at {
+      if is_over_when_dispensed(batch, i, logs) {
+        any listed in over_limit { listed.scan == batch.scans[i] }
+      }
+    }
+
+    invariant every listed in over_limit {
+      identical(listed.finding.batch, batch) and any i in 0..at {
+        is_over_when_dispensed(batch, i, logs) and listed.tells_of(i, logs)
+      }
+    }
+
+    invariant over_limit.size
+      == range_list(0, at).count(i => is_over_when_dispensed(batch, i, logs))
+
+    if scan.time > time { break }
+    prove scans[..at] == batch.scans[..at] and scans[at] == scan
+    history = stock.advance(batch.scans, at, logs) catch e { fail explain(e, scan, batch, places) }
+    if scan.action is :dispense(place) and history.needs_review(stock.limits) {
+      finding = Finding { batch, place, packs: scan.packs, history }
+      over_limit.push(Dispensing { finding, scan })
+    }
+  }
+
+  (stock, over_limit)
 }
 
 // Sorts a batch's portions into those to hold and those within their limits.
@@ -70,7 +147,7 @@ fn assess(batch: Batch, stock: Stock, logs: Logs, time: Moment) -> (List<Finding
   // A finding has the count and the exposure of the portion that's in its place at that time.
   claim every finding in result.0 + result.1 {
     finding.packs == stock.packs_in(finding.place) and every kind: Kind {
-      finding.history.total(kind) == stock.history_in(finding.place, time, logs).total(kind)
+      finding.history.total(kind) == stock.exposure(finding.place, kind, time, logs)
     }
   }
 

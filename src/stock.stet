@@ -1,10 +1,13 @@
 // Follows one batch through its scans, splitting and mixing its portions.
+part proofs/stock
+
 import ./history { History }
+import ./ledger
 import ./limits { Kind, Limits }
 import ./places { Place }
 import ./portion { Portion }
-import ./scans { Packs, Scan }
-import ./temperatures { Logs }
+import ./scans { Packs, Scan, in_order }
+import ./temperatures { Logs, cut_changes_nothing }
 
 pub type Count = Int where it >= 0
 
@@ -35,13 +38,7 @@ pub fn Stock.history_in(self, place: Place, now: Moment, logs: Logs) -> History 
   claim every kind: Kind { result.total(kind) >= @counted(place, kind) }
   claim every kind: Kind { @portions.has(place) or result.total(kind) == 0s }
 
-  // The packs are charged for their own place's exposure, since they were last counted.
-  claim if @portions.get(place) is some(here) {
-    every kind: Kind {
-      result.total(kind)
-        == here.history.total(kind) + logs.of(place).exposure(kind, @limits, here.counted_to, now)
-    }
-  }
+  claim every kind: Kind { result.total(kind) == @exposure(place, kind, now, logs) }
 
   portion = @portions.get(place) else return History.new()
   portion.history_at(now, place, logs.of(place), @limits)
@@ -50,6 +47,64 @@ pub fn Stock.history_in(self, place: Place, now: Moment, logs: Logs) -> History 
 // The exposure that has been counted so far for the packs in a place.
 spec fn Stock.counted(self, place: Place, kind: Kind) -> Duration {
   if @portions.get(place) is some(portion) { portion.history.total(kind) } else { 0s }
+}
+
+// The packs are charged for their own place's exposure, since they were last counted.
+pub spec fn Stock.exposure(self, place: Place, kind: Kind, now: Moment, logs: Logs) -> Duration {
+  here = @portions.get(place) else return 0s
+  here.history.total(kind) + logs.of(place).exposure(kind, @limits, here.counted_to, now)
+}
+
+// This stock has the counts and the exposure that the ledger gives for these scans.
+pub spec fn Stock.follows(self, scans: [Scan], logs: Logs) -> Bool {
+  @received == ledger.received(scans)
+    and @dispensed == ledger.dispensed(scans)
+    and @discarded == ledger.discarded(scans)
+    and (every place: Place { @packs_in(place) == ledger.packs_in(scans, place) })
+    and if scans.last() is some(last) {
+      (every _, portion in @portions { portion.counted_to <= last.time })
+        and every place: Place, kind: Kind {
+          @exposure(place, kind, last.time, logs)
+            == ledger.exposure(scans, logs, @limits, place, kind, last.time)
+        }
+    }
+}
+
+// Applies the scan at `at`, to a stock that has had all those before it.
+pub fn Stock.advance(edit self, scans: [Scan], at: Size, logs: Logs) -> History {
+  proved require at < scans.size and in_order(scans) and @follows(scans[..at], logs)
+
+  claim succeeds == ledger.can_follow(scans[..at], scans[at])
+  claim @limits == old @limits
+  claim if succeeds { @follows(scans[..at + 1], logs) }
+  claim if succeeds and scans[at].action is :dispense(from) {
+    every kind: Kind {
+      result.total(kind) == ledger.exposure(scans[..at], logs, @limits, from, kind, scans[at].time)
+    }
+  }
+
+  scan = scans[at]
+  prove every place: Place, kind: Kind {
+    @exposure(place, kind, scan.time, logs)
+      == ledger.exposure(scans[..at], logs, @limits, place, kind, scan.time)
+  } by {
+    agrees_later(self, scans[..at], logs, place, kind, scan.time)
+  }
+
+  history = @apply(scan, logs)
+  prove scans[..at + 1] == scans[..at] + [scan]
+  prove every place: Place { @packs_in(place) == ledger.packs_in(scans[..at + 1], place) }
+  prove every _, portion in @portions { portion.counted_to <= scan.time }
+  prove every place: Place, kind: Kind {
+    @exposure(place, kind, scan.time, logs)
+      == ledger.exposure(scans[..at + 1], logs, @limits, place, kind, scan.time)
+  } by {
+    prove @packs_in(place) == ledger.packs_in(scans[..at + 1], place)
+    prove logs.of(place).exposure(kind, @limits, scan.time, scan.time) == 0s
+    cases scan.action
+  }
+
+  history
 }
 
 // Applies a scan, and returns the history that the scanned packs had when they were picked up.
@@ -87,7 +142,7 @@ pub fn Stock.apply(edit self, scan: Scan, logs: Logs) -> History {
   // Both parts of a split have all the exposure up to the time of the scan.
   claim if succeeds and source is some(from) {
     every kind: Kind {
-      result.total(kind) == (old self).history_in(from, scan.time, logs).total(kind)
+      result.total(kind) == (old self).exposure(from, kind, scan.time, logs)
         and (@packs_in(from) == 0 or @counted(from, kind) == result.total(kind))
     }
   }
@@ -99,8 +154,7 @@ pub fn Stock.apply(edit self, scan: Scan, logs: Logs) -> History {
   // Where they arrive, all the packs have the worse of the two histories, for each kind.
   claim if succeeds and destination is some(to) {
     every kind: Kind {
-      @counted(to, kind)
-        == max(result.total(kind), (old self).history_in(to, scan.time, logs).total(kind))
+      @counted(to, kind) == max(result.total(kind), (old self).exposure(to, kind, scan.time, logs))
     }
   }
 

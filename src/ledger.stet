@@ -1,0 +1,70 @@
+// What the records say about a batch, worked out afresh from its scans and the logs. It's only for
+// claims, and knows nothing of portions, histories or spells. Each function takes the scans so far.
+import ./limits { Kind, Limits }
+import ./places { Place }
+import ./scans { Scan }
+import ./temperatures { Logs }
+
+pub spec fn received(scans: [Scan]) -> Int {
+  scans.sum(scan => if scan.action is :receive(_) { scan.packs } else { 0 })
+}
+
+pub spec fn dispensed(scans: [Scan]) -> Int {
+  scans.sum(scan => if scan.action is :dispense(_) { scan.packs } else { 0 })
+}
+
+pub spec fn discarded(scans: [Scan]) -> Int {
+  scans.sum(scan => if scan.action is :discard(_) { scan.packs } else { 0 })
+}
+
+pub spec fn packs_in(scans: [Scan], place: Place) -> Int {
+  scans.sum(scan => match scan.action {
+    :receive(to) | :move(_, to) if to == place => scan.packs
+    :move(from, _) | :dispense(from) | :discard(from) if from == place => -scan.packs
+    else => 0
+  })
+}
+
+// A scan can't take packs that aren't there, or bring in more than an Int can count.
+pub spec fn can_follow(scans: [Scan], next: Scan) -> Bool {
+  match next.action {
+    :receive(_) => received(scans) + next.packs <= Int.max_value()
+    :move(from, _) | :dispense(from) | :discard(from) => next.packs <= packs_in(scans, from)
+  }
+}
+
+pub spec fn are_possible(scans: [Scan]) -> Bool {
+  every at, scan in scans { can_follow(scans[..at], scan) }
+}
+
+// The total that the packs in a place have at `now`, which is no earlier than the last scan. It's
+// the worst that any of them had at that scan, plus the place's exposure since.
+pub spec fn exposure(
+  scans: [Scan],
+  logs: Logs,
+  limits: Limits,
+  place: Place,
+  kind: Kind,
+  now: Moment,
+) -> Duration {
+  claim result >= 0s
+
+  last = scans.last() else return 0s
+  if packs_in(scans, place) == 0 { return 0s }
+
+  earlier = scans[..scans.size - 1]
+  stayed = exposure(earlier, logs, limits, place, kind, last.time)
+  arrived = match last.action {
+    :move(from, to) if to == place => exposure(earlier, logs, limits, from, kind, last.time)
+    else => 0s
+  }
+
+  max(stayed, arrived) + logs.of(place).exposure(kind, limits, last.time, now)
+}
+
+pub spec fn is_over(scans: [Scan], logs: Logs, limits: Limits, place: Place, now: Moment) -> Bool {
+  exposure(scans, logs, limits, place, :warm, now) > limits.max_warm
+    or exposure(scans, logs, limits, place, :hot, now) > 0s
+    or exposure(scans, logs, limits, place, :frozen, now) > limits.max_frozen
+    or exposure(scans, logs, limits, place, :unmonitored, now) > limits.max_unmonitored
+}
