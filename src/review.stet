@@ -1,4 +1,6 @@
 // Replays every batch, and decides which packs a pharmacist has to look at.
+part review_terms
+
 import ./batches { Batch }
 import ./history { History }
 import ./ledger
@@ -6,7 +8,7 @@ import ./limits { Kind }
 import ./places { Place, Places }
 import ./scans { Packs, Scan }
 import ./sheet { BadLine }
-import ./stock { Refusal, Stock }
+import ./stock { Refusal, Stock, agrees_later }
 import ./temperatures { Logs }
 
 // Some packs of a batch, where they are or were dispensed from, and what they've been through.
@@ -32,9 +34,21 @@ pub fn Review.is_all_clear(self) -> Bool { @held.is_empty() and @dispensed_over_
 pub fn review(batches: [Batch], logs: Logs, places: Places, time: Moment) -> Review {
   from batches
 
+  // It's refused if a scan up to that time is impossible, and only then.
+  claim succeeds == every batch in batches { ledger.are_possible(batch.scans_by(time)) }
+
+  claim if succeeds { result.time == time and result.adds_up(batches) }
+  claim if succeeds { result.misses_nothing(batches, logs) }
+  claim if succeeds { result.invents_nothing(batches, logs) }
+
   without_readings = places.all().filter(place => not logs.by_place.has(place))
   var found = Review { time, without_readings }
-  for batch in batches {
+  for at, batch in batches {
+    invariant every done in batches[..at] { ledger.are_possible(done.scans_by(time)) }
+    invariant found.time == time and found.adds_up(batches[..at])
+    invariant found.misses_nothing(batches[..at], logs)
+    invariant found.invents_nothing(batches[..at], logs)
+
     (stock, dispensed_over_limit) = replay(batch, logs, places, time)
     found.dispensed_over_limit.append(dispensed_over_limit)
     (held, cleared) = assess(batch, stock, logs, time)
@@ -46,28 +60,6 @@ pub fn review(batches: [Batch], logs: Logs, places: Places, time: Moment) -> Rev
   }
 
   found
-}
-
-// The scan at `at` dispensed packs that were over a limit.
-spec fn is_over_when_dispensed(batch: Batch, at: Int, logs: Logs) -> Bool {
-  batch.scans.get(at) is some(scan)
-    and scan.action is :dispense(place)
-    and ledger.is_over(batch.scans[..at], logs, batch.product.limits, place, scan.time)
-}
-
-// This has the totals that the ledger gives for its place, after these scans.
-spec fn Finding.has_totals(self, scans: [Scan], logs: Logs, time: Moment) -> Bool {
-  every kind: Kind {
-    @history.total(kind) == ledger.exposure(scans, logs, @batch.product.limits, @place, kind, time)
-  }
-}
-
-// This tells truly of the scan at `at` in its batch.
-spec fn Dispensing.tells_of(self, at: Int, logs: Logs) -> Bool {
-  @finding.batch.scans.get(at) == @scan
-    and @scan.action == :dispense(@finding.place)
-    and @finding.packs == @scan.packs
-    and @finding.has_totals(@finding.batch.scans[..at], logs, @scan.time)
 }
 
 // Applies a batch's scans up to `time`. Returns its stock, and the packs that were over a limit
@@ -98,7 +90,7 @@ fn replay(batch: Batch, logs: Logs, places: Places, time: Moment) -> (Stock, Lis
   }
 
   claim if succeeds {
-    result.1.size == range_list(0, scans.size).count(at => is_over_when_dispensed(batch, at, logs))
+    result.1.size == count_over_when_dispensed(batch, scans.size, logs)
   }
 
   var stock = Stock.new(batch.product.limits), over_limit = List<Dispensing>()
@@ -117,8 +109,7 @@ fn replay(batch: Batch, logs: Logs, places: Places, time: Moment) -> (Stock, Lis
       }
     }
 
-    invariant over_limit.size
-      == range_list(0, at).count(i => is_over_when_dispensed(batch, i, logs))
+    invariant over_limit.size == count_over_when_dispensed(batch, at, logs)
 
     if scan.time > time { break }
     prove scans[..at] == batch.scans[..at] and scans[at] == scan
@@ -135,26 +126,45 @@ fn replay(batch: Batch, logs: Logs, places: Places, time: Moment) -> (Stock, Lis
 // Sorts a batch's portions into those to hold and those within their limits.
 fn assess(batch: Batch, stock: Stock, logs: Logs, time: Moment) -> (List<Finding>, List<Finding>) {
   from batch
+  proved require stock.follows(batch.scans_by(time), logs) and stock.limits == batch.product.limits
 
   // Every pack in stock is in one list or the other.
   claim packs_in(result.0) + packs_in(result.1) + stock.dispensed + stock.discarded
     == stock.received
 
   // A portion is held if it's over a limit, and only then.
-  claim every finding in result.0 { finding.history.needs_review(stock.limits) }
-  claim every finding in result.1 { not finding.history.needs_review(stock.limits) }
-
-  // A finding has the count and the exposure of the portion that's in its place at that time.
-  claim every finding in result.0 + result.1 {
-    finding.packs == stock.packs_in(finding.place) and every kind: Kind {
-      finding.history.total(kind) == stock.exposure(finding.place, kind, time, logs)
+  claim every place: Place {
+    if is_over(batch, place, logs, time) {
+      any finding in result.0 { finding.place == place }
     }
+  }
+
+  claim every finding in result.0 { is_over(batch, finding.place, logs, time) }
+  claim every finding in result.1 { not is_over(batch, finding.place, logs, time) }
+  claim every finding in result.0 + result.1 {
+    identical(finding.batch, batch) and finding.is_true(logs, time)
+  }
+
+  prove every place: Place, kind: Kind {
+    stock.exposure(place, kind, time, logs)
+      == ledger.exposure(batch.scans_by(time), logs, stock.limits, place, kind, time)
+  } by {
+    agrees_later(stock, batch.scans_by(time), logs, place, kind, time)
+  }
+
+  prove every place: Place {
+    if is_over(batch, place, logs, time) { stock.portions.has(place) }
   }
 
   var held = List<Finding>(), cleared = List<Finding>()
   portions = stock.portions.entry_list()
   for at, MapEntry { key: place, value: portion } in portions {
     invariant packs_in(held) + packs_in(cleared) == portions[..at].sum(entry => entry.value.packs)
+    invariant every entry in portions[..at] {
+      if is_over(batch, entry.key, logs, time) {
+        any finding in held { finding.place == entry.key }
+      }
+    }
 
     history = stock.history_in(place, time, logs)
     finding = Finding { batch, place, packs: portion.packs, history }
@@ -163,8 +173,6 @@ fn assess(batch: Batch, stock: Stock, logs: Logs, time: Moment) -> (List<Finding
 
   (held, cleared)
 }
-
-spec fn packs_in(findings: [Finding]) -> Int { findings.sum(finding => finding.packs) }
 
 fn explain(refusal: Refusal, scan: Scan, batch: Batch, places: Places) -> BadLine {
   stock = "{batch.product.name}, batch {batch.code}"
