@@ -46,6 +46,21 @@ fn load<T: Owned>(file: cli.File, parse: fn(Str) -> T fails BadLine) -> T {
 }
 
 fn run(options: Options) -> Outcome {
+  // It's all clear exactly when the records that were reviewed have no packs over a limit.
+  claim if succeeds {
+    any review.review(scanned, logs, _, now) returned _ {
+      result
+        == if review.nothing_is_over(scanned, logs, now) { Outcome.all_clear } else { :over_limit }
+    }
+  }
+
+  // Nothing is reported unless every file was read and accepted.
+  claim before review.review(_, _, _, _) {
+    load never failed and Readings.add_file.calls.size == options.logs.size
+  }
+
+  claim if fails Failure(failure) { failure.outcome is :bad_input | :output_lost }
+
   var places = Places.new(), readings = Readings.new()
   known = load(options.limits, text => products.parse(text))
   scanned = load(options.scans, text => batches.parse(text, known, edit places))
@@ -66,6 +81,11 @@ fn run(options: Options) -> Outcome {
 }
 
 fn main() -> u8 {
+  // Once it has read its command line, it exits with 0 only for an all-clear.
+  claim if run called {
+    (result == 0) == (run returned :all_clear) and (result == 1) == (run returned :over_limit)
+  }
+
   options = cli.read<Options>("fridgetime", reject_repeats: true) catch e { return cli.report(e) }
   outcome = run(options) catch e {
     return io.report(e.outcome.exit_code, "fridgetime: {system.unquoted_line(e.message)}")

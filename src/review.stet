@@ -40,6 +40,9 @@ pub fn review(batches: [Batch], logs: Logs, places: Places, time: Moment) -> Rev
   claim if succeeds { result.time == time and result.adds_up(batches) }
   claim if succeeds { result.misses_nothing(batches, logs) }
   claim if succeeds { result.invents_nothing(batches, logs) }
+  claim if succeeds {
+    result.is_all_clear() == nothing_is_over(batches, logs, time)
+  }
 
   without_readings = places.all().filter(place => not logs.by_place.has(place))
   var found = Review { time, without_readings }
@@ -59,6 +62,8 @@ pub fn review(batches: [Batch], logs: Logs, places: Places, time: Moment) -> Rev
     found.totals.discarded += stock.discarded
   }
 
+  prove if found.held.first() is some(finding) { is_over(finding.batch, finding.place, logs, time) }
+  prove if found.dispensed_over_limit.first() is some(listed) { listed.is_true(logs, time) }
   found
 }
 

@@ -86,3 +86,11 @@ spec fn Review.invents_nothing(self, batches: [Batch], logs: Logs) -> Bool {
     and @dispensed_over_limit.size
       == batches.sum(batch => count_over_when_dispensed(batch, batch.scans_by(@time).size, logs))
 }
+
+// No packs are over a limit at `time`, and none were when they were dispensed.
+pub spec fn nothing_is_over(batches: [Batch], logs: Logs, time: Moment) -> Bool {
+  every batch in batches {
+    (every place: Place { not is_over(batch, place, logs, time) })
+      and every at in 0..batch.scans_by(time).size { not is_over_when_dispensed(batch, at, logs) }
+  }
+}
