@@ -77,6 +77,37 @@ test "--at looks back, and --all shows what isn't held" with scenarios {
   })
 }
 
+test "an account shows how cold a frozen spell got, and what the other packs in a mix had"
+    with scenarios {
+  with_example(() => {
+    write_file(
+      "ice.csv",
+      """
+        time,place,celsius
+        2027-01-04T08:00:00Z,Ice,-1
+        2027-01-04T08:10:00Z,Ice,-2.5
+        2027-01-04T08:20:00Z,Ice,-1
+        """,
+    )
+    write_file(
+      "scans.csv",
+      scans_header + """
+        2027-01-04T08:00:00Z,receive,Insulin,N41,2,,Ice
+        2027-01-04T08:05:00Z,move,Insulin,N41,1,Ice,Depot
+        2027-01-04T08:20:00Z,move,Insulin,N41,1,Ice,Depot
+        """,
+    )
+
+    expect run_command("{example} ice.csv").stdout.cut_text("BUILT UP\n\n").1 == """
+      2 packs of Insulin, batch N41, in Depot
+        frozen for 20m, OVER the limit of 0m
+          2027-01-04 08:00 to 2027-01-04 08:20  Ice    20m, down to -2.5 °C          total 20m
+          2027-01-04 08:20                      Depot  mixed with packs that had 5m  total 20m
+
+      """
+  })
+}
+
 test "time after the logs end is unmonitored, however far ahead" with scenarios {
   with_example(() => {
     result = run_command("{example} --at {each("2027-01-04T14:31:00Z", "9999-12-31T23:59:59Z")}")
