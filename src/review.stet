@@ -101,12 +101,9 @@ fn replay(batch: Batch, logs: Logs, places: Places, time: Moment) -> (Stock, Lis
   var stock = Stock.new(batch.product.limits), over_limit = List<Dispensing>()
   for at, scan in batch.scans {
     invariant at <= scans.size and ledger.are_possible(batch.scans[..at])
+
+    // The stock is as the ledger has it, after the scans so far.
     invariant stock.follows(batch.scans[..at], logs) and stock.limits == batch.product.limits
-    invariant every i in 0..at {
-      if is_over_when_dispensed(batch, i, logs) {
-        any listed in over_limit { listed.scan == batch.scans[i] }
-      }
-    }
 
     invariant every listed in over_limit {
       identical(listed.finding.batch, batch) and any i in 0..at {

@@ -98,10 +98,6 @@ pub fn Stock.advance(edit self, scans: [Scan], at: Size, logs: Logs) -> History 
   prove every place: Place, kind: Kind {
     @exposure(place, kind, scan.time, logs)
       == ledger.exposure(scans[..at + 1], logs, @limits, place, kind, scan.time)
-  } by {
-    prove @packs_in(place) == ledger.packs_in(scans[..at + 1], place)
-    prove logs.of(place).exposure(kind, @limits, scan.time, scan.time) == 0s
-    cases scan.action
   }
 
   history

@@ -69,16 +69,7 @@ pub fn Log.new(take readings: List<Reading>) -> Log {
   readings.sort_by(reading => reading.time)
   var samples = List<Sample>()
   for at, Reading { time, celsius } in readings {
-    invariant in_order(samples)
     invariant if samples.last() is some(last) { at > 0 and last.time == readings[at - 1].time }
-    invariant every reading in readings[..at] {
-      any sample in samples { sample.includes(reading) }
-    }
-
-    invariant every sample in samples {
-      was_read(readings, sample.time, sample.lowest)
-        and was_read(readings, sample.time, sample.highest)
-    }
 
     if edit samples.last() is some(last) and last.time == time {
       last.lowest = min(last.lowest, celsius)
@@ -113,8 +104,6 @@ pub proof fn missing_log_is_unmonitored(
   require not logs.by_place.has(place), start <= end
 
   claim logs.of(place).exposure(:unmonitored, limits, start, end) == end - start
-
-  steady(logs.of(place), :unmonitored, limits, start, end, true)
 }
 
 // Whether the place is warm, hot, frozen or unmonitored at one instant. This is the rule that
@@ -224,12 +213,6 @@ pub fn Log.spells(self, kind: Kind, limits: Limits, start: Moment, end: Moment) 
 
   var stay = Stay { kind, start, end }
   samples = @samples_around(start, end)
-  prove every now: Moment {
-    if start <= now < end {
-      shows(samples, kind, limits, now) == @is_exposed(kind, limits, now)
-    }
-  }
-
   if kind is :unmonitored {
     stay.add_gaps(samples, limits.max_gap)
   } else {
@@ -307,7 +290,6 @@ fn Stay.add_gaps(edit self, samples: [Sample], max_gap: Gap) {
   var monitored_until = @start
   for at, sample in samples {
     invariant monitored_until == if at == 0 { @start } else { samples[at - 1].time + max_gap }
-    invariant @is_ready_for(monitored_until)
     invariant every now: Moment {
       covers(@spells, now)
         == (@start <= now < @end

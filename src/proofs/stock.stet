@@ -16,11 +16,7 @@ pub proof fn agrees_later(
   claim stock.exposure(place, kind, now, logs)
     == ledger.exposure(scans, logs, stock.limits, place, kind, now)
 
-  prove stock.packs_in(place) == ledger.packs_in(scans, place)
-
   if scans.last() is some(last) and stock.portions.get(place) is some(here) {
     cut_changes_nothing(logs.of(place), kind, stock.limits, here.counted_to, last.time, now)
-    prove stock.exposure(place, kind, last.time, logs)
-      == ledger.exposure(scans, logs, stock.limits, place, kind, last.time)
   }
 }

@@ -15,17 +15,6 @@ proof fn only_neighbors_matter(
   require to == samples.size or (from < to and now < samples[to - 1].time)
 
   claim shows(samples[from..to], kind, limits, now) == shows(samples, kind, limits, now)
-
-  part = samples[from..to]
-  prove every at in 0..samples.size {
-    speaks_for(samples, at, limits.max_gap, now) == speaks_for(part, at - from, limits.max_gap, now)
-  }
-
-  prove every at in 0..part.size {
-    speaks_for(samples, at + from, limits.max_gap, now) == speaks_for(part, at, limits.max_gap, now)
-  }
-
-  prove is_monitored(part, limits.max_gap, now) == is_monitored(samples, limits.max_gap, now)
 }
 
 // A stretch that's exposed throughout counts in full, and one that never is counts for nothing.
@@ -66,10 +55,6 @@ proof fn lengths_add_up(
 
   if spells.last() is some(last) {
     earlier = spells[..spells.size - 1]
-    prove every now: Moment {
-      if now < last.start { covers(earlier, now) == covers(spells, now) }
-    }
-
     lengths_add_up(log, kind, limits, earlier, start, last.start)
     steady(log, kind, limits, last.start, last.end, true)
     steady(log, kind, limits, last.end, end, false)
