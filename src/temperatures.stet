@@ -27,14 +27,12 @@ pub fn Spell.joined(self, next: Spell, kind: Kind) -> Spell? {
 // that overlap, and neither the warmest nor the coldest may be lost.
 data Sample { time: Moment, lowest: Celsius, highest: Celsius }
 
-// Returns the reading that makes this sample warm, hot or frozen, if it is.
-fn Sample.extreme(self, kind: Kind, limits: Limits) -> Celsius? {
-  match kind {
-    :warm if @highest > limits.warm_above => @highest
-    :hot if limits.never_above is some(ceiling) and @highest > ceiling => @highest
-    :frozen if @lowest <= limits.frozen_at => @lowest
-    else => none
-  }
+fn Sample.above(self, line: Celsius) -> Celsius? {
+  if @highest > line { @highest } else { none }
+}
+
+fn Sample.down_to(self, line: Celsius) -> Celsius? {
+  if @lowest <= line { @lowest } else { none }
 }
 
 pub type Log { samples: List<Sample> = [] }
@@ -213,10 +211,13 @@ pub fn Log.spells(self, kind: Kind, limits: Limits, start: Moment, end: Moment) 
 
   var stay = Stay { kind, start, end }
   samples = @samples_around(start, end)
-  if kind is :unmonitored {
-    stay.add_gaps(samples, limits.max_gap)
-  } else {
-    stay.add_excursions(samples, limits)
+  match kind {
+    :warm => stay.add_excursions(samples, limits, sample => sample.above(limits.warm_above))
+    :hot => if limits.never_above is some(ceiling) {
+      stay.add_excursions(samples, limits, sample => sample.above(ceiling))
+    }
+    :frozen => stay.add_excursions(samples, limits, sample => sample.down_to(limits.frozen_at))
+    :unmonitored => stay.add_gaps(samples, limits.max_gap)
   }
 
   stay.spells
@@ -257,8 +258,17 @@ spec fn Stay.is_ready_for(self, from: Moment) -> Bool {
 
 // Nobody knows when the temperature crossed the line, so a reading that's out of range counts from
 // the one before it to the one after it, but for no more than `max_gap` each way.
-fn Stay.add_excursions(edit self, samples: [Sample], limits: Limits) {
+fn Stay.add_excursions(
+  edit self,
+  samples: [Sample],
+  limits: Limits,
+  out_of_range: fn(Sample) -> Celsius?,
+) {
   proved require @spells.is_empty() and in_order(samples) and @kind is not :unmonitored
+  proved require every sample in samples {
+    (out_of_range(sample) is not none) == sample.is_out_of_range(@kind, limits)
+  }
+
   claim every now: Moment {
     covers(@spells, now) == (@start <= now < @end and shows(samples, @kind, limits, now))
   }
@@ -272,7 +282,7 @@ fn Stay.add_excursions(edit self, samples: [Sample], limits: Limits) {
         })
     }
 
-    celsius = sample.extreme(@kind, limits) else continue
+    celsius = out_of_range(sample) else continue
     var start = sample.time - limits.max_gap, end = sample.time + limits.max_gap
     if samples.get(at - 1) is some(previous) { start = max(start, previous.time) }
     if samples.get(at + 1) is some(next) { end = min(end, next.time) }
