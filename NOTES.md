@@ -6,6 +6,7 @@
 3. **What happened between two readings?** Here a reading that's out of range counts from the reading before it to the one after it, since the temperature may have crossed the line at any time in between. That errs toward holding stock.
 4. **Do packs arrive from the supplier with no exposure?** Here they do. So packs that may come back have to be moved to a named place, and not dispensed and then received again.
 5. **Is a short spell at 50 °C as harmless as one at 9 °C?** The spec only adds up time. Here the pharmacist may also give a ceiling, and any time above it holds the packs.
+6. **Should an impossible scan after the `--at` time stop the run?** Here it doesn't, since later scans aren't applied. But it may point to an earlier move that nobody scanned, so a report that looks back can give an all-clear on records that a full run refuses.
 
 ## Rules that must always hold
 1. No pack is lost or invented. Every pack received is in exactly one place, or was dispensed or discarded.

@@ -43,13 +43,32 @@ All are UTF-8 CSV with a header. Rows and columns may be in any order, and other
 **Logs,** as many files as you like, have the columns `time`, `place` and `celsius`. A reading that's out of range counts from the reading before it to the one after it, up to `max_gap` each way.
 
 ## What's proved, and what's tested
-Proved, for every scan that's applied to a batch:
-- The packs received equal those in stock, plus those dispensed and discarded. A scan moves exactly its own packs, and is refused only if they aren't there or are too many to count.
+The proofs start from the limits, the batches' scans and the places' readings, once those have been read. They end at the lists and counts that the report is printed from, and at the exit code. They're about runs that finish, and don't rule out a crash.
+
+**Proved of a place's log:**
+- Putting its readings in order loses none and invents none.
+- The spells of a stay cover exactly the time in it that was warm, hot, frozen or unmonitored. They're in order, don't overlap, and lie within the stay.
+- A place with no log is unmonitored throughout.
+- Cutting a stay in two, as a scan does, leaves its totals the same.
+
+**Proved of each scan:**
+- It moves exactly its own packs, so the packs received equal those in stock, dispensed and discarded.
 - No scan and no wait lowers any portion's exposure, and both parts of a split keep all of it.
 - When packs are mixed, all of them get the larger total of each kind.
-- Each spell that's found in a stay is added once.
-- A batch's packs in stock are each either held or cleared, and are held exactly when a total is over its limit.
 
-Only tested: reading the files, finding the spells in a log, applying the scans in order, picking out the dispensed packs, and gathering the batches into the printed report. One test compares the report, on generated records, with a separate model that follows every pack for every minute.
+**Proved of the whole review,** against src/ledger.stet, which defines each place's count and exposure straight from the scans and the logs:
+- Every scan up to the report's time is applied, in order of time, and those with the same time keep their order. The review is refused exactly when one of them takes packs that aren't there, or brings in too many to count.
+- Every portion that's over a limit is held, and no other is. Each one that's listed has the right count and totals.
+- Every scan that dispensed packs over a limit is listed, and no other is.
+- The packs received, dispensed and discarded are those of the scans, and add up with those held and within limits.
+- A run that reports exits with 0 exactly when no packs are over a limit and none were dispensed over one, and otherwise with 1. A file that can't be read, or is refused, never leads to 0 or 1.
+
+**Only tested:**
+- Reading the files: parsing and refusing rows, matching names, and giving each row to its batch or place.
+- Choosing the report's time.
+- Printing the report. That includes its tables, the places that have no readings, and the spells, temperatures and mixes that are shown under each total.
+- That damaged input causes no crash.
+
+src/model.tests runs the command on generated records, and compares its summary, tables, totals, refusals and exit code with a separate model that follows every pack for every minute. The records have several batches, two logs, scans out of order and impossible scans.
 
 A year of records for 200 branches, with 10 million readings and 2 million scans, takes about 20 seconds and 500 MB. test/year.py makes those records.
