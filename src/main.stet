@@ -82,6 +82,7 @@ fn run(options: Options) -> Outcome {
 
 fn main() -> u8 {
   // Once it has read its command line, it exits with 0 only for an all-clear.
+  claim cli.read failed _ or run called
   claim if run called {
     (result == 0) == (run returned :all_clear) and (result == 1) == (run returned :over_limit)
   }
