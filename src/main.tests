@@ -131,6 +131,23 @@ test "bad input names its file and line, and gives no report" with scenarios {
   })
 }
 
+test "a look back is refused if a later scan shows that a move was never scanned" with scenarios {
+  with_example(() => {
+    // The packs must have been in the warm tote at some time before they were taken out of it.
+    write_file(
+      "scans.csv",
+      scans_header + """
+        2027-01-04T08:00:00Z,receive,Vaccine,V7,10,,Depot
+        2027-01-04T10:30:00Z,move,Vaccine,V7,10,Tote 1,Mill Road
+        """,
+    )
+
+    expect run_command("{example} --at 2027-01-04T10:15:00Z") == refusal(
+      "scans.csv:3: this takes 10 packs of Vaccine, batch V7, from Tote 1, which has 0 at that time"
+    )
+  })
+}
+
 type Input = limits | scans | fridges | totes
 
 // Changes one byte of a file, or cuts the file off there.
