@@ -365,6 +365,13 @@ fn Records.mention(edit self, minute: Int, shelf: Shelf) {
   @latest = max(@latest, minute)
 }
 
+// Whether scans are possible depends on neither the logs nor the report's time.
+fn refusal_of(rows: [Row], until: Int) -> Text? {
+  var world = World { probes: [], named: [] }
+  world.run(rows, until) catch e { return e.message }
+  none
+}
+
 // Without `at`, the report is as of the latest time in the files.
 fn check_against_model(rows: [Row], logged: [Logged], at: Int?, shows_all: Bool) {
   records = Records.new(rows, logged)
@@ -381,11 +388,12 @@ fn check_against_model(rows: [Row], logged: [Logged], at: Int?, shows_all: Bool)
   scenarios.run(main.main, autostart: false, files: files, () => {
     result = run_command(command)
     var world = World { probes: records.probes, named: records.named }
-    world.run(rows, at else records.latest) catch e {
-      expect result == CommandResult { exit_code: 2, stderr: "fridgetime: {e.message}\n" }
+    if refusal_of(rows, records.latest) is some(message) {
+      expect result == CommandResult { exit_code: 2, stderr: "fridgetime: {message}\n" }
       return
     }
 
+    world.run(rows, at else records.latest)
     is_all_clear = world.alerts.is_empty() and not world.packs.any(pack => is_over(pack))
     expect outline(result.stdout) == world.report(shows_all)
     expect result.exit_code == (if is_all_clear { 0 } else { 1 }) and result.stderr.is_empty()
@@ -408,12 +416,13 @@ test "the report matches a model of every pack and minute" (
   check_against_model(shuffled(rows, seed), logged, at, shows_all)
 }
 
-test "a scan of one pack too many stops the run, wherever it comes" (
+test "a scan of one pack too many stops the run, wherever it comes and whatever the report's time" (
   before: List<Step>,
   slip: Step,
   after: List<Step>,
   seed: u64,
+  at: Minute?,
 ) with scenarios {
   rows = rows_for(before + [slip] + after, before.size)
-  check_against_model(shuffled(rows, seed), [], none, false)
+  check_against_model(shuffled(rows, seed), [], at, false)
 }

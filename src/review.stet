@@ -34,8 +34,8 @@ pub fn Review.is_all_clear(self) -> Bool { @held.is_empty() and @dispensed_over_
 pub fn review(batches: [Batch], logs: Logs, places: Places, time: Moment) -> Review {
   from batches
 
-  // It's refused if a scan up to that time is impossible, and only then.
-  claim succeeds == every batch in batches { ledger.are_possible(batch.scans_by(time)) }
+  // It's refused if any scan is impossible, even one after that time, and only then.
+  claim succeeds == every batch in batches { ledger.are_possible(batch.scans) }
 
   claim if succeeds { result.time == time and result.adds_up(batches) }
   claim if succeeds { result.misses_nothing(batches, logs) }
