@@ -6,7 +6,7 @@
 3. **What happened between two readings?** Here a reading that's out of range counts from the reading before it to the one after it, since the temperature may have crossed the line at any time in between. That errs toward holding stock.
 4. **Do packs arrive from the supplier with no exposure?** Here they do. So packs that may come back have to be moved to a named place, and not dispensed and then received again.
 5. **Is a short spell at 50 °C as harmless as one at 9 °C?** The spec only adds up time. Here the pharmacist may also give a ceiling, and any time above it holds the packs.
-6. **Should an impossible scan after the `--at` time stop the run?** Here it doesn't, since later scans aren't applied. But it may point to an earlier move that nobody scanned, so a report that looks back can give an all-clear on records that a full run refuses.
+6. **Should an impossible scan after the `--at` time stop the run?** Here it does, since it may point to an earlier move that nobody scanned. So a wrong scan has to be corrected before anyone can look back to a time before it.
 
 ## Rules that must always hold
 1. No pack is lost or invented. Every pack received is in exactly one place, or was dispensed or discarded.
@@ -24,7 +24,7 @@
 - A blank temperature is a missed reading, and leaves a gap. One below absolute zero, such as a logger's -999, is refused.
 - The time just before a warm or frozen reading that ends a long gap counts as unmonitored too.
 - A temperature between `frozen_at` and `warm_above` is no exposure. To count chilling below 2 °C, raise `frozen_at`.
-- With `--at`, later scans aren't applied, but the first later reading still counts back if it's out of range.
+- With `--at`, later scans are checked but change nothing, and the first later reading still counts back if it's out of range.
 - Discarded packs aren't listed, whatever their exposure.
 - A scans file with no scans is refused, as is a scan of a product that has no limits.
 - The report names the places that have no readings at all.

@@ -57,7 +57,8 @@ The proofs start from the limits, the batches' scans and the places' readings, o
 - When packs are mixed, all of them get the larger total of each kind.
 
 **Proved of the whole review,** against src/ledger.stet, which defines each place's count and exposure straight from the scans and the logs:
-- Every scan up to the report's time is applied, in order of time, and those with the same time keep their order. The review is refused exactly when one of them takes packs that aren't there, or brings in too many to count.
+- Every scan up to the report's time is applied, in order of time, and those with the same time keep their order.
+- The review is refused exactly when a scan, even a later one, takes packs that aren't there or brings in too many to count.
 - Every portion that's over a limit is held, and no other is. Each one that's listed has the right count and totals.
 - Every scan that dispensed packs over a limit is listed, and no other is.
 - The packs received, dispensed and discarded are those of the scans, and add up with those held and within limits.

@@ -47,7 +47,7 @@ pub fn review(batches: [Batch], logs: Logs, places: Places, time: Moment) -> Rev
   without_readings = places.all().filter(place => not logs.by_place.has(place))
   var found = Review { time, without_readings }
   for at, batch in batches {
-    invariant every done in batches[..at] { ledger.are_possible(done.scans_by(time)) }
+    invariant every done in batches[..at] { ledger.are_possible(done.scans) }
     invariant found.time == time and found.adds_up(batches[..at])
     invariant found.misses_nothing(batches[..at], logs)
     invariant found.invents_nothing(batches[..at], logs)
@@ -73,7 +73,7 @@ fn replay(batch: Batch, logs: Logs, places: Places, time: Moment) -> (Stock, Lis
   from batch
   spec scans = batch.scans_by(time)
 
-  claim succeeds == ledger.are_possible(scans)
+  claim succeeds == ledger.are_possible(batch.scans)
   claim if succeeds {
     result.0.follows(scans, logs) and result.0.limits == batch.product.limits
   }
@@ -113,7 +113,11 @@ fn replay(batch: Batch, logs: Logs, places: Places, time: Moment) -> (Stock, Lis
 
     invariant over_limit.size == count_over_when_dispensed(batch, at, logs)
 
-    if scan.time > time { break }
+    if scan.time > time {
+      check_later_scans(stock, batch, at, logs, places)
+      break
+    }
+
     prove scans[..at] == batch.scans[..at] and scans[at] == scan
     history = stock.advance(batch.scans, at, logs) catch e { fail explain(e, scan, batch, places) }
     if scan.action is :dispense(place) and history.needs_review(stock.limits) {
@@ -123,6 +127,23 @@ fn replay(batch: Batch, logs: Logs, places: Places, time: Moment) -> (Stock, Lis
   }
 
   (stock, over_limit)
+}
+
+// Tries the scans from `first` on. An impossible one may mean that an earlier move was never
+// scanned, so a report that looks back can't be trusted either.
+fn check_later_scans(take stock: Stock, batch: Batch, first: Size, logs: Logs, places: Places) {
+  proved require first <= batch.scans.size and ledger.are_possible(batch.scans[..first])
+  proved require stock.follows(batch.scans[..first], logs)
+
+  claim succeeds == ledger.are_possible(batch.scans)
+
+  for at in first..batch.scans.size {
+    invariant ledger.are_possible(batch.scans[..at]) and stock.follows(batch.scans[..at], logs)
+
+    _ = stock.advance(batch.scans, at, logs) catch e {
+      fail explain(e, batch.scans[at], batch, places)
+    }
+  }
 }
 
 // Sorts a batch's portions into those to hold and those within their limits.

@@ -55,11 +55,15 @@ test "packs are reported if they were over a limit when dispensed, but not when 
   expect found.totals == Totals { received: 6, dispensed: 3, discarded: 3 }
 }
 
-test "a scan counts from its own time, and an impossible one stops the review" {
-  batches = [batch_with([(10, 2, :receive(fridge)), (20, 3, :move(fridge, bench))])]
+test "a scan counts from its own time" {
+  batches = [batch_with([(10, 2, :receive(fridge)), (20, 2, :move(fridge, bench))])]
   expect counts(review_at(batches, 9).cleared) == []
   expect counts(review_at(batches, 10).cleared) == [(fridge, 2)]
-  expect problem_in(() => _ = review_at(batches, 20))
+}
+
+test "an impossible scan stops the review, even one of an earlier time" {
+  batches = [batch_with([(10, 2, :receive(fridge)), (20, 3, :move(fridge, bench))])]
+  expect problem_in(() => _ = review_at(batches, each(9, 10, 20)))
     == "3: this takes 3 packs of Insulin, batch B1, from Fridge, which has 2 at that time"
 }
 
