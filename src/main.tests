@@ -108,6 +108,28 @@ test "an account shows how cold a frozen spell got, and what the other packs in 
   })
 }
 
+test "an account shows a mix of packs that were warm for equally long" with scenarios {
+  with_example(() => {
+    write_file(
+      "scans.csv",
+      scans_header + """
+        2027-01-04T09:30:00Z,receive,Vaccine,V7,1,,Tote 1
+        2027-01-04T10:00:00Z,move,Vaccine,V7,1,Tote 1,Depot
+        2027-01-04T12:00:00Z,receive,Vaccine,V7,1,,Tote 2
+        2027-01-04T12:30:00Z,move,Vaccine,V7,1,Tote 2,Depot
+        """,
+    )
+
+    expect run_command("{example} --all").stdout.cut_text("BUILT UP\n\n").1 == """
+      2 packs of Vaccine, batch V7, in Depot
+        warm for 30m, within the limit of 1h
+          2027-01-04 09:30 to 2027-01-04 10:00  Tote 1  30m, up to 14.5 °C             total 30m
+          2027-01-04 12:30                      Depot   mixed with packs that had 30m  total 30m
+
+      """
+  })
+}
+
 test "time after the logs end is unmonitored, however far ahead" with scenarios {
   with_example(() => {
     result = run_command("{example} --at {each("2027-01-04T14:31:00Z", "9999-12-31T23:59:59Z")}")
