@@ -54,9 +54,21 @@ pub fn History.add(edit self, kind: Kind, place: Place, spell: Spell) {
   @trails[Int(kind)].add(place, :spell(spell))
 }
 
+spec fn History.ends_with(self, kind: Kind, place: Place, event: Event) -> Bool {
+  @trails[Int(kind)].newest is some(link)
+    and link.entry.place == place
+    and link.entry.event == event
+}
+
 // Returns the history of packs that can no longer be told apart.
 pub fn History.mixed_with(self, other: History, place: Place, time: Moment) -> History {
   claim every kind: Kind { result.total(kind) == max(@total(kind), other.total(kind)) }
+
+  // Only one trail of each kind is kept, so it has to say that some packs came another way.
+  claim every kind: Kind {
+    result.total(kind) == 0s
+      or result.ends_with(kind, place, :mixed(time, min(@total(kind), other.total(kind))))
+  }
 
   var mixed = self
   for at, edit trail in mixed.trails {
