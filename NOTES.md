@@ -19,6 +19,7 @@
 ## Other rules that a user would notice
 - Scans with the same time are applied in the file's order. Two identical scans count twice.
 - Names of places, products and batches are compared without regard to case or to spaces at either end. The same batch code under two products is two batches.
+- After a mix, an account shows the spells of the packs that had the larger total. If the totals were equal, it shows those of the packs that were there first.
 - A place passes on no history once it's empty of that batch.
 - If a place has several readings at one time, both the warmest and the coldest count.
 - A blank temperature is a missed reading, and leaves a gap. One below absolute zero, such as a logger's -999, is refused.

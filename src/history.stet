@@ -73,7 +73,7 @@ pub fn History.mixed_with(self, other: History, place: Place, time: Moment) -> H
   var mixed = self
   for at, edit trail in mixed.trails {
     theirs = other.trails[at]
-    if theirs.total() == trail.total() { continue }
+    if theirs.total() == 0s and trail.total() == 0s { continue }
     lesser_total = min(trail.total(), theirs.total())
     if theirs.total() > trail.total() { trail = theirs }
     trail.add(place, :mixed(time, lesser_total))
