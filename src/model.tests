@@ -34,8 +34,11 @@ table Drug | warm_above: Int | frozen_at: Int | gap: Int | allowed: [Int; 4] {
   y        | 6               | 1              | 10       | [25, 0, 5, 50]
 }
 
-// `minutes` has a total for each of `kinds`.
-data Pack { lot: Lot, shelf: Shelf, minutes: [Int; 4] = [0; 4] }
+// One minute of one of `kinds`, which packs spent on a shelf.
+data Tick { kind: Int, shelf: Shelf, minute: Int }
+
+// `minutes` has a total for each of `kinds`, and `ticks` has the minutes that explain them.
+data Pack { lot: Lot, shelf: Shelf, minutes: [Int; 4] = [0; 4], ticks: List<Tick> = [] }
 
 // Packs that were dispensed while over a limit.
 data Alert { minute: Int, line: Int, packs: List<Pack> }
@@ -87,7 +90,9 @@ fn exposure(probes: [Probe], drug: Drug, shelf: Shelf, now: Int) -> [Bool; 4] {
 fn World.wait_a_minute(edit self) {
   for edit pack in @packs {
     for kind, is_exposed in exposure(@probes, pack.lot.drug, pack.shelf, @now) {
-      if is_exposed { pack.minutes[kind] += 1 }
+      if not is_exposed { continue }
+      pack.minutes[kind] += 1
+      pack.ticks.push(Tick { kind, shelf: pack.shelf, minute: @now })
     }
   }
 
@@ -110,7 +115,17 @@ fn World.pick(edit self, row: Row, line: Int, shelf: Shelf) -> List<Pack> {
 }
 
 fn World.put(edit self, packs: [Pack], shelf: Shelf) {
+  arrival = packs[0]
+  resident =
+    copy (@packs.first_where(it => it.lot == arrival.lot and it.shelf == shelf) else arrival)
+  ticks = arrival.ticks.filter(it => arrival.minutes[it.kind] > resident.minutes[it.kind])
+    + resident.ticks.filter(it => arrival.minutes[it.kind] <= resident.minutes[it.kind])
+
   for pack in packs { @packs.push(Pack { ..pack, shelf }) }
+  for edit pack in @packs {
+    if pack.lot == arrival.lot and pack.shelf == shelf { pack.ticks = ticks }
+  }
+
   for other in copy @packs {
     for edit pack in @packs {
       if pack.lot != other.lot or pack.shelf != other.shelf { continue }
@@ -165,7 +180,7 @@ fn hours(minutes: Int) -> Text {
 fn counted(packs: Int) -> Text { "{packs} {if packs == 1 { "pack" } else { "packs" }}" }
 
 fn table_row(packs: [Pack]) -> Text {
-  Pack { lot, shelf, minutes } = packs[0]
+  Pack { lot, shelf, minutes, .. } = packs[0]
   reasons = [0, 1, 2, 3]
     .filter(kind => minutes[kind] > lot.drug.allowed[kind])
     .map(kind => "{kinds[kind]} {hours(minutes[kind])}")
@@ -246,18 +261,17 @@ fn outline(report: Str) -> Text {
     .join("")
 }
 
-// Each spell that's shown really happened in its place, none overlaps the one before it, and they
-// add up to their running totals and to the total that's given above them.
-fn check_spells(report: Str, probes: [Probe]) {
-  var drug = Drug.x, kind = 0, stated = "0m", total = 0, told_to = 0
-  for line in (report.cut_text("BUILT UP\n").1 else "").lines() {
+// Returns the minutes that an account's spells show. Each really happened in its place, no spell
+// overlaps the one before it, and they add up to their running totals and to the total above them.
+fn read_spells(account: Str, drug: Drug, probes: [Probe]) -> List<Tick> {
+  var ticks = List<Tick>(), kind = 0, stated = "0m", total = 0, told_to = 0
+  for line in account.lines() {
     if not line.starts_with("    ") {
       expect hours(total) == stated
       (stated, total, told_to) = ("0m", 0, 0)
     }
 
     match line.words().list() {
-      [_, _, "of", name, ..] => drug = Drug.from_name(name[..1]) else panic("that's a product")
       [name, "for", length, ..] => {
         kind = kinds.find(name) else panic("that's a kind")
         stated = length.trim_suffix(",")
@@ -266,7 +280,11 @@ fn check_spells(report: Str, probes: [Probe]) {
         (start, end) = (minute_of(day, clock), minute_of(end_day, end_clock))
         shelf = Shelf.from_name(place) else panic("that's a place")
         expect told_to <= start and length.trim_suffix(",") == hours(end - start)
-        for now in start..end { expect exposure(probes, drug, shelf, now)[kind] }
+        for minute in start..end {
+          expect exposure(probes, drug, shelf, minute)[kind]
+          ticks.push(Tick { kind, shelf, minute })
+        }
+
         (total, told_to) = (total + end - start, end)
       }
       else => {}
@@ -276,6 +294,25 @@ fn check_spells(report: Str, probes: [Probe]) {
   }
 
   expect hours(total) == stated
+  ticks
+}
+
+// Each account tells of exactly the minutes that its own packs were exposed. The accounts of a
+// batch's dispensings never show a minute twice, or the report would grow with their square.
+fn World.check_accounts(self, report: Str, shows_all: Bool) {
+  accounts = (report.cut_text("BUILT UP\n\n").1 else "").split_text("\n\n").list()
+  held = @portions(true)
+  cleared = @portions(false).filter(_ => shows_all)
+  var shown_for_dispensings = Set<(Lot, Tick)>()
+  for at, packs in held + @alerts.map(alert => alert.packs) + cleared {
+    pack = packs[0]
+    shown = read_spells(accounts[at], pack.lot.drug, @probes)
+    expect shown == pack.ticks.sorted_by(tick => tick.kind)
+
+    if @alerts.get(at - held.size) is not none {
+      for tick in shown { expect shown_for_dispensings.add((pack.lot, tick)) }
+    }
+  }
 }
 
 fn minute_of(day: Str, clock: Str) -> Int {
@@ -397,7 +434,7 @@ fn check_against_model(rows: [Row], logged: [Logged], at: Int?, shows_all: Bool)
     is_all_clear = world.alerts.is_empty() and not world.packs.any(pack => is_over(pack))
     expect outline(result.stdout) == world.report(shows_all)
     expect result.exit_code == (if is_all_clear { 0 } else { 1 }) and result.stderr.is_empty()
-    check_spells(result.stdout, records.probes)
+    world.check_accounts(result.stdout, shows_all)
   })
 }
 
@@ -414,6 +451,20 @@ test "the report matches a model of every pack and minute" (
   rows = rows_for(steps, none)
   at = offset.map(minutes => max(rows[rows.size - 1].minute + minutes, 0))
   check_against_model(shuffled(rows, seed), logged, at, shows_all)
+}
+
+test "the report matches the model when one batch is dispensed after every step" (
+  logged: List<Logged>,
+  lot: Lot,
+  steps: List<Step>,
+) with scenarios {
+  busy = steps.flat_map(step => {
+    sales = Shelf.all.map(shelf => Step { wait: 0, lot, packs: 1, deed: :dispense(shelf) })
+    restock = Step { wait: step.wait, lot, packs: 3, deed: :receive(:a) }
+    [restock, Step { ..step, lot }] + sales
+  })
+
+  check_against_model(rows_for(busy, none), logged, none, true)
 }
 
 test "a scan of one pack too many stops the run, wherever it comes and whatever the report's time" (
