@@ -25,6 +25,6 @@ HOW THE EXPOSURE BUILT UP
     2027-01-04 11:00 to 2027-01-04 11:15  Tote 2       15m                           total 15m
     2027-01-04 12:30                      Quay Street  mixed with packs that had 0m  total 15m
 
-1 pack of Vaccine, batch V7, dispensed at 2027-01-04 11:00 from Mill Road
+1 pack of Vaccine, batch V7, dispensed at 2027-01-04 11:00 (scan line 9) from Mill Road
   warm for 1h30m, OVER the limit of 1h
     2027-01-04 09:00 to 2027-01-04 10:30  Tote 1  1h30m, up to 14.5 °C  total 1h30m

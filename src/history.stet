@@ -5,9 +5,11 @@ import ./temperatures { Spell }
 
 pub type Event =
   | spell(Spell)
-  | mixed(time: Moment, lesser_total: Duration)  // The other packs had only `lesser_total`.
+  | mixed(time: Moment, line: Int, lesser_total: Duration)  // The other packs had `lesser_total`.
 
-// One event, with the running total of its kind of exposure.
+// One event, with the running total of its kind of exposure. A place has one portion of a batch at
+// a time, and a mix has its scan's line, so histories of a batch that share an entry share its
+// past.
 pub data Entry { place: Place, event: Event, total: Duration } where total >= 0s
 
 // Entries are linked from the newest back, so that a split shares them and copies none.
@@ -24,7 +26,7 @@ pub type History { trails: [Trail; Kind.all.size] }
 pub fn Event.length(self) -> Duration {
   match self {
     :spell(spell) => spell.length()
-    :mixed(_, _) => 0s
+    :mixed(_, _, _) => 0s
   }
 }
 
@@ -61,13 +63,13 @@ spec fn History.ends_with(self, kind: Kind, place: Place, event: Event) -> Bool 
 }
 
 // Returns the history of packs that can no longer be told apart.
-pub fn History.mixed_with(self, other: History, place: Place, time: Moment) -> History {
+pub fn History.mixed_with(self, other: History, place: Place, time: Moment, line: Int) -> History {
   claim every kind: Kind { result.total(kind) == max(@total(kind), other.total(kind)) }
 
   // Only one trail of each kind is kept, so it has to say that some packs came another way.
   claim every kind: Kind {
     result.total(kind) == 0s
-      or result.ends_with(kind, place, :mixed(time, min(@total(kind), other.total(kind))))
+      or result.ends_with(kind, place, :mixed(time, line, min(@total(kind), other.total(kind))))
   }
 
   var mixed = self
@@ -76,7 +78,7 @@ pub fn History.mixed_with(self, other: History, place: Place, time: Moment) -> H
     if theirs.total() == 0s and trail.total() == 0s { continue }
     lesser_total = min(trail.total(), theirs.total())
     if theirs.total() > trail.total() { trail = theirs }
-    trail.add(place, :mixed(time, lesser_total))
+    trail.add(place, :mixed(time, line, lesser_total))
   }
 
   mixed
@@ -96,11 +98,14 @@ pub fn History.needs_review(self, limits: Limits) -> Bool {
   Kind.all.any(kind => @exceeds(limits, kind))
 }
 
-// Returns the entries of one kind, oldest first. A scan cuts a spell in two even for the packs that
-// stay behind, so this joins the parts again.
-pub fn History.entries(self, kind: Kind) -> List<Entry> {
+// Returns the entries of one kind, oldest first.
+pub fn History.entries(self, kind: Kind) -> List<Entry> { @entries_after(kind, _ => false) }
+
+// Goes back from the newest entry until one `is_known`, and returns those after it, oldest first. A
+// scan cuts a spell in two even for the packs that stay behind, so this joins the parts again.
+pub fn History.entries_after(self, kind: Kind, is_known: fn(Entry) -> Bool) -> List<Entry> {
   var entries = List<Entry>(), next = copy @trails[Int(kind)].newest
-  while next is some(link) {
+  while next is some(link) and not is_known(link.entry) {
     if edit entries.last() is some(later) and joined(link.entry, later, kind) is some(whole) {
       later = whole
     } else {

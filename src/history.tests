@@ -29,12 +29,12 @@ test "a mix keeps the worst of each kind, whichever packs were there first" {
   warmer = history_of([(:warm, tote, spell(0, 50, 12))])
   colder = history_of([(:warm, fridge, spell(0, 20, 9)), (:frozen, fridge, spell(30, 35, -1))])
   for (first, second) in [(warmer, colder), (colder, warmer)] {
-    mixed = first.mixed_with(second, fridge, minute(60))
+    mixed = first.mixed_with(second, fridge, minute(60), 7)
     expect mixed.total(:warm) == 50m and mixed.total(:frozen) == 5m
     expect mixed.entries(:unmonitored) == []
     expect mixed.entries(:warm) == [
       Entry { place: tote, event: :spell(spell(0, 50, 12)), total: 50m },
-      Entry { place: fridge, event: :mixed(minute(60), 20m), total: 50m },
+      Entry { place: fridge, event: :mixed(minute(60), 7, 20m), total: 50m },
     ]
   }
 }

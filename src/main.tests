@@ -130,6 +130,36 @@ test "an account shows a mix of packs that were warm for equally long" with scen
   })
 }
 
+test "a dispensing refers back for what an earlier one told, and shows only what's new"
+    with scenarios {
+  with_example(() => {
+    write_file(
+      "scans.csv",
+      scans_header + """
+        2027-01-04T09:00:00Z,receive,Vaccine,V7,1,,Tote 1
+        2027-01-04T10:15:00Z,receive,Vaccine,V7,1,,Tote 1
+        2027-01-04T10:15:00Z,dispense,Vaccine,V7,1,Tote 1,
+        2027-01-04T10:15:00Z,receive,Vaccine,V7,1,,Tote 1
+        2027-01-04T10:30:00Z,dispense,Vaccine,V7,2,Tote 1,
+        """,
+    )
+
+    expect run_command(example).stdout.cut_text("BUILT UP\n\n").1 == """
+      1 pack of Vaccine, batch V7, dispensed at 2027-01-04 10:15 (scan line 4) from Tote 1
+        warm for 1h15m, OVER the limit of 1h
+          2027-01-04 09:00 to 2027-01-04 10:15  Tote 1  1h15m, up to 14.5 °C          total 1h15m
+          2027-01-04 10:15                      Tote 1  mixed with packs that had 0m  total 1h15m
+
+      2 packs of Vaccine, batch V7, dispensed at 2027-01-04 10:30 (scan line 6) from Tote 1
+        warm for 1h30m, OVER the limit of 1h
+          the first 1h15m is as for scan line 4, above
+          2027-01-04 10:15                      Tote 1  mixed with packs that had 0m  total 1h15m
+          2027-01-04 10:15 to 2027-01-04 10:30  Tote 1  15m, up to 14.5 °C            total 1h30m
+
+      """
+  })
+}
+
 test "time after the logs end is unmonitored, however far ahead" with scenarios {
   with_example(() => {
     result = run_command("{example} --at {each("2027-01-04T14:31:00Z", "9999-12-31T23:59:59Z")}")

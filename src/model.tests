@@ -238,7 +238,9 @@ fn World.report(self, shows_all: Bool) -> Text {
   cleared = @portions(false).filter(_ => shows_all)
   alert_rows = @alerts.map(it => "{shown_time(it.minute)}|{it.line}|{table_row(it.packs)}")
   accounts = held.map(packs => account(packs, "in"))
-    + @alerts.map(it => account(it.packs, "dispensed at {shown_time(it.minute)} from"))
+    + @alerts.map(
+      it => account(it.packs, "dispensed at {shown_time(it.minute)} (scan line {it.line}) from")
+    )
     + cleared.map(packs => account(packs, "in"))
 
   columns = "Place|Product|Batch|Packs|Over the limit"
@@ -261,10 +263,18 @@ fn outline(report: Str) -> Text {
     .join("")
 }
 
-// Returns the minutes that an account's spells show. Each really happened in its place, no spell
-// overlaps the one before it, and they add up to their running totals and to the total above them.
-fn read_spells(account: Str, drug: Drug, probes: [Probe]) -> List<Tick> {
-  var ticks = List<Tick>(), kind = 0, stated = "0m", total = 0, told_to = 0
+// The minutes that an account shows as spells, and those that it refers to an earlier account for.
+data Telling { shown: List<Tick> = [], referred: List<Tick> = [] }
+
+// Each spell really happened in its place, none overlaps the one before it, and they add up to
+// their running totals and to the total above them. `above` has the earlier accounts, by scan line.
+fn read_account(
+  account: Str,
+  drug: Drug,
+  probes: [Probe],
+  above: Map<Text, List<Tick>>,
+) -> Telling {
+  var telling = Telling {}, kind = 0, stated = "0m", total = 0, told_to = 0
   for line in account.lines() {
     if not line.starts_with("    ") {
       expect hours(total) == stated
@@ -276,13 +286,20 @@ fn read_spells(account: Str, drug: Drug, probes: [Probe]) -> List<Tick> {
         kind = kinds.find(name) else panic("that's a kind")
         stated = length.trim_suffix(",")
       }
+      ["the", "first", length, "is", "as", "for", "scan", "line", number, "above"] => {
+        earlier = above.get(number.trim_suffix(",")) else panic("that account came first")
+        total = (time.parse_duration(length) else panic("that's a length")) / 1m
+        telling.referred.extend(earlier.filter(tick => tick.kind == kind)[..total])
+        told_to = telling.referred[telling.referred.size - 1].minute + 1
+        continue
+      }
       [day, clock, "to", end_day, end_clock, place, length, ..] => {
         (start, end) = (minute_of(day, clock), minute_of(end_day, end_clock))
         shelf = Shelf.from_name(place) else panic("that's a place")
         expect told_to <= start and length.trim_suffix(",") == hours(end - start)
         for minute in start..end {
           expect exposure(probes, drug, shelf, minute)[kind]
-          ticks.push(Tick { kind, shelf, minute })
+          telling.shown.push(Tick { kind, shelf, minute })
         }
 
         (total, told_to) = (total + end - start, end)
@@ -294,7 +311,7 @@ fn read_spells(account: Str, drug: Drug, probes: [Probe]) -> List<Tick> {
   }
 
   expect hours(total) == stated
-  ticks
+  telling
 }
 
 // Each account tells of exactly the minutes that its own packs were exposed. The accounts of a
@@ -303,14 +320,17 @@ fn World.check_accounts(self, report: Str, shows_all: Bool) {
   accounts = (report.cut_text("BUILT UP\n\n").1 else "").split_text("\n\n").list()
   held = @portions(true)
   cleared = @portions(false).filter(_ => shows_all)
-  var shown_for_dispensings = Set<(Lot, Tick)>()
+  var shown_for_dispensings = Set<(Lot, Tick)>(), above = Map<Text, List<Tick>>()
   for at, packs in held + @alerts.map(alert => alert.packs) + cleared {
     pack = packs[0]
-    shown = read_spells(accounts[at], pack.lot.drug, @probes)
-    expect shown == pack.ticks.sorted_by(tick => tick.kind)
+    Telling { shown, referred } = read_account(accounts[at], pack.lot.drug, @probes, above)
+    expect (referred + shown).sorted_by(it => it.kind) == pack.ticks.sorted_by(it => it.kind)
 
-    if @alerts.get(at - held.size) is not none {
+    if @alerts.get(at - held.size) is some(alert) {
       for tick in shown { expect shown_for_dispensings.add((pack.lot, tick)) }
+      above["{alert.line}"] = referred + shown
+    } else {
+      expect referred.is_empty()
     }
   }
 }

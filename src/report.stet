@@ -4,6 +4,7 @@ import ./history { Entry }
 import ./limits { Kind }
 import ./places { Places }
 import ./review { Dispensing, Finding, Review }
+import ./told { Story, Told }
 import ./wording
 
 // Passes the report to `add` a piece at a time.
@@ -26,12 +27,17 @@ pub fn write<E>(review: Review, places: Places, show_cleared: Bool, add: fn(Str)
   if not cleared.is_empty() { add("\nWITHIN LIMITS\n{stock_table(cleared, places)}") }
 
   if held.size + dispensed.size + cleared.size > 0 { add("\nHOW THE EXPOSURE BUILT UP\n") }
-  for finding in held { add(account(finding, "in", places)) }
+  for finding in held { add(stock_account(finding, places)) }
+
+  var told_by_batch = Map<(Text, Text), Told>()
   for Dispensing { finding, scan } in dispensed {
-    add(account(finding, "dispensed at {wording.moment(scan.time)} from", places))
+    key = (copy finding.batch.product.name, copy finding.batch.code)
+    edit told = told_by_batch.get_or_insert(key, Told.new())
+    relation = "dispensed at {wording.moment(scan.time)} (scan line {scan.line}) from"
+    add(account(finding, relation, places, kind => told.tell(finding.history, kind, scan.line)))
   }
 
-  for finding in cleared { add(account(finding, "in", places)) }
+  for finding in cleared { add(stock_account(finding, places)) }
 }
 
 // Staff clear one fridge at a time.
@@ -82,8 +88,13 @@ fn cells(finding: Finding) -> List<Text> {
   ]
 }
 
-// Tells the story of one finding. `relation` is the words that go before its place.
-fn account(finding: Finding, relation: Str, places: Places) -> Text {
+// Packs in stock get their whole story, since the pharmacist decides on each portion by itself.
+fn stock_account(finding: Finding, places: Places) -> Text {
+  account(finding, "in", places, kind => Story { entries: finding.history.entries(kind) })
+}
+
+// Explains one finding's totals. `relation` is the words that go before its place.
+fn account(finding: Finding, relation: Str, places: Places, story_of: fn(Kind) -> Story) -> Text {
   Finding { batch, place, packs, history } = finding
   var text = "\n{wording.packs(packs)} of {batch.product.name}, batch {batch.code}, "
     + "{relation} {places.name(place)}\n"
@@ -95,7 +106,12 @@ fn account(finding: Finding, relation: Str, places: Places) -> Text {
     text.add("  {kind.name} for {wording.length(history.total(kind))}, {verdict} the limit of ")
     text.add("{wording.length(batch.product.limits.allowance(kind))}\n")
 
-    rows = history.entries(kind).map(entry => entry_cells(entry, kind, places))
+    Story { recap, entries } = story_of(kind)
+    if recap is some(it) {
+      text.add("    the first {wording.length(it.total)} is as for scan line {it.line}, above\n")
+    }
+
+    rows = entries.map(entry => entry_cells(entry, kind, places))
     table = unicode.format_table(rows, [])
     for line in table.lines() { text.add("    {line}\n") }
   }
@@ -114,7 +130,7 @@ fn entry_cells(entry: Entry, kind: Kind, places: Places) -> List<Text> {
 
       ("{wording.moment(spell.start)} to {wording.moment(spell.end)}", description)
     }
-    :mixed(time, lesser_total) =>
+    :mixed(time, _, lesser_total) =>
       (wording.moment(time), "mixed with packs that had {wording.length(lesser_total)}")
   }
 

@@ -187,7 +187,12 @@ pub fn Stock.apply(edit self, scan: Scan, logs: Logs) -> History {
 
   if scan.action.destination() is some(to) {
     present = @history_in(to, scan.time, logs)
-    history = if @portions.has(to) { present.mixed_with(carried, to, scan.time) } else { carried }
+    history = if @portions.has(to) {
+      present.mixed_with(carried, to, scan.time, scan.line)
+    } else {
+      carried
+    }
+
     prove every kind: Kind {
       history.total(kind) == max(carried.total(kind), present.total(kind))
     }
