@@ -23,6 +23,13 @@ test "a missed reading is a gap, but shows that time has passed" {
   expect readings.into_logs().of(Place(0)) == log_of([(0, 5)])
 }
 
+test "other columns are ignored, even if they share a name" {
+  var places = Places.new(), readings = Readings.new()
+  text = "time,place,celsius,unit,humidity,unit\n1970-01-01T00:00:00Z,Tote,5,C,40,%\n"
+  readings.add_file(text, edit places)
+  expect readings.into_logs().of(Place(0)) == log_of([(0, 5)])
+}
+
 test "a reading that isn't a temperature is refused" {
   expect problem_in(() => _ = read_files(["1970-01-01T00:00:00Z,Tote,-999"]))
     == `2: celsius should be above absolute zero, but it's "-999"`
