@@ -1,0 +1,44 @@
+import ./helpers { problem_in }
+
+type Heading = a | b | c | blank
+
+// A column's heading, and how it's typed.
+data Column { heading: Heading, is_upper: Bool, is_padded: Bool }
+
+fn Column.typed(self) -> Text {
+  name = if @heading is :blank { "" } else { @heading.name }
+  "{if @is_padded { " " } else { "" }}{if @is_upper { name.upper_ascii() } else { copy name }}"
+}
+
+// Each cell holds its column's position.
+fn sheet_of(columns: [Column]) -> Text {
+  cells = List.filled_by(columns.size, at => "{at}")
+  "{columns.map(column => column.typed()).join(",")}\n{cells.join(",")}\n"
+}
+
+test "a wanted column is found among any others, unless it's there twice" (
+  before: List<Column>,
+  wanted: Column,
+  after: List<Column>,
+  keeps_twins: Bool,
+) {
+  (left, right) = (
+    before.filter(it => keeps_twins or it.heading != :a),
+    after.filter(it => keeps_twins or it.heading != :a),
+  )
+  text = sheet_of(left + [Column { ..wanted, heading: :a }] + right)
+
+  if (left + right).any(it => it.heading == :a) {
+    expect problem_in(() => _ = Sheet.new(text, ["a"])) == "1: two columns have the same name"
+  } else {
+    var rows = Sheet.new(text, ["a"])
+    expect rows.next() and rows.cell("a") == "{left.size}"
+  }
+}
+
+// A decimal comma makes a row too long, and reading on would take 12,5 for 12 or for 5.
+test "a row with too few cells or too many is refused" {
+  var rows = Sheet.new("a,b\n{each("1", "1,2,3", "1,2,")}\n", ["a"])
+  expect problem_in(() => _ = rows.next())
+    == "2: a row has a different number of cells than the header"
+}
