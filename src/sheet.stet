@@ -6,21 +6,25 @@ import ./limits { Celsius }
 
 pub data BadLine { line: Int, message: Text }
 
-pub type Sheet { rows: csv.Reader }
+pub type Sheet { rows: csv.Reader, names: List<Text> }
 
 const absolute_zero: Celsius = -273.15
 
-// The header needs all of `columns`, in any order and any case. It may have others too.
+// The header needs each of `columns` once, in any order and any case. It may have any others too,
+// even with one name twice, which csv.named_reader would refuse.
 pub fn Sheet.new(text: Str, columns: [Str]) -> Sheet {
-  var rows = csv.named_reader(text, ',') catch e { fail malformed(e) }
-  rows.rename_columns(name => name.trim().lower_ascii()) catch e { fail malformed(e) }
+  var rows = csv.reader(text, ',')
+  has_header = rows.next() catch e { fail malformed(e) }
+  names = if has_header { rows.row.map(name => name.trim().lower_ascii()) } else { [] }
   for column in columns {
-    if not rows.names.any(name => name == column) {
-      fail BadLine { line: rows.line, message: "the header has no column named {column}" }
+    match names.count(name => name == column) {
+      0 => fail BadLine { line: rows.line, message: "the header has no column named {column}" }
+      1 => {}
+      else => fail malformed(csv.ParseError { line: rows.line, kind: :duplicate_column })
     }
   }
 
-  Sheet { rows }
+  Sheet { rows, names }
 }
 
 fn malformed(error: csv.ParseError) -> BadLine {
@@ -31,6 +35,10 @@ fn malformed(error: csv.ParseError) -> BadLine {
 // commas, so those count as blank lines.
 pub fn Sheet.next(edit self) -> Bool {
   while (@rows.next() catch e { fail malformed(e) }) {
+    if @rows.row.size != @names.size {
+      fail malformed(csv.ParseError { line: @rows.line, kind: :wrong_cell_count })
+    }
+
     if not @rows.row.all(cell => cell.is_blank()) { return true }
   }
 
@@ -42,7 +50,8 @@ pub fn Sheet.line(self) -> Int { @rows.line }
 pub fn Sheet.problem(self, message: Str) -> BadLine { BadLine { line: @line(), message } }
 
 pub fn Sheet.cell(self, column: Str) -> Str {
-  unicode.trim(@rows.get(column) else panic("the column was given to Sheet.new"))
+  at = @names.find_where(name => name == column) else panic("the column was given to Sheet.new")
+  unicode.trim(@rows.row[at])
 }
 
 pub fn Sheet.expected(self, column: Str, wanted: Str) -> BadLine {
