@@ -56,7 +56,12 @@ fn run(options: Options) -> Outcome {
 
   // Nothing is reported unless every file was read and accepted.
   claim before review.review(_, _, _, _) {
-    load never failed and Readings.add_file.calls.size == options.logs.size
+    load never failed
+      and io.read_text never failed
+      and products.parse never failed
+      and batches.parse never failed
+      and Readings.add_file never failed
+      and Readings.add_file.calls.size == options.logs.size
   }
 
   claim if fails Failure(failure) { failure.outcome is :bad_input | :output_lost }
