@@ -7,6 +7,12 @@
 4. **Do packs arrive from the supplier with no exposure?** Here they do. So packs that may come back have to be moved to a named place, and not dispensed and then received again.
 5. **Is a short spell at 50 °C as harmless as one at 9 °C?** The spec only adds up time. Here the pharmacist may also give a ceiling, and any time above it holds the packs.
 6. **Should an impossible scan after the `--at` time stop the run?** Here it does, since it may point to an earlier move that nobody scanned. So a wrong scan has to be corrected before anyone can look back to a time before it.
+7. **Should readings for a place that no scan names be pointed out, or refused?** Here they're ignored, as an idle fridge's would be. So if one row misspells its place, a reading of 40 °C is lost with no warning, as long as the readings around it are within `max_gap`. The report could name such places, or the pharmacist could supply a list of places.
+8. **Should two probes in one place be followed separately?** Here a place has one log, so a cold reading from one probe ends a warm spell from the other. If one reads 4 °C every minute and the other 15 °C every 15 minutes, four hours count as 32 minutes. Keeping them apart needs a column for the probe.
+9. **Should an account show how hot or cold the other packs in a mix got?** Here it shows only their total. So packs that had 90 minutes at 9 °C, mixed with some that had 80 at 24 °C, read "up to 9 °C". `never_above` still holds them if it's passed.
+10. **Should a file that may be damaged, but is still valid CSV, be refused?** Here it's read as it stands. A log that's cut off in its last number turns 30.5 into 3, and two stray quotes in a column of notes swallow the rows between them. Requiring a final line break, and forbidding one inside a cell, would catch both, but would refuse some sound files.
+11. **Should old files give an all-clear?** Here the report is as of the latest time in them, so if every export stops, a daily run goes on exiting with 0. Passing the present time to `--at` counts the silence as unmonitored.
+12. **Should a long account be summarized?** Here each portion in stock lists all its spells. So a fridge that's too warm once an hour for a year, with 400 batches in it, gives a report of nearly 300 MB, with the lists to act on at its top.
 
 ## Rules that must always hold
 1. No pack is lost or invented. Every pack received is in exactly one place, or was dispensed or discarded.
@@ -17,7 +23,8 @@
 6. A record that can't be read, or can't be true, stops the run. It's never skipped to give an all-clear.
 
 ## Other rules that a user would notice
-- Scans with the same time are applied in the file's order. Two identical scans count twice.
+- Two identical scans count twice.
+- A header that has a needed column twice is refused.
 - Names of places, products and batches are compared without regard to case or to spaces at either end. The same batch code under two products is two batches.
 - After a mix, an account shows the spells of the packs that had the larger total. If the totals were equal, it shows those of the packs that were there first.
 - A place passes on no history once it's empty of that batch.

@@ -25,7 +25,7 @@ Then come any packs that were already over a limit when they were dispensed, and
 It exits with 0 if no packs are over a limit, and 1 if some are to be held or were dispensed over one. It exits with 2, and no report, for input that can't be read or can't be true, such as a scan of more packs than a place has. 3 means that the report couldn't be written.
 
 ## The files
-All are UTF-8 CSV with a header. Rows and columns may be in any order, and other columns are ignored. Times need a zone, as in `2027-01-04T08:30:00Z` or `2027-07-04T09:30:00+01:00`, and are reported in UTC.
+All are UTF-8 CSV with a header. Rows and columns may be in any order, except that a batch's scans with the same time are applied in the file's order, so list those as they happened. Other columns are ignored. Times need a zone, as in `2027-01-04T08:30:00Z` or `2027-07-04T09:30:00+01:00`, and are reported in UTC.
 
 **Limits** has a row for each product. Temperatures are in °C, and lengths of time look like `0m`, `1h30m` or `3d`. Packs are held when a total is more than its limit. The example's numbers are made up, and aren't advice about any medicine.
 
@@ -40,7 +40,7 @@ All are UTF-8 CSV with a header. Rows and columns may be in any order, and other
 
 **Scans** has the columns `time`, `action`, `product`, `batch`, `packs`, `from` and `to`. The action is `receive` (from a supplier, with `to`), `move` (with both), `dispense` or `discard` (with `from`). A place is a fridge, a tote or anywhere else that packs wait. Packs of one batch in one place count as mixed, so give a quarantine shelf its own name and its own readings.
 
-**Logs,** as many files as you like, have the columns `time`, `place` and `celsius`. A reading that's out of range counts from the reading before it to the one after it, up to `max_gap` each way.
+**Logs,** as many files as you like, have the columns `time`, `place` and `celsius`. A reading that's out of range counts from the reading before it to the one after it, up to `max_gap` each way. Readings for a place that no scan names aren't used, so spell each place as the scans do.
 
 ## What's proved, and what's tested
 The proofs start from the limits, the batches' scans and the places' readings, once those have been read. They end at the lists and counts that the report is printed from, and at the exit code. They're about runs that finish, and don't rule out a crash.
@@ -54,7 +54,7 @@ The proofs start from the limits, the batches' scans and the places' readings, o
 **Proved of each scan:**
 - It moves exactly its own packs, so the packs received equal those in stock, dispensed and discarded.
 - No scan and no wait lowers any portion's exposure, and both parts of a split keep all of it.
-- When packs are mixed, all of them get the larger total of each kind.
+- When packs are mixed, all of them get the larger total of each kind, and the mix is recorded for each kind that they have.
 
 **Proved of the whole review,** against src/ledger.stet, which defines each place's count and exposure straight from the scans and the logs:
 - Every scan up to the report's time is applied, in order of time, and those with the same time keep their order.
@@ -67,9 +67,9 @@ The proofs start from the limits, the batches' scans and the places' readings, o
 **Only tested:**
 - Reading the files: parsing and refusing rows, matching names, and giving each row to its batch or place.
 - Choosing the report's time.
-- Printing the report. That includes its tables, the places that have no readings, and the spells, temperatures and mixes that are shown under each total.
+- Printing the report. That includes its tables, the places that have no readings, and the spells, temperatures, mixes and references back that are shown under each total.
 - That damaged input causes no crash.
 
-src/model.tests runs the command on generated records, and compares its summary, tables, totals, refusals and exit code with a separate model that follows every pack for every minute. The records have several batches, two logs, scans out of order and impossible scans.
+src/model.tests runs the command on generated records, and compares its summary, tables, totals, spells, refusals and exit code with a separate model that follows every pack for every minute. The records have several batches, two logs, scans out of order and impossible scans.
 
-A year of records for 200 branches, with 10 million readings and 2 million scans, takes about 20 seconds and 500 MB. test/year.py makes those records.
+A year of records for 200 branches, with 10 million readings and 2 million scans, takes about 30 seconds and 600 MB. test/year.py makes those records. Fridges with thousands of spells take much more, since each portion's spells are kept and listed.
