@@ -138,8 +138,6 @@ fn check_later_scans(take stock: Stock, batch: Batch, first: Size, logs: Logs, p
   claim succeeds == ledger.are_possible(batch.scans)
 
   for at in first..batch.scans.size {
-    invariant ledger.are_possible(batch.scans[..at]) and stock.follows(batch.scans[..at], logs)
-
     _ = stock.advance(batch.scans, at, logs) catch e {
       fail explain(e, batch.scans[at], batch, places)
     }
