@@ -160,6 +160,23 @@ test "a dispensing refers back for what an earlier one told, and shows only what
   })
 }
 
+test "a dispensing never refers back to another batch's account" with scenarios {
+  with_example(() => {
+    other = each("Vaccine,V8", "Insulin,V7")
+    write_file(
+      "scans.csv",
+      scans_header + """
+        2027-01-04T09:00:00Z,receive,Vaccine,V7,1,,Bench
+        2027-01-04T09:00:00Z,receive,{other},1,,Bench
+        2027-01-04T11:00:00Z,dispense,Vaccine,V7,1,Bench,
+        2027-01-04T11:00:00Z,dispense,{other},1,Bench,
+        """,
+    )
+
+    expect run_command(example).stdout.count("09:00 to 2027-01-04 11:00  Bench  2h") == 2
+  })
+}
+
 test "time after the logs end is unmonitored, however far ahead" with scenarios {
   with_example(() => {
     result = run_command("{example} --at {each("2027-01-04T14:31:00Z", "9999-12-31T23:59:59Z")}")

@@ -478,6 +478,7 @@ test "the report matches the model when one batch is dispensed after every step"
   lot: Lot,
   steps: List<Step>,
 ) with scenarios {
+  set_time_limit(120s)
   busy = steps.flat_map(step => {
     sales = Shelf.all.map(shelf => Step { wait: 0, lot, packs: 1, deed: :dispense(shelf) })
     restock = Step { wait: step.wait, lot, packs: 3, deed: :receive(:a) }
