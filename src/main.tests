@@ -5,6 +5,7 @@ const example_files: [(Str, [u8])] = embed "../example/"
 const example_report: [u8] = embed "../example/report.txt"
 const example: Str = "--limits limits.csv --scans scans.csv fridges.csv totes.csv"
 const scans_header: Str = "time,action,product,batch,packs,from,to\n"
+const ten_in_depot: Str = "2027-01-04T08:00:00Z,receive,Insulin,N41,10,,Depot\n"
 
 fn with_example(scene: fn()) {
   scenarios.run(main, autostart: false, files: example_files, scene)
@@ -12,6 +13,28 @@ fn with_example(scene: fn()) {
 
 fn refusal(message: Str) -> CommandResult {
   CommandResult { exit_code: 2, stderr: "fridgetime: {message}\n" }
+}
+
+// Runs the command on these scans and logs, with 1h warm allowed. The first log is log1.csv.
+fn run_on(scans: Str, logs: [Str], options: Str = "") -> CommandResult {
+  write_file(
+    "limits.csv",
+    "product,warm_above,never_above,frozen_at,max_warm,max_frozen,max_unmonitored,max_gap\n"
+      + "Insulin,8,25,0,1h,0m,1h,30m\n",
+  )
+  write_file("scans.csv", scans_header + scans)
+
+  var command = "--limits limits.csv --scans scans.csv {options}"
+  for index, log in logs {
+    write_file("log{index + 1}.csv", log)
+    command.add(" log{index + 1}.csv")
+  }
+
+  run_command(command)
+}
+
+fn after_eight(minutes: Int) -> Text {
+  "2027-01-04T{(8 + minutes / 60).zero_pad(2)}:{(minutes % 60).zero_pad(2)}:00Z"
 }
 
 test "the example's report" with scenarios {
@@ -37,6 +60,78 @@ test "leaving out a log gives no all-clear" with scenarios {
     expect result.exit_code == 1 and result.stdout.contains("unmonitored for 3h30m, OVER the limit")
     expect result.stdout.lines()[2]
       == "There are no readings for Tote 1, Tote 2, so all time there is unmonitored."
+  })
+}
+
+test "a cold probe doesn't hide a warm one" with scenarios {
+  var log = "time,place,probe,celsius\n"
+  for minutes in 0..=120 by 5 {
+    log.add("{after_eight(minutes)},Depot,back,4\n")
+    if minutes % 30 == 0 { log.add("{after_eight(minutes)},Depot,door,15\n") }
+  }
+
+  with_example(() => {
+    expect run_on(ten_in_depot, [log]) == CommandResult {
+      exit_code: 1,
+      stdout: """
+        Stock at 2027-01-04 10:00 UTC: hold 10 packs for review.
+        10 packs received = 10 to hold + 0 within limits + 0 dispensed + 0 discarded
+
+        HOLD FOR REVIEW
+        Place  Product  Batch  Packs  Over the limit
+        Depot  Insulin  N41    10     warm 2h
+
+        HOW THE EXPOSURE BUILT UP
+
+        10 packs of Insulin, batch N41, in Depot
+          warm for 2h, OVER the limit of 1h
+            2027-01-04 08:00 to 2027-01-04 10:00  Depot  2h, up to 15 °C  total 2h
+
+        """,
+    }
+  })
+}
+
+test "rows that name no probe are one more probe, and spells that overlap are shown as one"
+    with scenarios {
+  with_column = """
+    time,place,probe,celsius
+    2027-01-04T08:00:00Z,Depot,Top,5
+    2027-01-04T08:20:00Z,Depot,Top,10
+    2027-01-04T08:40:00Z,Depot, top ,5
+    2027-01-04T09:10:00Z,Depot,,5
+
+    """
+  without_column = """
+    time,place,celsius
+    2027-01-04T08:10:00Z,Depot,5
+    2027-01-04T08:30:00Z,Depot,5
+    2027-01-04T08:50:00Z,Depot,12
+    2027-01-04T10:00:00Z,Depot,5
+
+    """
+
+  with_example(() => {
+    expect run_on(ten_in_depot, [with_column, without_column]) == CommandResult {
+      exit_code: 1,
+      stdout: """
+        Stock at 2027-01-04 10:00 UTC: hold 10 packs for review.
+        10 packs received = 10 to hold + 0 within limits + 0 dispensed + 0 discarded
+
+        HOLD FOR REVIEW
+        Place  Product  Batch  Packs  Over the limit
+        Depot  Insulin  N41    10     warm 1h10m
+
+        HOW THE EXPOSURE BUILT UP
+
+        10 packs of Insulin, batch N41, in Depot
+          warm for 1h10m, OVER the limit of 1h
+            2027-01-04 08:00 to 2027-01-04 09:10  Depot  1h10m, up to 12 °C  total 1h10m
+          unmonitored for 20m, within the limit of 1h
+            2027-01-04 09:40 to 2027-01-04 10:00  Depot  20m  total 20m
+
+        """,
+    }
   })
 }
 
