@@ -16,10 +16,10 @@ type Deed = receive(Shelf) | move(Shelf, Shelf) | dispense(Shelf) | discard(Shel
 data Lot { drug: Drug, code: Code }
 data Step { wait: Wait, lot: Lot, packs: Few, deed: Deed }
 data Row { minute: Int, lot: Lot, packs: Int, deed: Deed }  // of the scans file
-data Probe { minute: Minute, shelf: Shelf, degrees: Degrees }
+data Reading { minute: Minute, shelf: Shelf, degrees: Degrees }
 
 // A row of a log. A missed reading leaves the temperature blank.
-type Logged = depot_log(Probe) | branch_log(Probe) | missed(Minute, Shelf)
+type Logged = depot_log(Reading) | branch_log(Reading) | missed(Minute, Shelf)
 
 // The products differ in every limit, and share their batch codes.
 const limits_file = """
@@ -44,7 +44,7 @@ data Pack { lot: Lot, shelf: Shelf, minutes: [Int; 4] = [0; 4], ticks: List<Tick
 data Alert { minute: Int, line: Int, packs: List<Pack> }
 
 type World {
-  probes: List<Probe>,
+  readings: List<Reading>,
   now: Int = 0,
   packs: List<Pack> = [],
   alerts: List<Alert> = [],
@@ -70,26 +70,26 @@ fn Deed.columns(self) -> (Str, Shelf?, Shelf?) {
   }
 }
 
-fn exposure(probes: [Probe], drug: Drug, shelf: Shelf, now: Int) -> [Bool; 4] {
-  here = probes.filter(probe => probe.shelf == shelf)
-  latest = here.map(probe => probe.minute).filter(minute => minute <= now).max()
-  next = here.map(probe => probe.minute).filter(minute => minute > now).min()
-  near = here.filter(probe => {
-    (probe.minute == latest or probe.minute == next)
-      and now - drug.gap < probe.minute <= now + drug.gap
+fn exposure(readings: [Reading], drug: Drug, shelf: Shelf, now: Int) -> [Bool; 4] {
+  here = readings.filter(reading => reading.shelf == shelf)
+  latest = here.map(reading => reading.minute).filter(minute => minute <= now).max()
+  next = here.map(reading => reading.minute).filter(minute => minute > now).min()
+  near = here.filter(reading => {
+    (reading.minute == latest or reading.minute == next)
+      and now - drug.gap < reading.minute <= now + drug.gap
   })
 
   [
-    near.any(probe => probe.degrees > drug.warm_above),
-    near.any(probe => drug is :y and probe.degrees > 9),
-    near.any(probe => probe.degrees <= drug.frozen_at),
-    not near.any(probe => probe.minute <= now),
+    near.any(reading => reading.degrees > drug.warm_above),
+    near.any(reading => drug is :y and reading.degrees > 9),
+    near.any(reading => reading.degrees <= drug.frozen_at),
+    not near.any(reading => reading.minute <= now),
   ]
 }
 
 fn World.wait_a_minute(edit self) {
   for edit pack in @packs {
-    for kind, is_exposed in exposure(@probes, pack.lot.drug, pack.shelf, @now) {
+    for kind, is_exposed in exposure(@readings, pack.lot.drug, pack.shelf, @now) {
       if not is_exposed { continue }
       pack.minutes[kind] += 1
       pack.ticks.push(Tick { kind, shelf: pack.shelf, minute: @now })
@@ -219,7 +219,7 @@ fn World.summary(self) -> Text {
     + "{counted(@received)} received = {held} to hold + {@packs.size - held} within limits"
     + " + {@dispensed} dispensed + {@discarded} discarded\n"
 
-  unread = @named.filter(shelf => not @probes.any(probe => probe.shelf == shelf))
+  unread = @named.filter(shelf => not @readings.any(reading => reading.shelf == shelf))
   if not unread.is_empty() {
     names = unread.map(shelf => shelf.name).join(", ")
     text.add("There are no readings for {names}, so all time there is unmonitored.\n")
@@ -271,7 +271,7 @@ data Telling { shown: List<Tick> = [], referred: List<Tick> = [] }
 fn read_account(
   account: Str,
   drug: Drug,
-  probes: [Probe],
+  readings: [Reading],
   above: Map<Text, List<Tick>>,
 ) -> Telling {
   var telling = Telling {}, kind = 0, stated = "0m", total = 0, told_to = 0
@@ -298,7 +298,7 @@ fn read_account(
         shelf = Shelf.from_name(place) else panic("that's a place")
         expect told_to <= start and length.trim_suffix(",") == hours(end - start)
         for minute in start..end {
-          expect exposure(probes, drug, shelf, minute)[kind]
+          expect exposure(readings, drug, shelf, minute)[kind]
           telling.shown.push(Tick { kind, shelf, minute })
         }
 
@@ -323,7 +323,7 @@ fn World.check_accounts(self, report: Str, shows_all: Bool) {
   var shown_for_dispensings = Set<(Lot, Tick)>(), above = Map<Text, List<Tick>>()
   for at, packs in held + @alerts.map(alert => alert.packs) + cleared {
     pack = packs[0]
-    Telling { shown, referred } = read_account(accounts[at], pack.lot.drug, @probes, above)
+    Telling { shown, referred } = read_account(accounts[at], pack.lot.drug, @readings, above)
     expect (referred + shown).sorted_by(it => it.kind) == pack.ticks.sorted_by(it => it.kind)
 
     if @alerts.get(at - held.size) is some(alert) {
@@ -384,7 +384,7 @@ type Records {
   scans: Text = "time,action,product,batch,packs,from,to\n",
   depot_log: Text = "time,place,celsius\n",
   branch_log: Text = "celsius,place,time\n",
-  probes: List<Probe> = [],
+  readings: List<Reading> = [],
   named: List<Shelf> = [],
   latest: Int = 0,
 }
@@ -408,9 +408,9 @@ fn Records.new(rows: [Row], logged: [Logged]) -> Records {
       }
     }
 
-    if entry is :depot_log(probe) | :branch_log(probe) {
-      records.probes.push(probe)
-      records.mention(probe.minute, probe.shelf)
+    if entry is :depot_log(reading) | :branch_log(reading) {
+      records.readings.push(reading)
+      records.mention(reading.minute, reading.shelf)
     }
   }
 
@@ -424,7 +424,7 @@ fn Records.mention(edit self, minute: Int, shelf: Shelf) {
 
 // Whether scans are possible depends on neither the logs nor the report's time.
 fn refusal_of(rows: [Row], until: Int) -> Text? {
-  var world = World { probes: [], named: [] }
+  var world = World { readings: [], named: [] }
   world.run(rows, until) catch e { return e.message }
   none
 }
@@ -444,7 +444,7 @@ fn check_against_model(rows: [Row], logged: [Logged], at: Int?, shows_all: Bool)
   ]
   scenarios.run(main.main, autostart: false, files: files, () => {
     result = run_command(command)
-    var world = World { probes: records.probes, named: records.named }
+    var world = World { readings: records.readings, named: records.named }
     if refusal_of(rows, records.latest) is some(message) {
       expect result == CommandResult { exit_code: 2, stderr: "fridgetime: {message}\n" }
       return
