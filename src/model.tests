@@ -7,6 +7,7 @@ import ./main
 
 type Shelf = a | b | c
 type Code = k | m
+type Probe = unnamed | door | back
 type Minute = Int where 0 <= it <= 90
 type Degrees = Int where -1 <= it <= 10
 type Few = Int where 1 <= it <= 4
@@ -16,10 +17,10 @@ type Deed = receive(Shelf) | move(Shelf, Shelf) | dispense(Shelf) | discard(Shel
 data Lot { drug: Drug, code: Code }
 data Step { wait: Wait, lot: Lot, packs: Few, deed: Deed }
 data Row { minute: Int, lot: Lot, packs: Int, deed: Deed }  // of the scans file
-data Reading { minute: Minute, shelf: Shelf, degrees: Degrees }
+data Reading { minute: Minute, shelf: Shelf, probe: Probe, degrees: Degrees }
 
 // A row of a log. A missed reading leaves the temperature blank.
-type Logged = depot_log(Reading) | branch_log(Reading) | missed(Minute, Shelf)
+type Logged = depot_log(Reading) | branch_log(Reading) | missed(Minute, Shelf, Probe)
 
 // The products differ in every limit, and share their batch codes.
 const limits_file = """
@@ -70,15 +71,21 @@ fn Deed.columns(self) -> (Str, Shelf?, Shelf?) {
   }
 }
 
-fn exposure(readings: [Reading], drug: Drug, shelf: Shelf, now: Int) -> [Bool; 4] {
-  here = readings.filter(reading => reading.shelf == shelf)
-  latest = here.map(reading => reading.minute).filter(minute => minute <= now).max()
-  next = here.map(reading => reading.minute).filter(minute => minute > now).min()
-  near = here.filter(reading => {
-    (reading.minute == latest or reading.minute == next)
-      and now - drug.gap < reading.minute <= now + drug.gap
+// The readings that speak for one minute on a shelf. Each probe has its own.
+fn nearby(readings: [Reading], drug: Drug, shelf: Shelf, now: Int) -> List<Reading> {
+  Probe.all.flat_map(probe => {
+    own = readings.filter(reading => reading.shelf == shelf and reading.probe == probe)
+    latest = own.map(reading => reading.minute).filter(minute => minute <= now).max()
+    next = own.map(reading => reading.minute).filter(minute => minute > now).min()
+    own.filter(reading => {
+      (reading.minute == latest or reading.minute == next)
+        and now - drug.gap < reading.minute <= now + drug.gap
+    })
   })
+}
 
+fn exposure(readings: [Reading], drug: Drug, shelf: Shelf, now: Int) -> [Bool; 4] {
+  near = nearby(readings, drug, shelf, now)
   [
     near.any(reading => reading.degrees > drug.warm_above),
     near.any(reading => drug is :y and reading.degrees > 9),
@@ -380,10 +387,15 @@ fn shuffled(rows: [Row], seed: u64) -> List<Row> {
   groups.flat_map(group => group)
 }
 
+fn Probe.cell(self) -> Str {
+  if self is :unnamed { "" } else { @name }
+}
+
 type Records {
   scans: Text = "time,action,product,batch,packs,from,to\n",
-  depot_log: Text = "time,place,celsius\n",
-  branch_log: Text = "celsius,place,time\n",
+  depot_log: Text = "time,place,probe,celsius\n",
+  branch_log: Text = "celsius,Probe,place,time\n",
+  plain_log: Text = "time,place,celsius\n",
   readings: List<Reading> = [],
   named: List<Shelf> = [],
   latest: Int = 0,
@@ -400,10 +412,15 @@ fn Records.new(rows: [Row], logged: [Logged]) -> Records {
 
   for entry in logged {
     match entry {
-      :depot_log(it) => records.depot_log.add("{stamp(it.minute)},{it.shelf},{it.degrees}\n")
-      :branch_log(it) => records.branch_log.add("{it.degrees},{it.shelf},{stamp(it.minute)}\n")
-      :missed(minute, shelf) => {
-        records.depot_log.add("{stamp(minute)},{shelf},\n")
+      :depot_log(it) =>
+        records.depot_log.add("{stamp(it.minute)},{it.shelf},{it.probe.cell()},{it.degrees}\n")
+      :branch_log(it) if it.probe is :unnamed =>
+        records.plain_log.add("{stamp(it.minute)},{it.shelf},{it.degrees}\n")
+      :branch_log(it) => records.branch_log.add(
+        "{it.degrees}, {it.probe.name.upper_ascii()},{it.shelf},{stamp(it.minute)}\n"
+      )
+      :missed(minute, shelf, probe) => {
+        records.depot_log.add("{stamp(minute)},{shelf},{probe.cell()},\n")
         records.mention(minute, shelf)
       }
     }
@@ -432,7 +449,7 @@ fn refusal_of(rows: [Row], until: Int) -> Text? {
 // Without `at`, the report is as of the latest time in the files.
 fn check_against_model(rows: [Row], logged: [Logged], at: Int?, shows_all: Bool) {
   records = Records.new(rows, logged)
-  var command = "--limits limits --scans scans depot branch"
+  var command = "--limits limits --scans scans depot branch plain"
   if at is some(minute) { command.add(" --at {stamp(minute)}") }
   if shows_all { command.add(" --all") }
 
@@ -441,6 +458,7 @@ fn check_against_model(rows: [Row], logged: [Logged], at: Int?, shows_all: Bool)
     ("scans", records.scans),
     ("depot", records.depot_log),
     ("branch", records.branch_log),
+    ("plain", records.plain_log),
   ]
   scenarios.run(main.main, autostart: false, files: files, () => {
     result = run_command(command)

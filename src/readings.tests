@@ -1,4 +1,6 @@
-import ./helpers { log_of, minute, problem_in }
+import time
+import ./helpers { log_of, minute, problem_in, usual_limits }
+import ./limits { Kind }
 
 fn read_files(files: [Str]) -> Readings {
   var places = Places.new(), readings = Readings.new()
@@ -35,4 +37,29 @@ test "a reading that isn't a temperature is refused" {
     == `2: celsius should be above absolute zero, but it's "-999"`
   expect problem_in(() => _ = read_files(["1970-01-01T00:00:00Z,Tote,{each("NaN", "ERR", "41F")}"]))
     .starts_with("2: celsius should be a number")
+}
+
+type Minute = Int where 0 <= it <= 60
+type Degrees = Int where -1 <= it <= 27
+type Name = door | back
+
+// The time that packs are charged for an hour in the depot, given these rows of its log.
+fn charged(kind: Kind, rows: [Text]) -> Duration {
+  var places = Places.new(), readings = Readings.new()
+  readings.add_file("time,place,probe,celsius\n{rows.join("")}", edit places)
+  spells = readings.into_logs().of(Place(0)).spells(kind, usual_limits, minute(0), minute(60))
+  spells.sum(spell => spell.length().seconds()) * 1s
+}
+
+fn row(at: Int, probe: Str, degrees: Int) -> Text {
+  "{time.format(minute(at))},Depot,{probe},{degrees}\n"
+}
+
+test "another probe's readings never lower the warm, hot or frozen time" (
+  known: List<(Minute, Name?, Degrees)>,
+  added: List<(Minute, Degrees)>,
+) {
+  before = known.map(((at, name, degrees)) => row(at, name?.name else "", degrees))
+  after = before + added.map(((at, degrees)) => row(at, "new", degrees))
+  for kind in [Kind.warm, :hot, :frozen] { expect charged(kind, after) >= charged(kind, before) }
 }
