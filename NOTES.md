@@ -8,7 +8,6 @@
 5. **Is a short spell at 50 °C as harmless as one at 9 °C?** The spec only adds up time. Here the pharmacist may also give a ceiling, and any time above it holds the packs.
 6. **Should an impossible scan after the `--at` time stop the run?** Here it does, since it may point to an earlier move that nobody scanned. So a wrong scan has to be corrected before anyone can look back to a time before it.
 7. **Should readings for a place that no scan names be pointed out, or refused?** Here they're ignored, as an idle fridge's would be. So if one row misspells its place, a reading of 40 °C is lost with no warning, as long as the readings around it are within `max_gap`. The report could name such places, or the pharmacist could supply a list of places.
-8. **Should two probes in one place be followed separately?** Here a place has one log, so a cold reading from one probe ends a warm spell from the other. If one reads 4 °C every minute and the other 15 °C every 15 minutes, four hours count as 32 minutes. Keeping them apart needs a column for the probe.
 9. **Should an account show how hot or cold the other packs in a mix got?** Here it shows only their total. So packs that had 90 minutes at 9 °C, mixed with some that had 80 at 24 °C, read "up to 9 °C". `never_above` still holds them if it's passed.
 10. **Should a file that may be damaged, but is still valid CSV, be refused?** Here it's read as it stands. A log that's cut off in its last number turns 30.5 into 3, and two stray quotes in a column of notes swallow the rows between them. Requiring a final line break, and forbidding one inside a cell, would catch both, but would refuse some sound files.
 11. **Should old files give an all-clear?** Here the report is as of the latest time in them, so if every export stops, a daily run goes on exiting with 0. Passing the present time to `--at` counts the silence as unmonitored.
@@ -21,14 +20,15 @@
 4. Packs are charged for all the warm, frozen and unmonitored time of the places that they were in, while they were there, and for no other. A missing log never counts as cold.
 5. Every portion that's over a limit is listed for review, and no other is.
 6. A record that can't be read, or can't be true, stops the run. It's never skipped to give an all-clear.
+7. Adding another probe's readings never lowers any pack's warm, hot or frozen time.
 
 ## Other rules that a user would notice
 - Two identical scans count twice.
-- A header that has a needed column twice is refused.
-- Names of places, products and batches are compared without regard to case or to spaces at either end. The same batch code under two products is two batches.
+- A header that has a needed column, or `probe`, twice is refused.
+- Names of places, probes, products and batches are compared without regard to case or to spaces at either end. The same batch code under two products is two batches.
 - After a mix, an account shows the spells of the packs that had the larger total. If the totals were equal, it shows those of the packs that were there first.
 - A place passes on no history once it's empty of that batch.
-- If a place has several readings at one time, both the warmest and the coldest count.
+- If a probe has several readings at one time, both the warmest and the coldest count.
 - A blank temperature is a missed reading, and leaves a gap. One below absolute zero, such as a logger's -999, is refused.
 - The time just before a warm or frozen reading that ends a long gap counts as unmonitored too.
 - A temperature between `frozen_at` and `warm_above` is no exposure. To count chilling below 2 °C, raise `frozen_at`.

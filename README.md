@@ -42,12 +42,14 @@ All are UTF-8 CSV with a header. Rows and columns may be in any order, except th
 
 **Logs,** as many files as you like, have the columns `time`, `place` and `celsius`. A reading that's out of range counts from the reading before it to the one after it, up to `max_gap` each way. Readings for a place that no scan names aren't used, so spell each place as the scans do.
 
+**If a place has several probes, name them in a `probe` column.** Probes are only told apart by this column, and not by the file that they're in. A place's rows with a blank probe, or from files without the column, are together one more probe, so a cold reading in one of them ends a warm spell in another. The rules for readings apply to each probe by itself, across all the files. A place is warm, hot or frozen while any of its probes says so, and unmonitored only while all of them are. Time counts once for each kind, and spells of one kind that touch or overlap are shown as one, with the most extreme reading.
+
 ## What's proved, and what's tested
 The proofs start from the limits, the batches' scans and the places' readings, once those have been read. They end at the lists and counts that the report is printed from, and at the exit code. They're about runs that finish, and don't rule out a crash.
 
 **Proved of a place's log:**
-- Putting its readings in order loses none and invents none.
-- The spells of a stay cover exactly the time in it that was warm, hot, frozen or unmonitored. They're in order, don't overlap, and lie within the stay.
+- Putting a probe's readings in order loses none and invents none.
+- The spells of a stay cover exactly the time in it that was warm, hot or frozen by any probe, or unmonitored by all of them. They're in order, don't overlap, and lie within the stay.
 - A place with no log is unmonitored throughout.
 - Cutting a stay in two, as a scan does, leaves its totals the same.
 
@@ -65,11 +67,11 @@ The proofs start from the limits, the batches' scans and the places' readings, o
 - A run that reports exits with 0 exactly when no packs are over a limit and none were dispensed over one, and otherwise with 1. A file that can't be read, or is refused, never leads to 0 or 1.
 
 **Only tested:**
-- Reading the files: parsing and refusing rows, matching names, and giving each row to its batch or place.
+- Reading the files: parsing and refusing rows, matching names, and giving each row to its batch, or to its place and probe.
 - Choosing the report's time.
 - Printing the report. That includes its tables, the places that have no readings, and the spells, temperatures, mixes and references back that are shown under each total.
 - That damaged input causes no crash.
 
-src/model.tests runs the command on generated records, and compares its summary, tables, totals, spells, refusals and exit code with a separate model that follows every pack for every minute. The records have several batches, two logs, scans out of order and impossible scans.
+src/model.tests runs the command on generated records, and compares its summary, tables, totals, spells, refusals and exit code with a separate model that follows every pack for every minute. The records have several batches, probes and logs, scans out of order and impossible scans.
 
 A year of records for 200 branches, with 10 million readings and 2 million scans, takes about 30 seconds and 600 MB. test/year.py makes those records. Fridges with thousands of spells take much more, since each portion's spells are kept and listed.

@@ -1,7 +1,7 @@
 // Short ways to write times, limits and logs in tests.
 import ./limits { Celsius, Limits }
 import ./sheet { BadLine }
-import ./temperatures { Log, Reading, Spell }
+import ./temperatures { Log, Probe, Reading, Spell }
 
 pub fn minute(n: Int) -> Moment { Moment.epoch() + n * 1m }
 
@@ -20,8 +20,13 @@ pub const usual_limits = Limits {
 }
 
 // Each reading is a minute and a temperature.
+pub fn probe_of(readings: [(Int, Celsius)]) -> Probe {
+  Probe.new(readings.map(((at, celsius)) => Reading { time: minute(at), celsius }))
+}
+
+// The log of a place with one probe, or with none if there are no readings.
 pub fn log_of(readings: [(Int, Celsius)]) -> Log {
-  Log.new(readings.map(((at, celsius)) => Reading { time: minute(at), celsius }))
+  Log { probes: if readings.is_empty() { [] } else { [probe_of(readings)] } }
 }
 
 // Returns the line and the message with which `parse` refuses its input.

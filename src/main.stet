@@ -18,7 +18,7 @@ import ./sheet { BadLine }
 data Options {
   limits: cli.File,     // CSV of what the pharmacist allows for each product
   scans: cli.File,      // CSV of the packs received, moved, dispensed and discarded
-  logs: LogFiles,       // CSV of temperatures, with the columns time, place and celsius
+  logs: LogFiles,       // CSV of temperatures, with time, place, celsius and an optional probe
   at: time.Timestamp?,  // report as of this time, and not the latest one in the files
   all: Bool,            // also show the packs that are within their limits
 }

@@ -32,6 +32,12 @@ test "other columns are ignored, even if they share a name" {
   expect readings.into_logs().of(Place(0)) == log_of([(0, 5)])
 }
 
+test "a log with two probe columns is refused" {
+  var places = Places.new(), readings = Readings.new()
+  expect problem_in(() => readings.add_file("time,place,probe,celsius,Probe\n", edit places))
+    == "1: two columns have the same name"
+}
+
 test "a reading that isn't a temperature is refused" {
   expect problem_in(() => _ = read_files(["1970-01-01T00:00:00Z,Tote,-999"]))
     == `2: celsius should be above absolute zero, but it's "-999"`

@@ -10,14 +10,16 @@ pub type Sheet { rows: csv.Reader, names: List<Text> }
 
 const absolute_zero: Celsius = -273.15
 
-// The header needs each of `columns` once, in any order and any case. It may have any others too,
-// even with one name twice, which csv.named_reader would refuse.
-pub fn Sheet.new(text: Str, columns: [Str]) -> Sheet {
+// The header needs each of `columns` once, in any order and any case, and may have each of
+// `optional` once. It may have any others too, even with one name twice, which csv.named_reader
+// would refuse.
+pub fn Sheet.new(text: Str, columns: [Str], optional: [Str] = []) -> Sheet {
   var rows = csv.reader(text, ',')
   has_header = rows.next() catch e { fail malformed(e) }
   names = if has_header { rows.row.map(name => name.trim().lower_ascii()) } else { [] }
-  for column in columns {
+  for column in columns + optional {
     match names.count(name => name == column) {
+      0 if optional.has(column) => {}
       0 => fail BadLine { line: rows.line, message: "the header has no column named {column}" }
       1 => {}
       else => fail malformed(csv.ParseError { line: rows.line, kind: :duplicate_column })
@@ -48,6 +50,8 @@ pub fn Sheet.next(edit self) -> Bool {
 pub fn Sheet.line(self) -> Int { @rows.line }
 
 pub fn Sheet.problem(self, message: Str) -> BadLine { BadLine { line: @line(), message } }
+
+pub fn Sheet.has(self, column: Str) -> Bool { @names.any(name => name == column) }
 
 pub fn Sheet.cell(self, column: Str) -> Str {
   at = @names.find_where(name => name == column) else panic("the column was given to Sheet.new")

@@ -23,8 +23,8 @@ pub fn Spell.joined(self, next: Spell, kind: Kind) -> Spell? {
   Spell { start: @start, end: max(@end, next.end), extreme }
 }
 
-// All that was read at one time. There can be several readings, from two probes or from downloads
-// that overlap, and neither the warmest nor the coldest may be lost.
+// All that a probe read at one time. There can be several readings, as when downloads overlap, and
+// neither the warmest nor the coldest may be lost.
 data Sample { time: Moment, lowest: Celsius, highest: Celsius }
 
 fn Sample.above(self, line: Celsius) -> Celsius? {
@@ -35,7 +35,7 @@ fn Sample.down_to(self, line: Celsius) -> Celsius? {
   if @lowest <= line { @lowest } else { none }
 }
 
-pub type Log { samples: List<Sample> = [] }
+pub type Probe { samples: List<Sample> }
   claim in_order(@samples)
 
 // The samples are in order of time, and no two have the same time.
@@ -53,7 +53,7 @@ spec fn was_read(readings: [Reading], time: Moment, celsius: Celsius) -> Bool {
   any reading in readings { reading.time == time and reading.celsius == celsius }
 }
 
-pub fn Log.new(take readings: List<Reading>) -> Log {
+pub fn Probe.new(take readings: List<Reading>) -> Probe {
   // No reading is lost, whatever their order and however many share a time, and none is invented.
   claim every reading in old readings {
     any sample in result.samples { sample.includes(reading) }
@@ -77,8 +77,11 @@ pub fn Log.new(take readings: List<Reading>) -> Log {
     }
   }
 
-  Log { samples }
+  Probe { samples }
 }
+
+// A place's probes are kept apart, so that a cold reading from one can't end another's warm spell.
+pub data Log { probes: List<Probe> = [] }
 
 pub data Logs { by_place: Map<Place, Log> }
 
@@ -86,7 +89,7 @@ const no_readings = Log {}
 
 // A place that has no log is unmonitored throughout.
 pub fn Logs.of(self, place: Place) -> read Log {
-  claim if @by_place.get(place) is some(log) { result == log } else { result.samples.is_empty() }
+  claim if @by_place.get(place) is some(log) { result == log } else { result.probes.is_empty() }
 
   @by_place.get(place) else no_readings
 }
@@ -107,7 +110,11 @@ pub proof fn missing_log_is_unmonitored(
 // Whether the place is warm, hot, frozen or unmonitored at one instant. This is the rule that
 // README.md gives, and it shares no code with the search for spells.
 pub spec fn Log.is_exposed(self, kind: Kind, limits: Limits, now: Moment) -> Bool {
-  shows(@samples, kind, limits, now)
+  if kind is :unmonitored {
+    every probe in @probes { shows(probe.samples, kind, limits, now) }
+  } else {
+    any probe in @probes { shows(probe.samples, kind, limits, now) }
+  }
 }
 
 // The exposed time from `start` to `end`, counted a microsecond at a time.
@@ -140,6 +147,7 @@ pub proof fn cut_changes_nothing(
   }
 }
 
+// What one probe's samples say of an instant.
 spec fn shows(samples: [Sample], kind: Kind, limits: Limits, now: Moment) -> Bool {
   if kind is :unmonitored { return not is_monitored(samples, limits.max_gap, now) }
   any at in 0..samples.size {
@@ -203,10 +211,70 @@ pub fn Log.spells(self, kind: Kind, limits: Limits, start: Moment, end: Moment) 
   }
 
   // Packs that are there when a reading is out of range never go uncharged.
-  claim every sample in @samples {
-    if start <= sample.time < end and sample.is_out_of_range(kind, limits) {
-      covers(result, sample.time)
+  claim every probe in @probes {
+    every sample in probe.samples {
+      if start <= sample.time < end and sample.is_out_of_range(kind, limits) {
+        covers(result, sample.time)
+      }
     }
+  }
+
+  found = if kind is :unmonitored {
+    @shared_gaps(limits, start, end)
+  } else {
+    @probes.flat_map(probe => probe.spells(kind, limits, start, end))
+  }
+
+  united(found, kind, start, end)
+}
+
+// Puts a stay's spells in order, and makes one of any that touch or overlap.
+fn united(take spells: List<Spell>, kind: Kind, start: Moment, end: Moment) -> List<Spell> {
+  claim are_apart(result, start, end)
+  claim every now: Moment {
+    covers(result, now) == (start <= now < end and covers(old spells, now))
+  }
+
+  spells.sort_by(spell => spell.start)
+  var stay = Stay { kind, start, end }
+  for at, spell in spells {
+    invariant if at == 0 { stay.spells.is_empty() } else { stay.is_ready_for(spells[at - 1].start) }
+    invariant every now: Moment {
+      covers(stay.spells, now) == (start <= now < end and covers(spells[..at], now))
+    }
+
+    stay.add(spell.start, spell.end, spell.extreme)
+  }
+
+  stay.spells
+}
+
+// Returns the parts of a stay that no probe monitored. Each probe narrows what the others left.
+fn Log.shared_gaps(self, limits: Limits, start: Moment, end: Moment) -> List<Spell> {
+  claim every now: Moment {
+    covers(result, now) == (start <= now < end and @is_exposed(:unmonitored, limits, now))
+  }
+
+  if start >= end { return [] }
+
+  var gaps: List<Spell> = [Spell { start, end }]
+  for at, probe in @probes {
+    invariant every now: Moment {
+      covers(gaps, now)
+        == (start <= now < end
+          and every done in @probes[..at] { shows(done.samples, :unmonitored, limits, now) })
+    }
+
+    gaps = gaps.flat_map(gap => probe.spells(:unmonitored, limits, gap.start, gap.end))
+  }
+
+  gaps
+}
+
+// Returns the spells that a stay would have if this were the place's only probe.
+fn Probe.spells(self, kind: Kind, limits: Limits, start: Moment, end: Moment) -> List<Spell> {
+  claim every now: Moment {
+    covers(result, now) == (start <= now < end and shows(@samples, kind, limits, now))
   }
 
   var stay = Stay { kind, start, end }
@@ -224,13 +292,13 @@ pub fn Log.spells(self, kind: Kind, limits: Limits, start: Moment, end: Moment) 
 }
 
 // Returns the samples between the two times, with the nearest one on each side.
-fn Log.samples_around(self, start: Moment, end: Moment) -> [Sample] {
+fn Probe.samples_around(self, start: Moment, end: Moment) -> [Sample] {
   claim in_order(result)
 
   // The samples that are left out make no difference to that time.
   claim every kind: Kind, limits: Limits, now: Moment {
     if start <= now < end {
-      shows(result, kind, limits, now) == @is_exposed(kind, limits, now)
+      shows(result, kind, limits, now) == shows(@samples, kind, limits, now)
     }
   }
 
@@ -239,7 +307,7 @@ fn Log.samples_around(self, start: Moment, end: Moment) -> [Sample] {
   around = later.first_items(later.partition_point(sample => sample.time < end) + 1)
   prove every kind: Kind, limits: Limits, now: Moment {
     if start <= now < end {
-      shows(around, kind, limits, now) == @is_exposed(kind, limits, now)
+      shows(around, kind, limits, now) == shows(@samples, kind, limits, now)
     }
   } by {
     only_neighbors_matter(@samples, first, first + around.size, kind, limits, now)

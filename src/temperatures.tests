@@ -1,4 +1,4 @@
-import ./helpers { log_of, minute, spell, usual_limits }
+import ./helpers { log_of, minute, probe_of, spell, usual_limits }
 
 fn Log.between(self, kind: Kind, start: Int, end: Int) -> List<Spell> {
   @spells(kind, usual_limits, minute(start), minute(end))
@@ -46,6 +46,24 @@ test "readings may be out of order, and a tie hides neither extreme" {
   expect log.between(:frozen, 0, 20) == [spell(0, 20, -1)]
 }
 
+test "several probes' spells are one if they touch or overlap, with the most extreme reading" {
+  log = Log {
+    probes: [
+      probe_of([(30, 5), (35, 9), (40, 5), (50, 5), (55, 10), (60, 5)]),
+      probe_of([(0, 5), (15, 12), (30, 5)]),
+      probe_of([(5, 5), (10, 20), (15, 5)]),
+    ],
+  }
+
+  expect log.between(:warm, 0, 60) == [spell(0, 40, 20), spell(50, 60, 10)]
+  expect log.between(:warm, 15, 60) == [spell(15, 40, 12), spell(50, 60, 10)]
+}
+
+test "a place is unmonitored only while all its probes are" {
+  log = Log { probes: [probe_of([(10, 5), (60, 5)]), probe_of([(20, 5), (75, 5)])] }
+  expect log.between(:unmonitored, 0, 100) == [spell(0, 10), spell(35, 60), spell(90, 100)]
+}
+
 type Minute = Int where 0 <= it <= 120
 type Degrees = Int where -1 <= it <= 27
 
@@ -68,18 +86,22 @@ fn is_exposed(readings: [(Minute, Degrees)], kind: Kind, now: Int) -> Bool {
   }
 }
 
-test "spells match a minute-by-minute model" (
-  readings: List<(Minute, Degrees)>,
-  kind: Kind,
-  a: Minute,
-  b: Minute,
-) {
-  log = log_of(readings.map(((at, degrees)) => (Int(at), Celsius.units(degrees * 1_000_000))))
+type Probes = List<List<(Minute, Degrees)>> where it.size <= 3
+
+fn celsius(degrees: Int) -> Celsius { Celsius.units(degrees * 1_000_000) }
+
+test "spells match a minute-by-minute model" (probes: Probes, kind: Kind, a: Minute, b: Minute) {
+  log = Log {
+    probes: probes.map(it => probe_of(it.map(((at, degrees)) => (Int(at), celsius(degrees))))),
+  }
+
   (start, end) = (min(a, b), max(a, b))
   spells = log.between(kind, start, end)
   for now in -20..140 {
+    exposed = probes.count(readings => is_exposed(readings, kind, now))
     expect spells.any(found => found.start <= minute(now) < found.end)
-      == (start <= now < end and is_exposed(readings, kind, now))
+      == (start <= now < end
+        and if kind is :unmonitored { exposed == probes.size } else { exposed > 0 })
   }
 
   for at in 1..spells.size { expect spells[at - 1].end < spells[at].start }
@@ -88,7 +110,7 @@ test "spells match a minute-by-minute model" (
     var seen = List<Celsius>()
     for now in start..end {
       if not (found.start <= minute(now) < found.end) { continue }
-      for (_, degrees) in nearby(readings, now) { seen.push(Celsius.units(degrees * 1_000_000)) }
+      for (_, degrees) in probes.flat_map(it => nearby(it, now)) { seen.push(celsius(degrees)) }
     }
 
     expect found.extreme == match kind {
