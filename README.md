@@ -63,6 +63,7 @@ The proofs start from the limits, the batches' scans and the places' readings, o
 - The review is refused exactly when a scan, even a later one, takes packs that aren't there or brings in too many to count.
 - Every portion that's over a limit is held, and no other is. Each one that's listed has the right count and totals.
 - Every scan that dispensed packs over a limit is listed, and no other is.
+- Adding another probe never lowers any pack's warm, hot or frozen total at a given time.
 - The packs received, dispensed and discarded are those of the scans, and add up with those held and within limits.
 - A run that reports exits with 0 exactly when no packs are over a limit and none were dispensed over one, and otherwise with 1. A file that can't be read, or is refused, never leads to 0 or 1.
 

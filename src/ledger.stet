@@ -1,9 +1,11 @@
 // What the records say about a batch, worked out afresh from its scans and the logs. It's only for
 // claims, and knows nothing of portions, histories or spells. Each function takes the scans so far.
+part proofs/ledger
+
 import ./limits { Kind, Limits }
 import ./places { Place }
 import ./scans { Scan }
-import ./temperatures { Logs }
+import ./temperatures { Logs, more_probes_hide_nothing }
 
 pub spec fn received(scans: [Scan]) -> Int {
   scans.sum(scan => if scan.action is :receive(_) { scan.packs } else { 0 })

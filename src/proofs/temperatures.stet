@@ -64,3 +64,26 @@ proof fn lengths_add_up(
     steady(log, kind, limits, start, end, false)
   }
 }
+
+pub spec fn Log.has_probes_of(self, other: Log) -> Bool {
+  every probe in other.probes { @probes.has(probe) }
+}
+
+// Whatever a place's other probes read, they take no warm, hot or frozen time from a stay.
+pub proof fn more_probes_hide_nothing(
+  log: Log,
+  more: Log,
+  kind: Kind,
+  limits: Limits,
+  start: Moment,
+  end: Moment,
+) {
+  require kind is not :unmonitored and more.has_probes_of(log)
+  decreases end.micros() - start.micros()
+
+  claim more.exposure(kind, limits, start, end) >= log.exposure(kind, limits, start, end)
+
+  if start < end {
+    more_probes_hide_nothing(log, more, kind, limits, start, end - 1us)
+  }
+}
