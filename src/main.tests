@@ -7,6 +7,12 @@ const example: Str = "--limits limits.csv --scans scans.csv fridges.csv totes.cs
 const scans_header: Str = "time,action,product,batch,packs,from,to\n"
 const ten_in_depot: Str = "2027-01-04T08:00:00Z,receive,Insulin,N41,10,,Depot\n"
 
+const cut_off: Str =
+  "the last line doesn't end with a line break, so the file may be cut off. If it's whole, add one"
+
+const broken_cell: Str =
+  "a cell has a line break in it, so a stray quote may hide rows. Remove the quote or the break"
+
 fn with_example(scene: fn()) {
   scenarios.run(main, autostart: false, files: example_files, scene)
 }
@@ -309,6 +315,28 @@ test "a look back is refused if a later scan shows that a move was never scanned
     expect run_command("{example} --at 2027-01-04T10:15:00Z") == refusal(
       "scans.csv:3: this takes 10 packs of Vaccine, batch V7, from Tote 1, which has 0 at that time"
     )
+  })
+}
+
+test "a log that's cut off in its last number is refused" with scenarios {
+  log = "time,place,celsius\n2027-01-04T08:00:00Z,Depot,5\n2027-01-04T08:15:00Z,Depot,3"
+  with_example(() => {
+    expect run_on(ten_in_depot, [log]) == refusal("log1.csv:3: {cut_off}")
+  })
+}
+
+test "a log in which two stray quotes swallow a row is refused" with scenarios {
+  log = """
+    time,place,celsius,note
+    2027-01-04T08:00:00Z,Depot,5,"door
+    2027-01-04T08:15:00Z,Depot,30,
+    2027-01-04T08:20:00Z,Depot,6,shut"
+    2027-01-04T08:30:00Z,Depot,5,
+
+    """
+
+  with_example(() => {
+    expect run_on(ten_in_depot, [log]) == refusal("log1.csv:2: {broken_cell}")
   })
 }
 
