@@ -1,5 +1,7 @@
 // These tests run the real main on a simulated machine.
-import server/scenarios { CommandResult, read_file_bytes, run_command, start_command, write_file }
+import server/scenarios {
+  CommandResult, read_file, read_file_bytes, run_command, start_command, write_file,
+}
 
 const example_files: [(Str, [u8])] = embed "../example/"
 const example_report: [u8] = embed "../example/report.txt"
@@ -341,6 +343,53 @@ test "a log in which two stray quotes swallow a row is refused" with scenarios {
 }
 
 type Input = limits | scans | fridges | totes
+
+// Returns a file of the example, with one more column, which the command ignores.
+fn with_notes(input: Input, line_ending: Str) -> Text {
+  text = read_file("{input}.csv") else panic("the example has that file")
+  text.lines().map(line => "{line},\"2 °C, 8 °C\"{line_ending}").join("")
+}
+
+test "Windows line endings and quoted commas are read" with scenarios {
+  with_example(() => {
+    for input in Input.all { write_file("{input}.csv", with_notes(input, "\r\n")) }
+    expect run_command(example)
+      == CommandResult { exit_code: 1, stdout: example_report.utf8_lossy() }
+  })
+}
+
+test "any file that's cut off within a line is refused at that line" (
+  input: Input,
+  position: u16,
+  is_windows: Bool,
+) with scenarios {
+  with_example(() => {
+    whole = with_notes(input, if is_windows { "\r\n" } else { "\n" })
+    kept = whole.bytes[..Int(position) % whole.size + 1]
+    if kept.ends_with("\n") { return }
+
+    write_file("{input}.csv", kept)
+    line = kept.count(byte => byte == '\n') + 1
+    expect run_command(example) == refusal("{input}.csv:{line}: {cut_off}")
+  })
+}
+
+test "a line break in any cell of any file is refused at the line where its row begins" (
+  input: Input,
+  row: u8,
+  column: u8,
+) with scenarios {
+  with_example(() => {
+    text = read_file("{input}.csv") else panic("the example has that file")
+    var rows = text.lines().map(line => "{line},note".split(',').map(cell => copy cell))
+    index = Int(row) % rows.size
+    edit cell = rows[index][Int(column) % rows[index].size]
+    cell = "\"{cell}{each("\n", "\r\n", "\r")}\""
+
+    write_file("{input}.csv", rows.map(cells => "{cells.join(",")}\n").join(""))
+    expect run_command(example) == refusal("{input}.csv:{index + 1}: {broken_cell}")
+  })
+}
 
 // Changes one byte of a file, or cuts the file off there.
 test "damaged input gives a report or a refusal, and never a crash" (
