@@ -9,7 +9,6 @@
 6. **Should an impossible scan after the `--at` time stop the run?** Here it does, since it may point to an earlier move that nobody scanned. So a wrong scan has to be corrected before anyone can look back to a time before it.
 7. **Should readings for a place that no scan names be pointed out, or refused?** Here they're ignored, as an idle fridge's would be. So if one row misspells its place, a reading of 40 °C is lost with no warning, as long as the readings around it are within `max_gap`. The report could name such places, or the pharmacist could supply a list of places.
 9. **Should an account show how hot or cold the other packs in a mix got?** Here it shows only their total. So packs that had 90 minutes at 9 °C, mixed with some that had 80 at 24 °C, read "up to 9 °C". `never_above` still holds them if it's passed.
-10. **Should a file that may be damaged, but is still valid CSV, be refused?** Here it's read as it stands. A log that's cut off in its last number turns 30.5 into 3, and two stray quotes in a column of notes swallow the rows between them. Requiring a final line break, and forbidding one inside a cell, would catch both, but would refuse some sound files.
 11. **Should old files give an all-clear?** Here the report is as of the latest time in them, so if every export stops, a daily run goes on exiting with 0. Passing the present time to `--at` counts the silence as unmonitored.
 12. **Should a long account be summarized?** Here each portion in stock lists all its spells. So a fridge that's too warm once an hour for a year, with 400 batches in it, gives a report of nearly 300 MB, with the lists to act on at its top.
 
@@ -34,5 +33,6 @@
 - A temperature between `frozen_at` and `warm_above` is no exposure. To count chilling below 2 °C, raise `frozen_at`.
 - With `--at`, later scans are checked but change nothing, and the first later reading still counts back if it's out of range.
 - Discarded packs aren't listed, whatever their exposure.
+- A lone CR inside a cell counts as a line break. A file whose last line has no line break is refused for that, before any of its rows is looked at.
 - A scans file with no scans is refused, as is a scan of a product that has no limits.
 - The report names the places that have no readings at all.

@@ -27,6 +27,8 @@ It exits with 0 if no packs are over a limit, and 1 if some are to be held or we
 ## The files
 All are UTF-8 CSV with a header. Rows and columns may be in any order, except that a batch's scans with the same time are applied in the file's order, so list those as they happened. Other columns are ignored. Times need a zone, as in `2027-01-04T08:30:00Z` or `2027-07-04T09:30:00+01:00`, and are reported in UTC.
 
+A file is refused if its last line doesn't end with a line break, since it may have been cut off. So is one with a line break inside any cell, even in an ignored column, since stray quotes may have swallowed rows. Windows line endings and quoted commas are fine.
+
 **Limits** has a row for each product. Temperatures are in °C, and lengths of time look like `0m`, `1h30m` or `3d`. Packs are held when a total is more than its limit. The example's numbers are made up, and aren't advice about any medicine.
 
 | Column | Meaning |
@@ -68,7 +70,7 @@ The proofs start from the limits, the batches' scans and the places' readings, o
 - A run that reports exits with 0 exactly when no packs are over a limit and none were dispensed over one, and otherwise with 1. A file that can't be read, or is refused, never leads to 0 or 1.
 
 **Only tested:**
-- Reading the files: parsing and refusing rows, matching names, and giving each row to its batch, or to its place and probe.
+- Reading the files: parsing, refusing bad rows and damaged files, matching names, and giving each row to its batch, or to its place and probe.
 - Choosing the report's time.
 - Printing the report. That includes its tables, the places that have no readings, and the spells, temperatures, mixes and references back that are shown under each total.
 - That damaged input causes no crash.

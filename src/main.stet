@@ -40,8 +40,14 @@ fn in_file(file: cli.File, problem: BadLine) -> Failure {
   Failure { outcome: :bad_input, message: "{file.text()}:{problem.line}: {problem.message}" }
 }
 
+fn unreadable(error: io.Error) -> Failure { Failure { outcome: :bad_input, message: "{error}" } }
+
 fn load<T: Owned>(file: cli.File, parse: fn(Str) -> T fails BadLine) -> T {
-  text = io.read_text(file.path()) catch e { fail Failure { outcome: :bad_input, message: "{e}" } }
+  bytes = io.read(file.path()) catch e { fail unreadable(e) }
+
+  // A file that stops inside a character is refused as cut off, and not for its encoding.
+  text = bytes.trim_partial_char().utf8() else fail unreadable(io.error(file.path(), :not_utf8))
+  sheet.check_ending(bytes) catch e { fail in_file(file, e) }
   parse(text) catch e { fail in_file(file, e) }
 }
 
@@ -57,7 +63,8 @@ fn run(options: Options) -> Outcome {
   // Nothing is reported unless every file was read and accepted.
   claim before review.review(_, _, _, _) {
     load never failed
-      and io.read_text never failed
+      and io.read never failed
+      and sheet.check_ending never failed
       and products.parse never failed
       and batches.parse never failed
       and Readings.add_file never failed

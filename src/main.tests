@@ -190,6 +190,7 @@ test "an account shows how cold a frozen spell got, and what the other packs in 
         2027-01-04T08:00:00Z,Ice,-1
         2027-01-04T08:10:00Z,Ice,-2.5
         2027-01-04T08:20:00Z,Ice,-1
+
         """,
     )
     write_file(
@@ -198,6 +199,7 @@ test "an account shows how cold a frozen spell got, and what the other packs in 
         2027-01-04T08:00:00Z,receive,Insulin,N41,2,,Ice
         2027-01-04T08:05:00Z,move,Insulin,N41,1,Ice,Depot
         2027-01-04T08:20:00Z,move,Insulin,N41,1,Ice,Depot
+
         """,
     )
 
@@ -220,6 +222,7 @@ test "an account shows a mix of packs that were warm for equally long" with scen
         2027-01-04T10:00:00Z,move,Vaccine,V7,1,Tote 1,Depot
         2027-01-04T12:00:00Z,receive,Vaccine,V7,1,,Tote 2
         2027-01-04T12:30:00Z,move,Vaccine,V7,1,Tote 2,Depot
+
         """,
     )
 
@@ -244,6 +247,7 @@ test "a dispensing refers back for what an earlier one told, and shows only what
         2027-01-04T10:15:00Z,dispense,Vaccine,V7,1,Tote 1,
         2027-01-04T10:15:00Z,receive,Vaccine,V7,1,,Tote 1
         2027-01-04T10:30:00Z,dispense,Vaccine,V7,2,Tote 1,
+
         """,
     )
 
@@ -273,6 +277,7 @@ test "a dispensing never refers back to another batch's account" with scenarios 
         2027-01-04T09:00:00Z,receive,{other},1,,Bench
         2027-01-04T11:00:00Z,dispense,Vaccine,V7,1,Bench,
         2027-01-04T11:00:00Z,dispense,{other},1,Bench,
+
         """,
     )
 
@@ -293,6 +298,13 @@ test "bad input names its file and line, and gives no report" with scenarios {
     expect run_command("{example} scans.csv")
       == refusal("scans.csv:1: the header has no column named place")
 
+    write_file("empty.csv", "")
+    expect run_command("{example} empty.csv")
+      == refusal("empty.csv:1: the header has no column named time")
+
+    write_file("wide.csv", [u8(0xff), 0xfe, 't', 0, '\n', 0])
+    expect run_command("{example} wide.csv") == refusal(`"wide.csv": it isn't UTF-8 text`)
+
     write_file("scans.csv", scans_header)
     expect run_command(example) == refusal("scans.csv:1: there are no scans")
 
@@ -311,6 +323,7 @@ test "a look back is refused if a later scan shows that a move was never scanned
       scans_header + """
         2027-01-04T08:00:00Z,receive,Vaccine,V7,10,,Depot
         2027-01-04T10:30:00Z,move,Vaccine,V7,10,Tote 1,Mill Road
+
         """,
     )
 
@@ -324,6 +337,14 @@ test "a log that's cut off in its last number is refused" with scenarios {
   log = "time,place,celsius\n2027-01-04T08:00:00Z,Depot,5\n2027-01-04T08:15:00Z,Depot,3"
   with_example(() => {
     expect run_on(ten_in_depot, [log]) == refusal("log1.csv:3: {cut_off}")
+  })
+}
+
+test "a log that's cut off inside a character is refused in the same way" with scenarios {
+  log = "time,celsius,place\n2027-01-04T08:00:00Z,5,Depot\né"
+  with_example(() => {
+    write_file("totes.csv", log.bytes[..log.size - 1])
+    expect run_command(example) == refusal("totes.csv:3: {cut_off}")
   })
 }
 
@@ -391,7 +412,8 @@ test "a line break in any cell of any file is refused at the line where its row 
   })
 }
 
-// Changes one byte of a file, or cuts the file off there.
+// Changes one byte of a file, or cuts the file off there. A cut file gets no further than its last
+// line, so it's also tried with that line ended.
 test "damaged input gives a report or a refusal, and never a crash" (
   input: Input,
   position: u16,
@@ -401,6 +423,7 @@ test "damaged input gives a report or a refusal, and never a crash" (
     var bytes = read_file_bytes("{input}.csv") else panic("the example has that file")
     index = Int(position) % bytes.size
     if new_byte is some(byte) { bytes[index] = byte } else { bytes.truncate(index) }
+    if new_byte is none and each(false, true) { bytes.push('\n') }
     write_file("{input}.csv", bytes)
 
     result = run_command(example)

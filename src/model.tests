@@ -27,6 +27,7 @@ const limits_file = """
   product,warm_above,never_above,frozen_at,max_warm,max_frozen,max_unmonitored,max_gap
   x,8,,0,10m,0m,20m,15m
   y,6,9,1,25m,5m,50m,10m
+
   """
 const kinds: [Str] = ["warm", "hot", "frozen", "unmonitored"]
 

@@ -10,12 +10,22 @@ pub type Sheet { rows: csv.Reader, names: List<Text> }
 
 const absolute_zero: Celsius = -273.15
 
+// A file that was cut off can still be valid CSV, with 3 in place of 30.5.
+pub fn check_ending(file: [u8]) {
+  if file.is_empty() or file.ends_with("\n") { return }
+  fail BadLine {
+    line: file.count(byte => byte == '\n') + 1,
+    message: "the last line doesn't end with a line break, so the file may be cut off. "
+      + "If it's whole, add one",
+  }
+}
+
 // The header needs each of `columns` once, in any order and any case, and may have each of
 // `optional` once. It may have any others too, even with one name twice, which csv.named_reader
 // would refuse.
 pub fn Sheet.new(text: Str, columns: [Str], optional: [Str] = []) -> Sheet {
   var rows = csv.reader(text, ',')
-  has_header = rows.next() catch e { fail malformed(e) }
+  has_header = next_row(edit rows)
   names = if has_header { rows.row.map(name => name.trim().lower_ascii()) } else { [] }
   for column in columns + optional {
     match names.count(name => name == column) {
@@ -29,6 +39,27 @@ pub fn Sheet.new(text: Str, columns: [Str], optional: [Str] = []) -> Sheet {
   Sheet { rows, names }
 }
 
+// CSV lets a quoted cell span lines, but then two stray quotes would swallow the rows between them.
+fn next_row(edit rows: csv.Reader) -> Bool {
+  has_row = rows.next() catch e {
+    fail if e.line > rows.line { broken_cell(rows.line) } else { malformed(e) }
+  }
+
+  if has_row and rows.row.any(cell => cell.has('\n') or cell.has('\r')) {
+    fail broken_cell(rows.line)
+  }
+
+  has_row
+}
+
+fn broken_cell(line: Int) -> BadLine {
+  BadLine {
+    line,
+    message: "a cell has a line break in it, so a stray quote may hide rows. "
+      + "Remove the quote or the break",
+  }
+}
+
 fn malformed(error: csv.ParseError) -> BadLine {
   BadLine { line: error.line, message: "{error.kind.message()}" }
 }
@@ -36,7 +67,7 @@ fn malformed(error: csv.ParseError) -> BadLine {
 // Moves to the next row, or returns false at the end. Spreadsheets often save rows that have only
 // commas, so those count as blank lines.
 pub fn Sheet.next(edit self) -> Bool {
-  while (@rows.next() catch e { fail malformed(e) }) {
+  while next_row(edit @rows) {
     if @rows.row.size != @names.size {
       fail malformed(csv.ParseError { line: @rows.line, kind: :wrong_cell_count })
     }

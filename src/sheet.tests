@@ -42,3 +42,21 @@ test "a row with too few cells or too many is refused" {
   expect problem_in(() => _ = rows.next())
     == "2: a row has a different number of cells than the header"
 }
+
+fn problem_reading(text: Str) -> Text {
+  problem_in(() => {
+    var rows = Sheet.new(text, ["a"])
+    while rows.next() {}
+  })
+}
+
+test "a line break is refused in a row that looks blank, and in one that a later quote spoils" {
+  expect problem_reading("a,b\n1,2\n\n{each(",\"\n\"", "1,\"door\n2,\n3,\"ok, shut\"")}\n")
+    .starts_with("4: a cell has a line break in it")
+}
+
+test "a misplaced quote is named as such if its row has no line break" {
+  expect problem_reading("a,b\n1,2\n\n3,\"ok\" now\n")
+    == "4: there's text after a cell's closing quote"
+  expect problem_reading("\n\n\"a\" b\n") == "3: there's text after a cell's closing quote"
+}
