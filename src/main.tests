@@ -71,6 +71,54 @@ test "leaving out a log gives no all-clear" with scenarios {
   })
 }
 
+test "a misspelled place in a log is named" with scenarios {
+  log = "time,place,celsius,note\r\n"
+    + "2027-01-04T08:00:00Z,Depot,5,\"checked, fine\"\r\n"
+    + "2027-01-04T08:15:00Z,Depto,30,\r\n"
+    + "2027-01-04T08:30:00Z,Depot,5,\r\n"
+
+  with_example(() => {
+    expect run_on(ten_in_depot, [log]) == CommandResult {
+      stdout: """
+        Stock at 2027-01-04 08:30 UTC: nothing to hold.
+        10 packs received = 0 to hold + 10 within limits + 0 dispensed + 0 discarded
+        There are no scans for Depto, so the readings there aren't used.
+
+        """,
+    }
+  })
+}
+
+test "places without scans come after those without readings, whatever --at says" with scenarios {
+  scans = ten_in_depot + """
+    2027-01-04T08:10:00Z,move,Insulin,N41,2,Depot,Bench
+    2027-01-04T09:00:00Z,move,Insulin,N41,3,Depot,Tote 1
+
+    """
+  log = """
+    time,place,celsius
+    2027-01-04T08:00:00Z,Depot,5
+    2027-01-04T08:00:00Z,Spare,4
+    2027-01-04T08:00:00Z,Tote 1,5
+    2027-01-04T08:15:00Z,SPARE,4
+    2027-01-04T08:30:00Z,Depot,5
+    2027-01-04T08:45:00Z,Annex,6
+
+    """
+
+  with_example(() => {
+    expect run_on(scans, [log], "--at 2027-01-04T08:30:00Z") == CommandResult {
+      stdout: """
+        Stock at 2027-01-04 08:30 UTC: nothing to hold.
+        10 packs received = 0 to hold + 10 within limits + 0 dispensed + 0 discarded
+        There are no readings for Bench, so all time there is unmonitored.
+        There are no scans for Spare, Annex, so the readings there aren't used.
+
+        """,
+    }
+  })
+}
+
 test "a cold probe doesn't hide a warm one" with scenarios {
   var log = "time,place,probe,celsius\n"
   for minutes in 0..=120 by 5 {
