@@ -119,6 +119,52 @@ test "places without scans come after those without readings, whatever --at says
   })
 }
 
+type Site = depot | tote | spare | annex | van
+type Minute = Int where 0 <= it <= 60
+
+// A row of a log. A missed reading leaves the temperature blank.
+data Logged { minute: Minute, site: Site, is_upper: Bool, is_missed: Bool }
+
+fn Logged.spelling(self) -> Text {
+  if @is_upper { @site.name.upper_ascii() } else { @site.name }
+}
+
+fn log_file(rows: [Logged]) -> Text {
+  lines = rows.map(
+    row => "{after_eight(row.minute)},{row.spelling()},{if row.is_missed { "" } else { "5" }}\n"
+  )
+  "time,place,celsius\n{lines.join("")}"
+}
+
+test "no reading is dropped unless the report names its place" (
+  deliveries: List<(Minute, Site)>,
+  first_log: List<Logged>,
+  second_log: List<Logged>,
+  at: Minute,
+) with scenarios {
+  scans =
+    deliveries.map(((minute, site)) => "{after_eight(minute)},receive,Insulin,N41,1,,{site}\n")
+  rows = first_log + second_log
+  var names = List<Text>(), known = [Site.depot] + deliveries.map(((_, site)) => site)
+  for row in rows {
+    if known.has(row.site) { continue }
+    known.push(row.site)
+    if rows.any(it => it.site == row.site and not it.is_missed) { names.push(row.spelling()) }
+  }
+
+  with_example(() => {
+    logs = [log_file(first_log), log_file(second_log)]
+    result = run_on(ten_in_depot + scans.join(""), [logs[0], logs[1]], "--at {after_eight(at)}")
+    expect result.exit_code == 0
+    expect result.stdout.lines().filter(line => line.contains("no scans")).join("\n")
+      == if names.is_empty() {
+        ""
+      } else {
+        "There are no scans for {names.join(", ")}, so the readings there aren't used."
+      }
+  })
+}
+
 test "a cold probe doesn't hide a warm one" with scenarios {
   var log = "time,place,probe,celsius\n"
   for minutes in 0..=120 by 5 {

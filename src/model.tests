@@ -50,7 +50,8 @@ type World {
   now: Int = 0,
   packs: List<Pack> = [],
   alerts: List<Alert> = [],
-  named: List<Shelf>,  // in the order that the files first name them
+  named: List<Shelf>,    // in the order that the files first name them
+  scanned: List<Shelf>,  // by any scan, at any time
   received: Int = 0,
   dispensed: Int = 0,
   discarded: Int = 0,
@@ -233,6 +234,12 @@ fn World.summary(self) -> Text {
     text.add("There are no readings for {names}, so all time there is unmonitored.\n")
   }
 
+  unused = @named.filter(shelf => not unread.has(shelf) and not @scanned.has(shelf))
+  if not unused.is_empty() {
+    names = unused.map(shelf => shelf.name).join(", ")
+    text.add("There are no scans for {names}, so the readings there aren't used.\n")
+  }
+
   text
 }
 
@@ -399,6 +406,7 @@ type Records {
   plain_log: Text = "time,place,celsius\n",
   readings: List<Reading> = [],
   named: List<Shelf> = [],
+  scanned: List<Shelf> = [],
   latest: Int = 0,
 }
 
@@ -411,6 +419,7 @@ fn Records.new(rows: [Row], logged: [Logged]) -> Records {
     for shelf in [from, to].filter_map(it => it) { records.mention(minute, shelf) }
   }
 
+  records.scanned = records.named
   for entry in logged {
     match entry {
       :depot_log(it) =>
@@ -442,7 +451,7 @@ fn Records.mention(edit self, minute: Int, shelf: Shelf) {
 
 // Whether scans are possible depends on neither the logs nor the report's time.
 fn refusal_of(rows: [Row], until: Int) -> Text? {
-  var world = World { readings: [], named: [] }
+  var world = World { readings: [], named: [], scanned: [] }
   world.run(rows, until) catch e { return e.message }
   none
 }
@@ -463,7 +472,7 @@ fn check_against_model(rows: [Row], logged: [Logged], at: Int?, shows_all: Bool)
   ]
   scenarios.run(main.main, autostart: false, files: files, () => {
     result = run_command(command)
-    var world = World { readings: records.readings, named: records.named }
+    var world = World { readings: records.readings, named: records.named, scanned: records.scanned }
     if refusal_of(rows, records.latest) is some(message) {
       expect result == CommandResult { exit_code: 2, stderr: "fridgetime: {message}\n" }
       return
