@@ -42,7 +42,7 @@ A file is refused if its last line doesn't end with a line break, since it may h
 
 **Scans** has the columns `time`, `action`, `product`, `batch`, `packs`, `from` and `to`. The action is `receive` (from a supplier, with `to`), `move` (with both), `dispense` or `discard` (with `from`). A place is a fridge, a tote or anywhere else that packs wait. Packs of one batch in one place count as mixed, so give a quarantine shelf its own name and its own readings.
 
-**Logs,** as many files as you like, have the columns `time`, `place` and `celsius`. A reading that's out of range counts from the reading before it to the one after it, up to `max_gap` each way. Readings for a place that no scan names aren't used, so spell each place as the scans do.
+**Logs,** as many files as you like, have the columns `time`, `place` and `celsius`. A reading that's out of range counts from the reading before it to the one after it, up to `max_gap` each way. Readings for a place that no scan names aren't used, so spell each place as the scans do. The report names such places after its summary. That doesn't change the exit code, since a fridge may be idle.
 
 **If a place has several probes, name them in a `probe` column.** Probes are only told apart by this column, and not by the file that they're in. A place's rows with a blank probe, or from files without the column, are together one more probe, so a cold reading in one of them ends a warm spell in another. The rules for readings apply to each probe by itself, across all the files. A place is warm, hot or frozen while any of its probes says so, and unmonitored only while all of them are. Time counts once for each kind, and spells of one kind that touch or overlap are shown as one, with the most extreme reading.
 
@@ -67,12 +67,13 @@ The proofs start from the limits, the batches' scans and the places' readings, o
 - Every scan that dispensed packs over a limit is listed, and no other is.
 - Adding another probe never lowers any pack's warm, hot or frozen total at a given time.
 - The packs received, dispensed and discarded are those of the scans, and add up with those held and within limits.
+- Every place that has readings but is in no scan, even a later one, is listed, and no other is.
 - A run that reports exits with 0 exactly when no packs are over a limit and none were dispensed over one, and otherwise with 1. A file that can't be read, or is refused, never leads to 0 or 1.
 
 **Only tested:**
 - Reading the files: parsing, refusing bad rows and damaged files, matching names, and giving each row to its batch, or to its place and probe.
 - Choosing the report's time.
-- Printing the report. That includes its tables, the places that have no readings, and the spells, temperatures, mixes and references back that are shown under each total.
+- Printing the report. That includes its tables, the places that have no readings, the line about those that have no scans, and the spells, temperatures, mixes and references back that are shown under each total.
 - That damaged input causes no crash.
 
 src/model.tests runs the command on generated records, and compares its summary, tables, totals, spells, refusals and exit code with a separate model that follows every pack for every minute. The records have several batches, probes and logs, scans out of order and impossible scans.

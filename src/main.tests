@@ -57,7 +57,9 @@ test "stock that stayed cold is all clear" with scenarios {
     write_file("scans.csv", scans_header + "2027-01-04T08:00:00Z,receive,Insulin,N41,1,,Depot\n")
     expect run_command(example) == CommandResult {
       stdout: "Stock at 2027-01-04 13:00 UTC: nothing to hold.\n"
-        + "1 pack received = 0 to hold + 1 within limits + 0 dispensed + 0 discarded\n",
+        + "1 pack received = 0 to hold + 1 within limits + 0 dispensed + 0 discarded\n"
+        + "There are no scans for Mill Road, Quay Street, Tote 1, Tote 2, "
+        + "so the readings there aren't used.\n",
     }
   })
 }

@@ -19,6 +19,11 @@ pub fn write<E>(review: Review, places: Places, show_cleared: Bool, add: fn(Str)
     add("There are no readings for {names.join(", ")}, so all time there is unmonitored.\n")
   }
 
+  if not review.without_scans.is_empty() {
+    names = review.without_scans.map(place => places.name(place))
+    add("There are no scans for {names.join(", ")}, so the readings there aren't used.\n")
+  }
+
   if not held.is_empty() { add("\nHOLD FOR REVIEW\n{stock_table(held, places)}") }
   if not dispensed.is_empty() {
     add("\nDISPENSED WHILE OVER A LIMIT\n{dispensed_table(dispensed, places)}")

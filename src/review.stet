@@ -26,6 +26,7 @@ pub data Review {
   dispensed_over_limit: List<Dispensing> = [],
   totals: Totals = Totals {},
   without_readings: List<Place>,  // These often mean a forgotten log or a misspelled name.
+  without_scans: List<Place>,     // Their readings aren't used. Each is idle, or misspelled.
 }
 
 pub fn Review.is_all_clear(self) -> Bool { @held.is_empty() and @dispensed_over_limit.is_empty() }
@@ -44,8 +45,16 @@ pub fn review(batches: [Batch], logs: Logs, places: Places, time: Moment) -> Rev
     result.is_all_clear() == nothing_is_over(batches, logs, time)
   }
 
+  // No reading goes unused unless its place is listed, whatever the time of the review.
+  claim if succeeds {
+    every place: Place {
+      result.without_scans.has(place)
+        == (logs.by_place.has(place) and not is_scanned(batches, place))
+    }
+  }
+
   without_readings = places.all().filter(place => not logs.by_place.has(place))
-  var found = Review { time, without_readings }
+  var found = Review { time, without_readings, without_scans: unscanned(batches, logs) }
   for at, batch in batches {
     invariant every done in batches[..at] { ledger.are_possible(done.scans) }
     invariant found.time == time and found.adds_up(batches[..at])
@@ -65,6 +74,30 @@ pub fn review(batches: [Batch], logs: Logs, places: Places, time: Moment) -> Rev
   prove if found.held.first() is some(finding) { is_over(finding.batch, finding.place, logs, time) }
   prove if found.dispensed_over_limit.first() is some(listed) { listed.is_true(logs, time) }
   found
+}
+
+// Returns the places that have readings but no scans, in the order that they were first named.
+fn unscanned(batches: [Batch], logs: Logs) -> List<Place> {
+  claim every place: Place {
+    result.has(place) == (logs.by_place.has(place) and not is_scanned(batches, place))
+  }
+
+  var scanned = Set<Place>()
+  for at, batch in batches {
+    invariant every place: Place { scanned.has(place) == is_scanned(batches[..at], place) }
+
+    for done, scan in batch.scans {
+      invariant every place: Place {
+        scanned.has(place)
+          == (is_scanned(batches[..at], place) or mention(batch.scans[..done], place))
+      }
+
+      if scan.action.source() is some(place) { scanned.add(place) }
+      if scan.action.destination() is some(place) { scanned.add(place) }
+    }
+  }
+
+  logs.by_place.keys().filter(place => not scanned.has(place)).sorted_by(place => Int(place))
 }
 
 // Applies a batch's scans up to `time`. Returns its stock, and the packs that were over a limit

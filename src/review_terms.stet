@@ -6,6 +6,16 @@ spec fn is_over(batch: Batch, place: Place, logs: Logs, time: Moment) -> Bool {
   ledger.is_over(batch.scans_by(time), logs, batch.product.limits, place, time)
 }
 
+spec fn is_scanned(batches: [Batch], place: Place) -> Bool {
+  any batch in batches { mention(batch.scans, place) }
+}
+
+spec fn mention(scans: [Scan], place: Place) -> Bool {
+  any scan in scans {
+    scan.action.source() == place or scan.action.destination() == place
+  }
+}
+
 spec fn count_over_when_dispensed(batch: Batch, scan_count: Int, logs: Logs) -> Int {
   range_list(0, scan_count).count(at => is_over_when_dispensed(batch, at, logs))
 }
