@@ -332,6 +332,84 @@ test "an account shows a mix of packs that were warm for equally long" with scen
   })
 }
 
+// A log in which each place has the same reading every half hour, from 08:00 to 09:30.
+fn steady_log(places: [(Str, Int)]) -> Text {
+  var log = "time,place,celsius\n"
+  for minutes in 0..=90 by 30 {
+    for (place, celsius) in places { log.add("{after_eight(minutes)},{place},{celsius}\n") }
+  }
+
+  log
+}
+
+test "a mix shows how hot the other packs got" with scenarios {
+  scans = """
+    2027-01-04T08:00:00Z,receive,Insulin,N41,10,,Tote 1
+    2027-01-04T08:10:00Z,receive,Insulin,N41,5,,Tote 2
+    2027-01-04T09:30:00Z,move,Insulin,N41,10,Tote 1,Depot
+    2027-01-04T09:30:00Z,move,Insulin,N41,5,Tote 2,Depot
+
+    """
+  log = steady_log([("Depot", 5), ("Tote 1", 9), ("Tote 2", 24)])
+
+  with_example(() => {
+    expect run_on(scans, [log]) == CommandResult {
+      exit_code: 1,
+      stdout: """
+        Stock at 2027-01-04 09:30 UTC: hold 15 packs for review.
+        15 packs received = 15 to hold + 0 within limits + 0 dispensed + 0 discarded
+
+        HOLD FOR REVIEW
+        Place  Product  Batch  Packs  Over the limit
+        Depot  Insulin  N41    15     warm 1h30m
+
+        HOW THE EXPOSURE BUILT UP
+
+        15 packs of Insulin, batch N41, in Depot
+          warm for 1h30m, OVER the limit of 1h
+            2027-01-04 08:00 to 2027-01-04 09:30  Tote 1  1h30m, up to 9 °C                             total 1h30m
+            2027-01-04 09:30                      Depot   mixed with packs that had 1h20m, up to 24 °C  total 1h30m
+
+        """,
+    }
+  })
+}
+
+test "a mix shows how cold the other packs got, even through their own earlier mix" with scenarios {
+  scans = """
+    2027-01-04T08:00:00Z,receive,Insulin,N41,10,,Tote 1
+    2027-01-04T08:30:00Z,receive,Insulin,N41,5,,Tote 2
+    2027-01-04T08:40:00Z,receive,Insulin,N41,2,,Tote 3
+    2027-01-04T09:00:00Z,move,Insulin,N41,2,Tote 3,Tote 2
+    2027-01-04T09:30:00Z,move,Insulin,N41,10,Tote 1,Depot
+    2027-01-04T09:30:00Z,move,Insulin,N41,7,Tote 2,Depot
+
+    """
+  log = steady_log([("Depot", 5), ("Tote 1", -1), ("Tote 2", -2), ("Tote 3", -7)])
+
+  with_example(() => {
+    expect run_on(scans, [log]) == CommandResult {
+      exit_code: 1,
+      stdout: """
+        Stock at 2027-01-04 09:30 UTC: hold 17 packs for review.
+        17 packs received = 17 to hold + 0 within limits + 0 dispensed + 0 discarded
+
+        HOLD FOR REVIEW
+        Place  Product  Batch  Packs  Over the limit
+        Depot  Insulin  N41    17     frozen 1h30m
+
+        HOW THE EXPOSURE BUILT UP
+
+        17 packs of Insulin, batch N41, in Depot
+          frozen for 1h30m, OVER the limit of 0m
+            2027-01-04 08:00 to 2027-01-04 09:30  Tote 1  1h30m, down to -1 °C                         total 1h30m
+            2027-01-04 09:30                      Depot   mixed with packs that had 1h, down to -7 °C  total 1h30m
+
+        """,
+    }
+  })
+}
+
 test "a dispensing refers back for what an earlier one told, and shows only what's new"
     with scenarios {
   with_example(() => {
