@@ -39,8 +39,29 @@ table Drug | warm_above: Int | frozen_at: Int | gap: Int | allowed: [Int; 4] {
 // One minute of one of `kinds`, which packs spent on a shelf.
 data Tick { kind: Int, shelf: Shelf, minute: Int }
 
-// `minutes` has a total for each of `kinds`, and `ticks` has the minutes that explain them.
-data Pack { lot: Lot, shelf: Shelf, minutes: [Int; 4] = [0; 4], ticks: List<Tick> = [] }
+// A temperature during one of `kinds`.
+data Heat { kind: Int, degrees: Int }
+
+// A mix, as an account should tell of it under one of `kinds`.
+data Mix { kind: Int, words: Text }
+
+data Pack {
+  lot: Lot,
+  shelf: Shelf,
+  minutes: [Int; 4] = [0; 4],  // a total for each of `kinds`
+  ticks: List<Tick> = [],      // the minutes that explain those
+  mixes: List<Mix> = [],       // the mixes among those minutes
+  met: List<Heat> = [],        // all that this pack, or any that it can't be told from, has met
+}
+
+fn extreme(heats: [Heat], kind: Int) -> Int? {
+  degrees = heats.filter(heat => heat.kind == kind).map(heat => heat.degrees)
+  match kinds[kind] {
+    "warm" | "hot" => degrees.max()
+    "frozen" => degrees.min()
+    else => none
+  }
+}
 
 // Packs that were dispensed while over a limit.
 data Alert { minute: Int, line: Int, packs: List<Pack> }
@@ -86,8 +107,7 @@ fn nearby(readings: [Reading], drug: Drug, shelf: Shelf, now: Int) -> List<Readi
   })
 }
 
-fn exposure(readings: [Reading], drug: Drug, shelf: Shelf, now: Int) -> [Bool; 4] {
-  near = nearby(readings, drug, shelf, now)
+fn exposure(near: [Reading], drug: Drug, now: Int) -> [Bool; 4] {
   [
     near.any(reading => reading.degrees > drug.warm_above),
     near.any(reading => drug is :y and reading.degrees > 9),
@@ -98,10 +118,14 @@ fn exposure(readings: [Reading], drug: Drug, shelf: Shelf, now: Int) -> [Bool; 4
 
 fn World.wait_a_minute(edit self) {
   for edit pack in @packs {
-    for kind, is_exposed in exposure(@readings, pack.lot.drug, pack.shelf, @now) {
+    near = nearby(@readings, pack.lot.drug, pack.shelf, @now)
+    for kind, is_exposed in exposure(near, pack.lot.drug, @now) {
       if not is_exposed { continue }
       pack.minutes[kind] += 1
       pack.ticks.push(Tick { kind, shelf: pack.shelf, minute: @now })
+      for reading in near {
+        pack.met.push_unique(Heat { kind, degrees: reading.degrees })
+      }
     }
   }
 
@@ -123,16 +147,41 @@ fn World.pick(edit self, row: Row, line: Int, shelf: Shelf) -> List<Pack> {
   picked
 }
 
+// The mixes that packs have been through, once `arrival` has joined `resident`.
+fn mixes_of(resident: Pack, arrival: Pack, now: Int) -> List<Mix> {
+  var mixes = List<Mix>()
+  for kind in 0..4 {
+    is_worse = arrival.minutes[kind] > resident.minutes[kind]
+    (shown, other) = if is_worse { (arrival, resident) } else { (resident, arrival) }
+    if shown.minutes[kind] == 0 { continue }
+
+    var words =
+      "{shown_time(now)}|{resident.shelf}|mixed with packs that had {hours(other.minutes[kind])}"
+    if extreme(other.met, kind) is some(degrees) {
+      words.add(", {if kinds[kind] == "frozen" { "down" } else { "up" }} to {degrees} °C")
+    }
+
+    mixes.extend(shown.mixes.filter(mix => mix.kind == kind))
+    mixes.push(Mix { kind, words })
+  }
+
+  mixes
+}
+
 fn World.put(edit self, packs: [Pack], shelf: Shelf) {
   arrival = packs[0]
-  resident =
-    copy (@packs.first_where(it => it.lot == arrival.lot and it.shelf == shelf) else arrival)
+  present = copy @packs.first_where(it => it.lot == arrival.lot and it.shelf == shelf)
+  resident = present else arrival
   ticks = arrival.ticks.filter(it => arrival.minutes[it.kind] > resident.minutes[it.kind])
     + resident.ticks.filter(it => arrival.minutes[it.kind] <= resident.minutes[it.kind])
+  mixes = if present is none { copy arrival.mixes } else { mixes_of(resident, arrival, @now) }
+  met = Set.of(resident.met + arrival.met).keys()
 
   for pack in packs { @packs.push(Pack { ..pack, shelf }) }
   for edit pack in @packs {
-    if pack.lot == arrival.lot and pack.shelf == shelf { pack.ticks = ticks }
+    if pack.lot == arrival.lot and pack.shelf == shelf {
+      (pack.ticks, pack.mixes, pack.met) = (ticks, mixes, met)
+    }
   }
 
   for other in copy @packs {
@@ -278,8 +327,12 @@ fn outline(report: Str) -> Text {
     .join("")
 }
 
-// The minutes that an account shows as spells, and those that it refers to an earlier account for.
-data Telling { shown: List<Tick> = [], referred: List<Tick> = [] }
+data Telling {
+  shown: List<Tick> = [],     // the minutes that an account shows as spells
+  referred: List<Tick> = [],  // those that it refers to an earlier account for
+  mixes: List<Mix> = [],
+  quoted: List<Heat> = [],  // the temperatures in it, and in any that it refers to
+}
 
 // Each spell really happened in its place, none overlaps the one before it, and they add up to
 // their running totals and to the total above them. `above` has the earlier accounts, by scan line.
@@ -287,7 +340,7 @@ fn read_account(
   account: Str,
   drug: Drug,
   readings: [Reading],
-  above: Map<Text, List<Tick>>,
+  above: Map<Text, Telling>,
 ) -> Telling {
   var telling = Telling {}, kind = 0, stated = "0m", total = 0, told_to = 0
   for line in account.lines() {
@@ -304,7 +357,9 @@ fn read_account(
       ["the", "first", length, "is", "as", "for", "scan", "line", number, "above"] => {
         earlier = above.get(number.trim_suffix(",")) else panic("that account came first")
         total = (time.parse_duration(length) else panic("that's a length")) / 1m
-        telling.referred.extend(earlier.filter(tick => tick.kind == kind)[..total])
+        ticks = (earlier.referred + earlier.shown).filter(tick => tick.kind == kind)
+        telling.referred.extend(ticks[..total])
+        telling.quoted.extend(earlier.quoted.filter(heat => heat.kind == kind))
         told_to = telling.referred[telling.referred.size - 1].minute + 1
         continue
       }
@@ -313,13 +368,19 @@ fn read_account(
         shelf = Shelf.from_name(place) else panic("that's a place")
         expect told_to <= start and length.trim_suffix(",") == hours(end - start)
         for minute in start..end {
-          expect exposure(readings, drug, shelf, minute)[kind]
+          expect exposure(nearby(readings, drug, shelf, minute), drug, minute)[kind]
           telling.shown.push(Tick { kind, shelf, minute })
         }
 
         (total, told_to) = (total + end - start, end)
       }
+      [_, _, _, "mixed", ..] => telling.mixes.push(Mix { kind, words: cells(line)[..3].join("|") })
       else => {}
+    }
+
+    if line.cut_text(" °C") is (before, some(_)) {
+      degrees = (before.cut_last(' ').1 else "").to_int() else panic("that's a temperature")
+      telling.quoted.push(Heat { kind, degrees })
     }
 
     if line.starts_with("    ") { expect line.ends_with("total {hours(total)}") }
@@ -329,21 +390,40 @@ fn read_account(
   telling
 }
 
+// An account, with any that it refers to, shows the most extreme reading that its packs may have
+// met, and the mixes that it shows are their latest. One that stands alone shows all their mixes,
+// and nothing more extreme.
+fn Telling.check_temperatures(self, pack: Pack, kind: Int) {
+  if extreme(pack.met, kind) is some(degrees) {
+    expect extreme(@quoted + [Heat { kind, degrees }], kind) == extreme(@quoted, kind)
+  }
+
+  (told, mixes) = (@mixes.filter(it => it.kind == kind), pack.mixes.filter(it => it.kind == kind))
+  if @referred.any(tick => tick.kind == kind) {
+    expect told == mixes.last_items(told.size)
+  } else {
+    expect told == mixes and extreme(@quoted, kind) == extreme(pack.met, kind)
+  }
+}
+
 // Each account tells of exactly the minutes that its own packs were exposed. The accounts of a
 // batch's dispensings never show a minute twice, or the report would grow with their square.
 fn World.check_accounts(self, report: Str, shows_all: Bool) {
   accounts = (report.cut_text("BUILT UP\n\n").1 else "").split_text("\n\n").list()
   held = @portions(true)
   cleared = @portions(false).filter(_ => shows_all)
-  var shown_for_dispensings = Set<(Lot, Tick)>(), above = Map<Text, List<Tick>>()
+  var shown_for_dispensings = Set<(Lot, Tick)>(), above = Map<Text, Telling>()
   for at, packs in held + @alerts.map(alert => alert.packs) + cleared {
     pack = packs[0]
-    Telling { shown, referred } = read_account(accounts[at], pack.lot.drug, @readings, above)
+    telling = read_account(accounts[at], pack.lot.drug, @readings, above)
+    for kind in 0..4 { telling.check_temperatures(pack, kind) }
+
+    Telling { shown, referred, .. } = telling
     expect (referred + shown).sorted_by(it => it.kind) == pack.ticks.sorted_by(it => it.kind)
 
     if @alerts.get(at - held.size) is some(alert) {
       for tick in shown { expect shown_for_dispensings.add((pack.lot, tick)) }
-      above["{alert.line}"] = referred + shown
+      above["{alert.line}"] = telling
     } else {
       expect referred.is_empty()
     }
