@@ -7,7 +7,6 @@
 4. **Do packs arrive from the supplier with no exposure?** Here they do. So packs that may come back have to be moved to a named place, and not dispensed and then received again.
 5. **Is a short spell at 50 °C as harmless as one at 9 °C?** The spec only adds up time. Here the pharmacist may also give a ceiling, and any time above it holds the packs.
 6. **Should an impossible scan after the `--at` time stop the run?** Here it does, since it may point to an earlier move that nobody scanned. So a wrong scan has to be corrected before anyone can look back to a time before it.
-9. **Should an account show how hot or cold the other packs in a mix got?** Here it shows only their total. So packs that had 90 minutes at 9 °C, mixed with some that had 80 at 24 °C, read "up to 9 °C". `never_above` still holds them if it's passed.
 11. **Should old files give an all-clear?** Here the report is as of the latest time in them, so if every export stops, a daily run goes on exiting with 0. Passing the present time to `--at` counts the silence as unmonitored.
 12. **Should a long account be summarized?** Here each portion in stock lists all its spells. So a fridge that's too warm once an hour for a year, with 400 batches in it, gives a report of nearly 300 MB, with the lists to act on at its top.
 
@@ -20,6 +19,7 @@
 6. A record that can't be read, or can't be true, stops the run. It's never skipped to give an all-clear.
 7. Adding another probe's readings never lowers any pack's warm, hot or frozen time.
 8. A reading for a place that no scan names is never dropped without the report naming that place.
+9. An account, with any that it refers back to, shows the most extreme reading of each kind that any of its packs may have met.
 
 ## Other rules that a user would notice
 - Two identical scans count twice.

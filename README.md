@@ -17,7 +17,7 @@ It prints [example/report.txt](example/report.txt), which begins:
     Mill Road    Vaccine  V7     9      warm 1h30m
     Quay Street  Insulin  N41    14     warm 2h30m
 
-Then come any packs that were already over a limit when they were dispensed, and every spell and mix behind each total. A dispensing that shares its history with an earlier one refers back to it, and shows only what's new.
+Then come any packs that were already over a limit when they were dispensed, and every spell and mix behind each total. A mix shows what the other packs had, as in `mixed with packs that had 1h20m, up to 24 °C`. That's the most extreme reading of that kind behind them, including through their own earlier mixes. A dispensing that shares its history with an earlier one refers back to it, and shows only what's new.
 
 - `--at 2027-01-04T09:45:00Z` reports as of that time. Otherwise it's the latest time in the files.
 - `--all` also shows the portions that are within their limits.

@@ -1,11 +1,13 @@
 // The exposure that packs have built up, and how they came by it.
-import ./limits { Kind, Limits }
+import arrays
+import ./limits { Celsius, Kind, Limits }
 import ./places { Place }
-import ./temperatures { Spell }
+import ./temperatures { Spell, more_extreme }
 
+// A mix has the total and the most extreme reading of the other packs, whose entries aren't kept.
 pub type Event =
   | spell(Spell)
-  | mixed(time: Moment, line: Int, lesser_total: Duration)  // The other packs had `lesser_total`.
+  | mixed(time: Moment, line: Int, lesser_total: Duration, extreme: Celsius?)
 
 // One event, with the running total of its kind of exposure. A place has one portion of a batch at
 // a time, and a mix has its scan's line, so histories of a batch that share an entry share its
@@ -17,8 +19,8 @@ type Link { entry: Entry, earlier: Frozen<Link>? }
   // Each total is the one before it plus the new spell, so the spells account for all of it.
   claim @entry.total == (@earlier?.entry.total else 0s) + @entry.event.length()
 
-// The record of one kind of exposure.
-type Trail { newest: Frozen<Link>? = none }
+// The record of one kind of exposure, and the most extreme reading in any of its entries.
+type Trail { newest: Frozen<Link>? = none, extreme: Celsius? = none }
 
 // Each kind has its own trail, since after a mix the warmest history needn't be the most frozen.
 pub type History { trails: [Trail; Kind.all.size] }
@@ -26,15 +28,40 @@ pub type History { trails: [Trail; Kind.all.size] }
 pub fn Event.length(self) -> Duration {
   match self {
     :spell(spell) => spell.length()
-    :mixed(_, _, _) => 0s
+    :mixed(_, _, _, _) => 0s
+  }
+}
+
+fn Event.extreme(self) -> Celsius? {
+  match self {
+    :spell(spell) => spell.extreme
+    :mixed(_, _, _, extreme) => extreme
   }
 }
 
 fn Trail.total(self) -> Duration { @newest?.entry.total else 0s }
 
-fn Trail.add(edit self, place: Place, event: Event) {
+fn Trail.add(edit self, kind: Kind, place: Place, event: Event) {
   entry = Entry { place, event, total: @total() + event.length() }
   @newest = Frozen.of(Link { entry, earlier: @newest })
+  @extreme = more_extreme(@extreme, event.extreme(), kind)
+}
+
+fn Trail.mixed_with(
+  self,
+  other: Trail,
+  kind: Kind,
+  place: Place,
+  time: Moment,
+  line: Int,
+) -> Trail {
+  var kept = self, lesser = other
+  if lesser.total() > kept.total() { swap(edit kept, edit lesser) }
+  if kept.total() > 0s {
+    kept.add(kind, place, :mixed(time, line, lesser.total(), lesser.extreme))
+  }
+
+  kept
 }
 
 pub fn History.new() -> History {
@@ -49,11 +76,13 @@ pub fn History.total(self, kind: Kind) -> Duration {
   @trails[Int(kind)].total()
 }
 
+spec fn History.extreme(self, kind: Kind) -> Celsius? { @trails[Int(kind)].extreme }
+
 pub fn History.add(edit self, kind: Kind, place: Place, spell: Spell) {
   claim @total(kind) == (old self).total(kind) + spell.length()
   claim every other: Kind { other == kind or @total(other) == (old self).total(other) }
 
-  @trails[Int(kind)].add(place, :spell(spell))
+  @trails[Int(kind)].add(kind, place, :spell(spell))
 }
 
 spec fn History.ends_with(self, kind: Kind, place: Place, event: Event) -> Bool {
@@ -68,20 +97,16 @@ pub fn History.mixed_with(self, other: History, place: Place, time: Moment, line
 
   // Only one trail of each kind is kept, so it has to say that some packs came another way.
   claim every kind: Kind {
+    lesser = if other.total(kind) > @total(kind) { self } else { other }
     result.total(kind) == 0s
-      or result.ends_with(kind, place, :mixed(time, line, min(@total(kind), other.total(kind))))
+      or result.ends_with(kind, place, :mixed(time, line, lesser.total(kind), lesser.extreme(kind)))
   }
 
-  var mixed = self
-  for at, edit trail in mixed.trails {
-    theirs = other.trails[at]
-    if theirs.total() == 0s and trail.total() == 0s { continue }
-    lesser_total = min(trail.total(), theirs.total())
-    if theirs.total() > trail.total() { trail = theirs }
-    trail.add(place, :mixed(time, line, lesser_total))
-  }
+  trails = arrays.map(Kind.all, kind => {
+    @trails[Int(kind)].mixed_with(other.trails[Int(kind)], kind, place, time, line)
+  })
 
-  mixed
+  History { trails }
 }
 
 pub fn History.exceeds(self, limits: Limits, kind: Kind) -> Bool {

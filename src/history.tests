@@ -34,7 +34,7 @@ test "a mix keeps the worst of each kind, whichever packs were there first" {
     expect mixed.entries(:unmonitored) == []
     expect mixed.entries(:warm) == [
       Entry { place: tote, event: :spell(spell(0, 50, 12)), total: 50m },
-      Entry { place: fridge, event: :mixed(minute(60), 7, 20m), total: 50m },
+      Entry { place: fridge, event: :mixed(minute(60), 7, 20m, 9), total: 50m },
     ]
   }
 }

@@ -302,8 +302,8 @@ test "an account shows how cold a frozen spell got, and what the other packs in 
     expect run_command("{example} ice.csv").stdout.cut_text("BUILT UP\n\n").1 == """
       2 packs of Insulin, batch N41, in Depot
         frozen for 20m, OVER the limit of 0m
-          2027-01-04 08:00 to 2027-01-04 08:20  Ice    20m, down to -2.5 °C          total 20m
-          2027-01-04 08:20                      Depot  mixed with packs that had 5m  total 20m
+          2027-01-04 08:00 to 2027-01-04 08:20  Ice    20m, down to -2.5 °C                           total 20m
+          2027-01-04 08:20                      Depot  mixed with packs that had 5m, down to -2.5 °C  total 20m
 
       """
   })
@@ -325,8 +325,8 @@ test "an account shows a mix of packs that were warm for equally long" with scen
     expect run_command("{example} --all").stdout.cut_text("BUILT UP\n\n").1 == """
       2 packs of Vaccine, batch V7, in Depot
         warm for 30m, within the limit of 1h
-          2027-01-04 09:30 to 2027-01-04 10:00  Tote 1  30m, up to 14.5 °C             total 30m
-          2027-01-04 12:30                      Depot   mixed with packs that had 30m  total 30m
+          2027-01-04 09:30 to 2027-01-04 10:00  Tote 1  30m, up to 14.5 °C                            total 30m
+          2027-01-04 12:30                      Depot   mixed with packs that had 30m, up to 10.3 °C  total 30m
 
       """
   })

@@ -1,7 +1,7 @@
 // Writes a review for the pharmacist: first the lists to act on, and then the reasons.
 import unicode
 import ./history { Entry }
-import ./limits { Kind }
+import ./limits { Celsius, Kind }
 import ./places { Places }
 import ./review { Dispensing, Finding, Review }
 import ./told { Story, Told }
@@ -126,18 +126,20 @@ fn account(finding: Finding, relation: Str, places: Places, story_of: fn(Kind) -
 
 fn entry_cells(entry: Entry, kind: Kind, places: Places) -> List<Text> {
   (period, what) = match entry.event {
-    :spell(spell) => {
-      var description = wording.length(spell.length())
-      if spell.extreme is some(celsius) {
-        direction = if kind is :frozen { "down" } else { "up" }
-        description.add(", {direction} to {wording.temperature(celsius)}")
-      }
-
-      ("{wording.moment(spell.start)} to {wording.moment(spell.end)}", description)
-    }
-    :mixed(time, _, lesser_total) =>
-      (wording.moment(time), "mixed with packs that had {wording.length(lesser_total)}")
+    :spell(spell) => (
+      "{wording.moment(spell.start)} to {wording.moment(spell.end)}",
+      exposure(spell.length(), spell.extreme, kind),
+    )
+    :mixed(time, _, lesser_total, extreme) =>
+      (wording.moment(time), "mixed with packs that had {exposure(lesser_total, extreme, kind)}")
   }
 
   [period, places.name(entry.place), what, "total {wording.length(entry.total)}"]
+}
+
+// As in "1h20m, up to 24 °C".
+fn exposure(length: Duration, extreme: Celsius?, kind: Kind) -> Text {
+  celsius = extreme else return wording.length(length)
+  direction = if kind is :frozen { "down" } else { "up" }
+  "{wording.length(length)}, {direction} to {wording.temperature(celsius)}"
 }

@@ -15,12 +15,13 @@ pub fn Spell.length(self) -> Duration { @end - @start }
 // Returns the one spell that covers both this and `next`, or none if there's a break between them.
 pub fn Spell.joined(self, next: Spell, kind: Kind) -> Spell? {
   if next.start > @end { return none }
-  extreme = match (@extreme, next.extreme) {
-    (some(a), some(b)) => some(if kind is :frozen { min(a, b) } else { max(a, b) })
-    else => none
-  }
-
+  extreme = more_extreme(@extreme, next.extreme, kind)
   Spell { start: @start, end: max(@end, next.end), extreme }
+}
+
+pub fn more_extreme(first: Celsius?, second: Celsius?, kind: Kind) -> Celsius? {
+  (some(a), some(b)) = (first, second) else return first else second
+  if kind is :frozen { min(a, b) } else { max(a, b) }
 }
 
 // All that a probe read at one time. There can be several readings, as when downloads overlap, and
