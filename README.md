@@ -59,6 +59,7 @@ The proofs start from the limits, the batches' scans and the places' readings, o
 - It moves exactly its own packs, so the packs received equal those in stock, dispensed and discarded.
 - No scan and no wait lowers any portion's exposure, and both parts of a split keep all of it.
 - When packs are mixed, all of them get the larger total of each kind, and the mix is recorded for each kind that they have.
+- The spells and mixes that a history keeps still hold the most extreme reading of both sides of a mix. Finding each spell's extreme reading, and carrying it from the log to the printed account, is only tested.
 
 **Proved of the whole review,** against src/ledger.stet, which defines each place's count and exposure straight from the scans and the logs:
 - Every scan up to the report's time is applied, in order of time, and those with the same time keep their order.
@@ -76,6 +77,6 @@ The proofs start from the limits, the batches' scans and the places' readings, o
 - Printing the report. That includes its tables, the places that have no readings, the line about those that have no scans, and the spells, temperatures, mixes and references back that are shown under each total.
 - That damaged input causes no crash.
 
-src/model.tests runs the command on generated records, and compares its summary, tables, totals, spells, refusals and exit code with a separate model that follows every pack for every minute. The records have several batches, probes and logs, scans out of order and impossible scans.
+src/model.tests runs the command on generated records, and compares its summary, tables, totals, spells, mixes, extreme readings, refusals and exit code with a separate model that follows every pack for every minute. The records have several batches, probes and logs, scans out of order and impossible scans.
 
 A year of records for 200 branches, with 10 million readings and 2 million scans, takes about 30 seconds and 600 MB. test/year.py makes those records. Fridges with thousands of spells take much more, since each portion's spells are kept and listed.

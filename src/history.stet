@@ -24,6 +24,18 @@ type Trail { newest: Frozen<Link>? = none, extreme: Celsius? = none }
 
 // Each kind has its own trail, since after a mix the warmest history needn't be the most frozen.
 pub type History { trails: [Trail; Kind.all.size] }
+  claim every kind: Kind { @trails[Int(kind)].is_sound(kind) }
+
+// The most extreme reading that these entries show, in a spell or in a mix.
+spec fn shown_extreme(newest: Frozen<Link>?, kind: Kind) -> Celsius? {
+  link = newest else return none
+  more_extreme(shown_extreme(link.earlier, kind), link.entry.event.extreme(), kind)
+}
+
+// An account leaves out a kind that has no time, so such a trail can't have a reading to show.
+spec fn Trail.is_sound(self, kind: Kind) -> Bool {
+  @extreme == shown_extreme(@newest, kind) and (@total() > 0s or @extreme is none)
+}
 
 pub fn Event.length(self) -> Duration {
   match self {
@@ -76,11 +88,17 @@ pub fn History.total(self, kind: Kind) -> Duration {
   @trails[Int(kind)].total()
 }
 
-spec fn History.extreme(self, kind: Kind) -> Celsius? { @trails[Int(kind)].extreme }
+spec fn History.extreme(self, kind: Kind) -> Celsius? {
+  shown_extreme(@trails[Int(kind)].newest, kind)
+}
 
 pub fn History.add(edit self, kind: Kind, place: Place, spell: Spell) {
   claim @total(kind) == (old self).total(kind) + spell.length()
   claim every other: Kind { other == kind or @total(other) == (old self).total(other) }
+  claim @extreme(kind) == more_extreme((old self).extreme(kind), spell.extreme, kind)
+  claim every other: Kind {
+    other == kind or @extreme(other) == (old self).extreme(other)
+  }
 
   @trails[Int(kind)].add(kind, place, :spell(spell))
 }
@@ -94,6 +112,11 @@ spec fn History.ends_with(self, kind: Kind, place: Place, event: Event) -> Bool 
 // Returns the history of packs that can no longer be told apart.
 pub fn History.mixed_with(self, other: History, place: Place, time: Moment, line: Int) -> History {
   claim every kind: Kind { result.total(kind) == max(@total(kind), other.total(kind)) }
+
+  // A mix hides no extreme reading, whichever packs met it.
+  claim every kind: Kind {
+    result.extreme(kind) == more_extreme(@extreme(kind), other.extreme(kind), kind)
+  }
 
   // Only one trail of each kind is kept, so it has to say that some packs came another way.
   claim every kind: Kind {

@@ -20,6 +20,15 @@ pub fn Spell.joined(self, next: Spell, kind: Kind) -> Spell? {
 }
 
 pub fn more_extreme(first: Celsius?, second: Celsius?, kind: Kind) -> Celsius? {
+  // It's one of the two, and neither goes beyond it.
+  claim result == first or result == second
+  claim every reading in [first, second] {
+    if reading is some(celsius) {
+      result is some(extreme)
+        and if kind is :frozen { extreme <= celsius } else { extreme >= celsius }
+    }
+  }
+
   (some(a), some(b)) = (first, second) else return first else second
   if kind is :frozen { min(a, b) } else { max(a, b) }
 }
