@@ -1,14 +1,7 @@
 # Notes
 
 ## Open questions about the spec
-1. **Which history is the worst,** when one was warmer and the other was frozen for longer? Neither is dropped. Mixed packs carry the longest total of each kind, so they may be held for two reasons that no single pack had together.
-2. **Does unmonitored time also use up the warm allowance?** Here it doesn't: each kind has its own total and its own limit. A pharmacist who wants to assume the worst can make the two limits add up to the maker's allowance.
-3. **What happened between two readings?** Here a reading that's out of range counts from the reading before it to the one after it, since the temperature may have crossed the line at any time in between. That errs toward holding stock.
-4. **Do packs arrive from the supplier with no exposure?** Here they do. So packs that may come back have to be moved to a named place, and not dispensed and then received again.
-5. **Is a short spell at 50 °C as harmless as one at 9 °C?** The spec only adds up time. Here the pharmacist may also give a ceiling, and any time above it holds the packs.
-6. **Should an impossible scan after the `--at` time stop the run?** Here it does, since it may point to an earlier move that nobody scanned. So a wrong scan has to be corrected before anyone can look back to a time before it.
-11. **Should old files give an all-clear?** Here the report is as of the latest time in them, so if every export stops, a daily run goes on exiting with 0. Passing the present time to `--at` counts the silence as unmonitored.
-12. **Should a long account be summarized?** Here each portion in stock lists all its spells. So a fridge that's too warm once an hour for a year, with 400 batches in it, gives a report of nearly 300 MB, with the lists to act on at its top.
+None.
 
 ## Rules that must always hold
 1. No pack is lost or invented. Every pack received is in exactly one place, or was dispensed or discarded.
@@ -22,6 +15,9 @@
 9. An account, with any that it refers back to, shows the most extreme reading of each kind that any of its packs may have met.
 
 ## Other rules that a user would notice
+- Mixed packs carry the longest total of each kind, so they may be held for two reasons that no single pack had together.
+- Unmonitored time doesn't use up the warm allowance. To assume the worst, make the two limits add up to the maker's allowance.
+- Packs arrive from the supplier with no exposure. So packs that may come back have to be moved to a named place, and not dispensed and then received again.
 - Two identical scans count twice.
 - A header that has a needed column, or `probe`, twice is refused.
 - Names of places, probes, products and batches are compared without regard to case or to spaces at either end. The same batch code under two products is two batches.
@@ -31,7 +27,9 @@
 - A blank temperature is a missed reading, and leaves a gap. One below absolute zero, such as a logger's -999, is refused.
 - The time just before a warm or frozen reading that ends a long gap counts as unmonitored too.
 - A temperature between `frozen_at` and `warm_above` is no exposure. To count chilling below 2 °C, raise `frozen_at`.
-- With `--at`, later scans are checked but change nothing, and the first later reading still counts back if it's out of range.
+- With `--at`, later scans change nothing, but an impossible one stops the run, since it may point to an earlier move that nobody scanned.
+- With `--at`, each probe's first later reading still counts back if it's out of range.
+- An account is never summarized. Each portion in stock lists all its spells, however long that makes the report.
 - Discarded packs aren't listed, whatever their exposure.
 - A lone CR inside a cell counts as a line break. A file whose last line has no line break is refused for that, before any of its rows is looked at.
 - A scans file with no scans is refused, as is a scan of a product that has no limits.

@@ -22,12 +22,14 @@ Then come any packs that were already over a limit when they were dispensed, and
 - `--at 2027-01-04T09:45:00Z` reports as of that time. Otherwise it's the latest time in the files.
 - `--all` also shows the portions that are within their limits.
 
+**In a daily run, pass the present time to `--at`,** as in `--at "$(date -u +%Y-%m-%dT%H:%M:%SZ)"`. Otherwise, if every export stops, the old files go on giving an all-clear. With it, the silence counts as unmonitored.
+
 It exits with 0 if no packs are over a limit, and 1 if some are to be held or were dispensed over one. It exits with 2, and no report, for input that can't be read or can't be true, such as a scan of more packs than a place has. 3 means that the report couldn't be written.
 
 ## The files
 All are UTF-8 CSV with a header. Rows and columns may be in any order, except that a batch's scans with the same time are applied in the file's order, so list those as they happened. Other columns are ignored. Times need a zone, as in `2027-01-04T08:30:00Z` or `2027-07-04T09:30:00+01:00`, and are reported in UTC.
 
-A file is refused if its last line doesn't end with a line break, since it may have been cut off. So is one with a line break inside any cell, even in an ignored column, since stray quotes may have swallowed rows. Windows line endings and quoted commas are fine.
+A file is refused if its last line doesn't end with a line break, since it may have been cut off. So is one with a line break inside any cell, even in an ignored column, since stray quotes may have swallowed rows. Windows line endings and quoted commas are fine. A file that was cut off exactly between two lines can't be told from a whole one.
 
 **Limits** has a row for each product. Temperatures are in °C, and lengths of time look like `0m`, `1h30m` or `3d`. Packs are held when a total is more than its limit. The example's numbers are made up, and aren't advice about any medicine.
 
