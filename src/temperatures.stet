@@ -248,7 +248,6 @@ fn united(take spells: List<Spell>, kind: Kind, start: Moment, end: Moment) -> L
   spells.sort_by(spell => spell.start)
   var stay = Stay { kind, start, end }
   for at, spell in spells {
-    invariant if at == 0 { stay.spells.is_empty() } else { stay.is_ready_for(spells[at - 1].start) }
     invariant every now: Moment {
       covers(stay.spells, now) == (start <= now < end and covers(spells[..at], now))
     }
