@@ -229,10 +229,19 @@ pub fn Log.spells(self, kind: Kind, limits: Limits, start: Moment, end: Moment) 
     }
   }
 
+  // Most places have one probe, and then there's nothing to combine.
+  if @probes is [only] { return only.spells(kind, limits, start, end) }
+
   found = if kind is :unmonitored {
     @shared_gaps(limits, start, end)
   } else {
-    @probes.flat_map(probe => probe.spells(kind, limits, start, end))
+    @probes.flat_map(probe => {
+      if probe.is_away(limits.max_gap, start, end) {
+        []
+      } else {
+        probe.spells(kind, limits, start, end)
+      }
+    })
   }
 
   united(found, kind, start, end)
@@ -274,14 +283,29 @@ fn Log.shared_gaps(self, limits: Limits, start: Moment, end: Moment) -> List<Spe
           and every done in @probes[..at] { shows(done.samples, :unmonitored, limits, now) })
     }
 
+    if probe.is_away(limits.max_gap, start, end) { continue }
     gaps = gaps.flat_map(gap => probe.spells(:unmonitored, limits, gap.start, gap.end))
   }
 
   gaps
 }
 
+// Whether all the probe's readings are too early or too late to speak for a stay. A tote may get a
+// new logger for each trip, and this passes over the others without a search.
+fn Probe.is_away(self, max_gap: Gap, start: Moment, end: Moment) -> Bool {
+  claim every kind: Kind, limits: Limits, now: Moment {
+    if result and limits.max_gap == max_gap and start <= now < end {
+      shows(@samples, kind, limits, now) == (kind is :unmonitored)
+    }
+  }
+
+  (some(first), some(last)) = (@samples.first(), @samples.last()) else return true
+  last.time + max_gap <= start or end <= first.time - max_gap
+}
+
 // Returns the spells that a stay would have if this were the place's only probe.
 fn Probe.spells(self, kind: Kind, limits: Limits, start: Moment, end: Moment) -> List<Spell> {
+  claim are_apart(result, start, end)
   claim every now: Moment {
     covers(result, now) == (start <= now < end and shows(@samples, kind, limits, now))
   }
