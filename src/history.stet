@@ -1,5 +1,4 @@
 // The exposure that packs have built up, and how they came by it.
-import arrays
 import ./limits { Celsius, Kind, Limits }
 import ./places { Place }
 import ./temperatures { Spell, more_extreme }
@@ -125,9 +124,10 @@ pub fn History.mixed_with(self, other: History, place: Place, time: Moment, line
       or result.ends_with(kind, place, :mixed(time, line, lesser.total(kind), lesser.extreme(kind)))
   }
 
-  trails = arrays.map(Kind.all, kind => {
-    @trails[Int(kind)].mixed_with(other.trails[Int(kind)], kind, place, time, line)
-  })
+  var trails = [Trail {}; Kind.all.size]
+  for at, kind in Kind.all {
+    trails[at] = @trails[at].mixed_with(other.trails[at], kind, place, time, line)
+  }
 
   History { trails }
 }
