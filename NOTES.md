@@ -8,21 +8,27 @@ None.
 2. Going back into a cold fridge never takes any exposure away.
 3. Once packs of one batch share a place, any pack taken from there carries the worst of their histories.
 4. Packs are charged for all the warm, frozen and unmonitored time of the places that they were in, while they were there, and for no other. A missing log never counts as cold.
-5. Every portion that's over a limit is listed for review, and no other is.
+5. Every portion that's over one of its own limits is listed for review, and no other is. Those are its product's limits, unless a release has raised them.
 6. A record that can't be read, or can't be true, stops the run. It's never skipped to give an all-clear.
 7. Adding another probe's readings never lowers any pack's warm, hot or frozen time.
 8. A reading for a place that no scan names is never dropped without the report naming that place.
 9. An account, with any that it refers back to, shows the most extreme reading of each kind that any of its packs may have met.
+10. A release never lowers any total, or changes any count of packs.
+11. A release covers only the packs that were there, for the time that it allows. Mixing never lets through packs that would be held had they been kept apart.
 
 ## Other rules that a user would notice
 - Mixed packs carry the longest total of each kind, so they may be held for two reasons that no single pack had together.
 - Unmonitored time doesn't use up the warm allowance. To assume the worst, make the two limits add up to the maker's allowance.
 - Packs arrive from the supplier with no exposure. So packs that may come back have to be moved to a named place, and not dispensed and then received again.
 - Two identical scans count twice.
-- A header that has a needed column, or `probe`, twice is refused.
+- A header that has a needed column, or `probe`, twice is refused. `by` and `allows` are only needed by a release, so a header that lacks one, or has it twice, is refused at the first release's line.
 - Names of places, probes, products and batches are compared without regard to case or to spaces at either end. The same batch code under two products is two batches.
 - After a mix, an account shows the spells of the packs that had the larger total. If the totals were equal, it shows those of the packs that were there first.
-- A place passes on no history once it's empty of that batch.
+- A place passes on no history, and no raised limit, once it's empty of that batch.
+- Packs that aren't held can be released too. They count as within limits until a total passes the product's limit.
+- The lengths in `allows` may be in any case too, as in `WARM 2H`. A comma with nothing after it is refused.
+- A mix isn't shown under a kind that neither side had any time of, unless it lowered that kind's limit.
+- A dispensing refers back for a release, as it does for a mix. But it never refers back for `0m`, and repeats the rows that came before its first spell.
 - If a probe has several readings at one time, both the warmest and the coldest count.
 - A blank temperature is a missed reading, and leaves a gap. One below absolute zero, such as a logger's -999, is refused.
 - The time just before a warm or frozen reading that ends a long gap counts as unmonitored too.
