@@ -1,5 +1,5 @@
 // The exposure that packs have built up, and how they came by it.
-import ./limits { Celsius, Kind, Limits }
+import ./limits { Allowance, Celsius, Kind, Limits }
 import ./places { Place }
 import ./temperatures { Spell, more_extreme }
 
@@ -18,8 +18,9 @@ type Link { entry: Entry, earlier: Frozen<Link>? }
   // Each total is the one before it plus the new spell, so the spells account for all of it.
   claim @entry.total == (@earlier?.entry.total else 0s) + @entry.event.length()
 
-// The record of one kind of exposure, and the most extreme reading in any of its entries.
-type Trail { newest: Frozen<Link>? = none, extreme: Celsius? = none }
+// The record of one kind of exposure, the most extreme reading in any of its entries, and the total
+// that these packs may have.
+type Trail { newest: Frozen<Link>? = none, extreme: Celsius? = none, limit: Allowance }
 
 // Each kind has its own trail, since after a mix the warmest history needn't be the most frozen.
 pub type History { trails: [Trail; Kind.all.size] }
@@ -75,10 +76,14 @@ fn Trail.mixed_with(
   kept
 }
 
-pub fn History.new() -> History {
+// Packs start with no exposure, and with their product's limits.
+pub fn History.new(limits: Limits) -> History {
   claim every kind: Kind { result.total(kind) == 0s }
+  claim every kind: Kind { result.limit(kind) == limits.allowance(kind) }
 
-  History { trails: [Trail {}; Kind.all.size] }
+  var trails = [Trail { limit: 0s }; Kind.all.size]
+  for at, kind in Kind.all { trails[at].limit = limits.allowance(kind) }
+  History { trails }
 }
 
 pub fn History.total(self, kind: Kind) -> Duration {
@@ -86,6 +91,8 @@ pub fn History.total(self, kind: Kind) -> Duration {
 
   @trails[Int(kind)].total()
 }
+
+pub fn History.limit(self, kind: Kind) -> Allowance { @trails[Int(kind)].limit }
 
 spec fn History.extreme(self, kind: Kind) -> Celsius? {
   shown_extreme(@trails[Int(kind)].newest, kind)
@@ -98,6 +105,8 @@ pub fn History.add(edit self, kind: Kind, place: Place, spell: Spell) {
   claim every other: Kind {
     other == kind or @extreme(other) == (old self).extreme(other)
   }
+
+  claim every other: Kind { @limit(other) == (old self).limit(other) }
 
   @trails[Int(kind)].add(kind, place, :spell(spell))
 }
@@ -124,7 +133,7 @@ pub fn History.mixed_with(self, other: History, place: Place, time: Moment, line
       or result.ends_with(kind, place, :mixed(time, line, lesser.total(kind), lesser.extreme(kind)))
   }
 
-  var trails = [Trail {}; Kind.all.size]
+  var trails = [Trail { limit: 0s }; Kind.all.size]
   for at, kind in Kind.all {
     trails[at] = @trails[at].mixed_with(other.trails[at], kind, place, time, line)
   }
@@ -132,18 +141,16 @@ pub fn History.mixed_with(self, other: History, place: Place, time: Moment, line
   History { trails }
 }
 
-pub fn History.exceeds(self, limits: Limits, kind: Kind) -> Bool {
-  @total(kind) > limits.allowance(kind)
-}
+pub fn History.exceeds(self, kind: Kind) -> Bool { @total(kind) > @limit(kind) }
 
-pub fn History.needs_review(self, limits: Limits) -> Bool {
+pub fn History.needs_review(self) -> Bool {
   claim result
-    == (@total(:warm) > limits.max_warm
-      or @total(:hot) > 0s
-      or @total(:frozen) > limits.max_frozen
-      or @total(:unmonitored) > limits.max_unmonitored)
+    == (@total(:warm) > @limit(:warm)
+      or @total(:hot) > @limit(:hot)
+      or @total(:frozen) > @limit(:frozen)
+      or @total(:unmonitored) > @limit(:unmonitored))
 
-  Kind.all.any(kind => @exceeds(limits, kind))
+  Kind.all.any(kind => @exceeds(kind))
 }
 
 // Returns the entries of one kind, oldest first.

@@ -4,7 +4,7 @@ const fridge = Place(0)
 const tote = Place(1)
 
 fn history_of(spells: [(Kind, Place, Spell)]) -> History {
-  var history = History.new()
+  var history = History.new(usual_limits)
   for (kind, place, found) in spells { history.add(kind, place, found) }
   history
 }
@@ -40,11 +40,11 @@ test "a mix keeps the worst of each kind, whichever packs were there first" {
 }
 
 test "packs may use all of an allowance, but no more" {
-  expect not History.new().needs_review(usual_limits)
-  expect not history_of([(:warm, tote, spell(0, 60, 9))]).needs_review(usual_limits)
-  expect history_of([(:warm, tote, spell(0, 61, 9))]).needs_review(usual_limits)
-  expect history_of([(:hot, tote, spell(0, 1, 40))]).needs_review(usual_limits)
-  expect history_of([(:frozen, tote, spell(0, 1, 0))]).needs_review(usual_limits)
-  expect not history_of([(:unmonitored, tote, spell(0, 120))]).needs_review(usual_limits)
-  expect history_of([(:unmonitored, tote, spell(0, 121))]).needs_review(usual_limits)
+  expect not History.new(usual_limits).needs_review()
+  expect not history_of([(:warm, tote, spell(0, 60, 9))]).needs_review()
+  expect history_of([(:warm, tote, spell(0, 61, 9))]).needs_review()
+  expect history_of([(:hot, tote, spell(0, 1, 40))]).needs_review()
+  expect history_of([(:frozen, tote, spell(0, 1, 0))]).needs_review()
+  expect not history_of([(:unmonitored, tote, spell(0, 120))]).needs_review()
+  expect history_of([(:unmonitored, tote, spell(0, 121))]).needs_review()
 }

@@ -21,6 +21,8 @@ pub fn Portion.history_at(self, now: Moment, place: Place, log: Log, limits: Lim
     result.total(kind) == @history.total(kind) + log.exposure(kind, limits, @counted_to, now)
   }
 
+  claim every kind: Kind { result.limit(kind) == @history.limit(kind) }
+
   var history = @history
   for kind in Kind.all {
     add_spells(edit history, kind, place, log.spells(kind, limits, @counted_to, now))
@@ -34,6 +36,8 @@ fn add_spells(edit history: History, kind: Kind, place: Place, spells: [Spell]) 
   claim every other: Kind {
     other == kind or history.total(other) == (old history).total(other)
   }
+
+  claim every other: Kind { history.limit(other) == (old history).limit(other) }
 
   for spell in spells { history.add(kind, place, spell) }
 }

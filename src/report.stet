@@ -83,7 +83,7 @@ fn finding_table(leading: [Text], rows: [List<Text>]) -> Text {
 fn cells(finding: Finding) -> List<Text> {
   Finding { batch, packs, history, .. } = finding
   reasons = Kind.all
-    .filter(kind => history.exceeds(batch.product.limits, kind))
+    .filter(kind => history.exceeds(kind))
     .map(kind => "{kind.name} {wording.length(history.total(kind))}")
   [
     batch.product.name,
@@ -107,9 +107,9 @@ fn account(finding: Finding, relation: Str, places: Places, story_of: fn(Kind) -
 
   for kind in Kind.all {
     if history.total(kind) == 0s { continue }
-    verdict = if history.exceeds(batch.product.limits, kind) { "OVER" } else { "within" }
+    verdict = if history.exceeds(kind) { "OVER" } else { "within" }
     text.add("  {kind.name} for {wording.length(history.total(kind))}, {verdict} the limit of ")
-    text.add("{wording.length(batch.product.limits.allowance(kind))}\n")
+    text.add("{wording.length(history.limit(kind))}\n")
 
     Story { recap, entries } = story_of(kind)
     if recap is some(it) {

@@ -153,7 +153,7 @@ fn replay(batch: Batch, logs: Logs, places: Places, time: Moment) -> (Stock, Lis
 
     prove scans[..at] == batch.scans[..at] and scans[at] == scan
     history = stock.advance(batch.scans, at, logs) catch e { fail explain(e, scan, batch, places) }
-    if scan.action is :dispense(place) and history.needs_review(stock.limits) {
+    if scan.action is :dispense(place) and history.needs_review() {
       finding = Finding { batch, place, packs: scan.packs, history }
       over_limit.push(Dispensing { finding, scan })
     }
@@ -222,7 +222,7 @@ fn assess(batch: Batch, stock: Stock, logs: Logs, time: Moment) -> (List<Finding
 
     history = stock.history_in(place, time, logs)
     finding = Finding { batch, place, packs: portion.packs, history }
-    if history.needs_review(stock.limits) { held.push(finding) } else { cleared.push(finding) }
+    if history.needs_review() { held.push(finding) } else { cleared.push(finding) }
   }
 
   (held, cleared)

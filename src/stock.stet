@@ -40,7 +40,7 @@ pub fn Stock.history_in(self, place: Place, now: Moment, logs: Logs) -> History 
 
   claim every kind: Kind { result.total(kind) == @exposure(place, kind, now, logs) }
 
-  portion = @portions.get(place) else return History.new()
+  portion = @portions.get(place) else return History.new(@limits)
   portion.history_at(now, place, logs.of(place), @limits)
 }
 
@@ -176,7 +176,7 @@ pub fn Stock.apply(edit self, scan: Scan, logs: Logs) -> History {
     every kind: Kind { @counted(to, kind) >= (old self).counted(from, kind) }
   }
 
-  var carried = History.new(), left_behind = 0
+  var carried = History.new(@limits), left_behind = 0
   if scan.action.source() is some(from) {
     left_behind = @packs_in(from) - scan.packs
     if left_behind < 0 { fail Refusal.too_few(from, @packs_in(from)) }
