@@ -1,5 +1,5 @@
 // Short ways to write times, limits and logs in tests.
-import ./limits { Celsius, Limits }
+import ./limits { Allowance, Celsius, Kind, Limits, Release }
 import ./sheet { BadLine }
 import ./temperatures { Log, Probe, Reading, Spell }
 
@@ -17,6 +17,12 @@ pub const usual_limits = Limits {
   max_frozen: 0s,
   max_unmonitored: 2h,
   max_gap: 15m,
+}
+
+pub fn release_of(lengths: [(Kind, Allowance)]) -> Release {
+  var release = Release { by: "Ana", allows: [none; Kind.all.size] }
+  for (kind, length) in lengths { release.allows[Int(kind)] = length }
+  release
 }
 
 // Each reading is a minute and a temperature.

@@ -1,4 +1,4 @@
-import ./helpers { minute, spell, usual_limits }
+import ./helpers { minute, release_of, spell, usual_limits }
 
 const fridge = Place(0)
 const tote = Place(1)
@@ -34,7 +34,7 @@ test "a mix keeps the worst of each kind, whichever packs were there first" {
     expect mixed.entries(:unmonitored) == []
     expect mixed.entries(:warm) == [
       Entry { place: tote, event: :spell(spell(0, 50, 12)), total: 50m },
-      Entry { place: fridge, event: :mixed(minute(60), 7, 20m, 9), total: 50m },
+      Entry { place: fridge, event: :mixed(minute(60), 7, 20m, 9, none), total: 50m },
     ]
   }
 }
@@ -47,4 +47,36 @@ test "packs may use all of an allowance, but no more" {
   expect history_of([(:frozen, tote, spell(0, 1, 0))]).needs_review()
   expect not history_of([(:unmonitored, tote, spell(0, 120))]).needs_review()
   expect history_of([(:unmonitored, tote, spell(0, 121))]).needs_review()
+}
+
+fn warm_for(minutes: Int) -> History { history_of([(:warm, tote, spell(0, minutes, 12))]) }
+
+fn History.released(take self, lengths: [(Kind, Allowance)]) -> History {
+  @release(release_of(lengths), usual_limits, fridge, minute(200), 5)
+  self
+}
+
+test "a release replaces the limits that it names, but never goes below the product's" {
+  history = warm_for(90).released([(:warm, 5h), (:hot, 10m)])
+  expect Kind.all.map(kind => history.limit(kind)) == [5h, 10m, 0s, 2h]
+  expect history.total(:warm) == 90m and not history.needs_review()
+
+  lowered = history.released([(:warm, 20m)])
+  expect Kind.all.map(kind => lowered.limit(kind)) == [1h, 10m, 0s, 2h] and lowered.needs_review()
+  expect lowered.entries(:warm).last()?.event == :released(minute(200), 5, 20m, "Ana")
+}
+
+test "mixed packs get the smaller time left, whichever were there first" {
+  released = warm_for(180).released([(:warm, 5h)])
+  (minutes, limit) = each((20, 3h + 40m), (120, 2h), (180, 1h), (240, 1h))
+  for (first, second) in [(released, warm_for(minutes)), (warm_for(minutes), released)] {
+    expect first.mixed_with(second, fridge, minute(300), 7).limit(:warm) == limit
+  }
+}
+
+test "a mix that lowers a limit is recorded, even if neither side has any time" {
+  fresh = History.new(usual_limits)
+  mixed = fresh.released([(:warm, 5h)]).mixed_with(fresh, fridge, minute(300), 7)
+  expect mixed.entries(:warm).last()?.event == :mixed(minute(300), 7, 0s, none, 1h)
+  expect mixed.entries(:frozen) == []
 }

@@ -1,4 +1,4 @@
-// What the pharmacist allows for a product.
+// What the pharmacist allows for a product, or for some of its packs.
 
 pub type Celsius = Decimal(6)
 
@@ -17,6 +17,11 @@ pub data Limits {
   max_unmonitored: Allowance,
   max_gap: Gap,  // how long one reading can speak for its place
 }
+
+// A pharmacist's decision to give some packs new limits, for one or more kinds.
+pub data Release { by: Text, allows: [Allowance?; Kind.all.size] }
+
+pub fn Release.length(self, kind: Kind) -> Allowance? { @allows[Int(kind)] }
 
 pub fn Limits.allowance(self, kind: Kind) -> Allowance {
   match kind {

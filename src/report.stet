@@ -109,7 +109,9 @@ fn account(finding: Finding, relation: Str, places: Places, story_of: fn(Kind) -
     if history.total(kind) == 0s { continue }
     verdict = if history.exceeds(kind) { "OVER" } else { "within" }
     text.add("  {kind.name} for {wording.length(history.total(kind))}, {verdict} the limit of ")
-    text.add("{wording.length(history.limit(kind))}\n")
+    (limit, usual) = (history.limit(kind), batch.product.limits.allowance(kind))
+    raised = if limit > usual { ", raised from {wording.length(usual)}" } else { "" }
+    text.add("{wording.length(limit)}{raised}\n")
 
     Story { recap, entries } = story_of(kind)
     if recap is some(it) {
@@ -130,8 +132,13 @@ fn entry_cells(entry: Entry, kind: Kind, places: Places) -> List<Text> {
       "{wording.moment(spell.start)} to {wording.moment(spell.end)}",
       exposure(spell.length(), spell.extreme, kind),
     )
-    :mixed(time, _, lesser_total, extreme) =>
-      (wording.moment(time), "mixed with packs that had {exposure(lesser_total, extreme, kind)}")
+    :mixed(time, _, lesser_total, extreme, new_limit) => (
+      wording.moment(time),
+      "mixed with packs that had {exposure(lesser_total, extreme, kind)}"
+        + if new_limit is some(limit) { ", limit now {wording.length(limit)}" } else { "" },
+    )
+    :released(time, _, length, by) =>
+      (wording.moment(time), "released up to {wording.length(length)} by {by}")
   }
 
   [period, places.name(entry.place), what, "total {wording.length(entry.total)}"]
