@@ -27,11 +27,13 @@ pub spec fn packs_in(scans: [Scan], place: Place) -> Int {
   })
 }
 
-// A scan can't take packs that aren't there, or bring in more than an Int can count.
+// A scan can't take packs that aren't there, or bring in more than an Int can count. A release
+// has to be of all the packs in its place.
 pub spec fn can_follow(scans: [Scan], next: Scan) -> Bool {
   match next.action {
     :receive(_) => received(scans) + next.packs <= Int.max_value()
     :move(from, _) | :dispense(from) | :discard(from) => next.packs <= packs_in(scans, from)
+    :release(from, _) => next.packs == packs_in(scans, from)
   }
 }
 
@@ -64,9 +66,35 @@ pub spec fn exposure(
   max(stayed, arrived) + logs.of(place).exposure(kind, limits, last.time, now)
 }
 
+// The total that the packs in a place may have. A release replaces it, and it travels with the
+// packs. In a mix, it's the larger total plus the smaller time left.
+pub spec fn limit(scans: [Scan], logs: Logs, limits: Limits, place: Place, kind: Kind) -> Duration {
+  usual = limits.allowance(kind)
+  last = scans.last() else return usual
+  if packs_in(scans, place) == 0 { return usual }
+
+  earlier = scans[..scans.size - 1]
+  stayed_limit = limit(earlier, logs, limits, place, kind)
+  if last.action is :release(from, release) and from == place {
+    return if release.length(kind) is some(length) { max(length, usual) } else { stayed_limit }
+  }
+
+  if last.action.destination() != place { return stayed_limit }
+  (arrived, arrived_limit) = match last.action {
+    :move(from, _) => (
+      exposure(earlier, logs, limits, from, kind, last.time),
+      limit(earlier, logs, limits, from, kind),
+    )
+    else => (0s, usual)
+  }
+
+  if packs_in(earlier, place) == 0 { return arrived_limit }
+  stayed = exposure(earlier, logs, limits, place, kind, last.time)
+  max(stayed, arrived) + min(stayed_limit - stayed, arrived_limit - arrived)
+}
+
 pub spec fn is_over(scans: [Scan], logs: Logs, limits: Limits, place: Place, now: Moment) -> Bool {
-  exposure(scans, logs, limits, place, :warm, now) > limits.max_warm
-    or exposure(scans, logs, limits, place, :hot, now) > 0s
-    or exposure(scans, logs, limits, place, :frozen, now) > limits.max_frozen
-    or exposure(scans, logs, limits, place, :unmonitored, now) > limits.max_unmonitored
+  any kind: Kind {
+    exposure(scans, logs, limits, place, kind, now) > limit(scans, logs, limits, place, kind)
+  }
 }

@@ -233,6 +233,8 @@ fn explain(refusal: Refusal, scan: Scan, batch: Batch, places: Places) -> BadLin
   message = match refusal {
     :too_few(place, packs) => "this takes {scan.packs.with_noun("pack", "packs")} of {stock}, "
       + "from {places.name(place)}, which has {packs} at that time"
+    :not_all(place, packs) => "this releases {scan.packs.with_noun("pack", "packs")} of {stock}, "
+      + "but has to be for all those in {places.name(place)}, which has {packs} at that time"
     :too_many_to_count => "too many packs of {stock}, have been received to count"
   }
 

@@ -27,10 +27,11 @@ spec fn is_over_when_dispensed(batch: Batch, at: Int, logs: Logs) -> Bool {
     and ledger.is_over(batch.scans[..at], logs, batch.product.limits, place, scan.time)
 }
 
-// This has the totals that the ledger gives for its place, after these scans.
+// This has the totals and the limits that the ledger gives for its place, after these scans.
 spec fn Finding.has_totals(self, scans: [Scan], logs: Logs, time: Moment) -> Bool {
   every kind: Kind {
     @history.total(kind) == ledger.exposure(scans, logs, @batch.product.limits, @place, kind, time)
+      and @history.limit(kind) == ledger.limit(scans, logs, @batch.product.limits, @place, kind)
   }
 }
 
@@ -42,7 +43,7 @@ spec fn Dispensing.tells_of(self, at: Int, logs: Logs) -> Bool {
     and @finding.has_totals(@finding.batch.scans[..at], logs, @scan.time)
 }
 
-// This has the count and the totals that the ledger gives for its place at `time`.
+// This has the count, the totals and the limits that the ledger gives for its place at `time`.
 spec fn Finding.is_true(self, logs: Logs, time: Moment) -> Bool {
   scans = @batch.scans_by(time)
   @packs == ledger.packs_in(scans, @place) and @has_totals(scans, logs, time)

@@ -1,4 +1,5 @@
 // What a scan says happened to some packs of a batch.
+import ./limits { Release }
 import ./places { Place }
 
 pub type Packs = Int where it >= 1
@@ -8,21 +9,23 @@ pub type Action =
   | move(from: Place, to: Place)
   | dispense(from: Place)
   | discard(from: Place)
+  | release(from: Place, release: Frozen<Release>)  // Few scans are, so it's kept out of line.
 
 pub data Scan { line: Int, time: Moment, packs: Packs, action: Action }
   where action.source() != action.destination()
 
+// Where the packs were when they were scanned. A release leaves them there.
 pub fn Action.source(self) -> Place? {
   match self {
     :receive(_) => none
-    :move(from, _) | :dispense(from) | :discard(from) => from
+    :move(from, _) | :dispense(from) | :discard(from) | :release(from, _) => from
   }
 }
 
 pub fn Action.destination(self) -> Place? {
   match self {
     :receive(to) | :move(_, to) => to
-    :dispense(_) | :discard(_) => none
+    :dispense(_) | :discard(_) | :release(_, _) => none
   }
 }
 

@@ -22,7 +22,10 @@ pub type Stock {
   // No pack is lost or invented.
   claim @received == @portions.values().sum(portion => portion.packs) + @dispensed + @discarded
 
-pub type Refusal = too_few(place: Place, packs: Count) | too_many_to_count
+pub type Refusal =
+  | too_few(place: Place, packs: Count)
+  | not_all(place: Place, packs: Count)
+  | too_many_to_count
 
 pub fn Stock.new(limits: Limits) -> Stock {
   claim result.received == 0 and result.portions.is_empty()
@@ -39,6 +42,7 @@ pub fn Stock.history_in(self, place: Place, now: Moment, logs: Logs) -> History 
   claim every kind: Kind { @portions.has(place) or result.total(kind) == 0s }
 
   claim every kind: Kind { result.total(kind) == @exposure(place, kind, now, logs) }
+  claim every kind: Kind { result.limit(kind) == @limit(place, kind) }
 
   portion = @portions.get(place) else return History.new(@limits)
   portion.history_at(now, place, logs.of(place), @limits)
@@ -55,12 +59,21 @@ pub spec fn Stock.exposure(self, place: Place, kind: Kind, now: Moment, logs: Lo
   here.history.total(kind) + logs.of(place).exposure(kind, @limits, here.counted_to, now)
 }
 
-// This stock has the counts and the exposure that the ledger gives for these scans.
+// The total that the packs in a place may have.
+pub spec fn Stock.limit(self, place: Place, kind: Kind) -> Duration {
+  here = @portions.get(place) else return @limits.allowance(kind)
+  here.history.limit(kind)
+}
+
+// This stock has the counts, the limits and the exposure that the ledger gives for these scans.
 pub spec fn Stock.follows(self, scans: [Scan], logs: Logs) -> Bool {
   @received == ledger.received(scans)
     and @dispensed == ledger.dispensed(scans)
     and @discarded == ledger.discarded(scans)
     and (every place: Place { @packs_in(place) == ledger.packs_in(scans, place) })
+    and (every place: Place, kind: Kind {
+      @limit(place, kind) == ledger.limit(scans, logs, @limits, place, kind)
+    })
     and if scans.last() is some(last) {
       (every _, portion in @portions { portion.counted_to <= last.time })
         and every place: Place, kind: Kind {
@@ -80,6 +93,7 @@ pub fn Stock.advance(edit self, scans: [Scan], at: Size, logs: Logs) -> History 
   claim if succeeds and scans[at].action is :dispense(from) {
     every kind: Kind {
       result.total(kind) == ledger.exposure(scans[..at], logs, @limits, from, kind, scans[at].time)
+        and result.limit(kind) == ledger.limit(scans[..at], logs, @limits, from, kind)
     }
   }
 
@@ -103,15 +117,19 @@ pub fn Stock.advance(edit self, scans: [Scan], at: Size, logs: Logs) -> History 
   history
 }
 
-// Applies a scan, and returns the history that the scanned packs had when they were picked up.
-// Scans have to come in order of time.
+// Applies a scan, and returns the history that the scanned packs had when they were picked up,
+// or once they were released. Scans have to come in order of time.
 pub fn Stock.apply(edit self, scan: Scan, logs: Logs) -> History {
   spec source = scan.action.source()
   spec destination = scan.action.destination()
+  spec is_release = scan.action is :release(_, _)
 
   // A scan is refused only if its packs aren't there, or if there are more than an Int can count.
+  // A release is also refused if it leaves some out.
   claim fails
-    == if source is some(from) {
+    == if scan.action is :release(from, _) {
+      (old self).packs_in(from) != scan.packs
+    } else if source is some(from) {
       (old self).packs_in(from) < scan.packs
     } else {
       old @received + scan.packs > Int.max_value()
@@ -119,12 +137,12 @@ pub fn Stock.apply(edit self, scan: Scan, logs: Logs) -> History {
 
   claim if fails { identical(self, old self) }
 
-  // Exactly the scanned packs leave one place and reach the other.
+  // Exactly the scanned packs leave one place and reach the other. A release moves none.
   claim if succeeds {
     every place: Place {
       @packs_in(place)
         == (old self).packs_in(place)
-          - (if place == source { scan.packs } else { 0 })
+          - (if place == source and not is_release { scan.packs } else { 0 })
           + (if place == destination { scan.packs } else { 0 })
     }
   }
@@ -154,6 +172,36 @@ pub fn Stock.apply(edit self, scan: Scan, logs: Logs) -> History {
     }
   }
 
+  // A release gives its packs the limits that it names. Otherwise both parts of a split keep
+  // theirs.
+  claim if succeeds and source is some(from) {
+    every kind: Kind {
+      limit = if scan.action is :release(_, release) and release.length(kind) is some(length) {
+        max(length, @limits.allowance(kind))
+      } else {
+        (old self).limit(from, kind)
+      }
+
+      result.limit(kind) == limit and (@packs_in(from) == 0 or @limit(from, kind) == limit)
+    }
+  }
+
+  claim if succeeds and source is none {
+    every kind: Kind { result.limit(kind) == @limits.allowance(kind) }
+  }
+
+  // Packs bring their limits to an empty place, and otherwise all have the smaller time left.
+  claim if succeeds and destination is some(to) {
+    every kind: Kind {
+      had_left = (old self).limit(to, kind) - (old self).exposure(to, kind, scan.time, logs)
+      if (old self).packs_in(to) == 0 {
+        @limit(to, kind) == result.limit(kind)
+      } else {
+        @limit(to, kind) == @counted(to, kind) + min(had_left, result.time_left(kind))
+      }
+    }
+  }
+
   // Counting goes on from the time of the scan in those two places, and no other is touched.
   claim if succeeds {
     every place: Place {
@@ -167,13 +215,21 @@ pub fn Stock.apply(edit self, scan: Scan, logs: Logs) -> History {
 
   claim @limits == old @limits
 
-  // No pack ever looks safer after a scan than it did before, whether it moved or stayed.
+  // No pack has less exposure after a scan than it had before, whether it moved or stayed.
   claim every place: Place, kind: Kind {
     @packs_in(place) == 0 or @counted(place, kind) >= (old self).counted(place, kind)
   }
 
   claim if succeeds and scan.action is :move(from, to) {
     every kind: Kind { @counted(to, kind) >= (old self).counted(from, kind) }
+  }
+
+  if scan.action is :release(place, release) {
+    if scan.packs != @packs_in(place) { fail Refusal.not_all(place, @packs_in(place)) }
+    var history = @history_in(place, scan.time, logs)
+    history.release(release, @limits, place, scan.time, scan.line)
+    @portions[place] = Portion { packs: scan.packs, history, counted_to: scan.time }
+    return history
   }
 
   var carried = History.new(@limits), left_behind = 0
@@ -210,7 +266,7 @@ pub fn Stock.apply(edit self, scan: Scan, logs: Logs) -> History {
 
   match scan.action {
     :receive(_) => @received += scan.packs
-    :move(_, _) => {}
+    :move(_, _) | :release(_, _) => {}
     :dispense(_) => @dispensed += scan.packs
     :discard(_) => @discarded += scan.packs
   }

@@ -1,4 +1,4 @@
-import ./helpers { log_of, minute, usual_limits }
+import ./helpers { log_of, minute, release_of, usual_limits }
 import ./limits { Celsius }
 import ./scans { Action }
 import ./temperatures { Log }
@@ -82,4 +82,32 @@ test "a scan of packs that can't be there is refused" {
     (0, Int.max_value(), :receive(depot)),
     (1, 1, :receive(branch)),
   ]) fails :too_many_to_count
+}
+
+fn release_warm(place: Place, length: Duration) -> Action {
+  :release(place, Frozen.of(release_of([(:warm, length)])))
+}
+
+fn Stock.warm_limit(self, place: Place) -> Duration {
+  @history_in(place, minute(900), logs).limit(:warm)
+}
+
+test "a release covers the packs that were there, wherever they go, and no others" {
+  stock = stock_after([
+    (0, 10, :receive(warm_tote)),
+    (90, 9, :move(warm_tote, depot)),
+    (100, 9, release_warm(depot, 5h)),
+    (110, 4, :move(depot, branch)),
+    (120, 5, :move(depot, bench)),
+    (130, 2, :receive(depot)),
+  ])
+
+  expect [branch, bench, warm_tote, depot].map(place => stock.warm_limit(place)) == [5h, 5h, 1h, 1h]
+  expect stock.summary(branch) == (4, [90m, 0s, 0s])
+}
+
+test "a release has to be of all the packs in its place" {
+  release = release_warm(depot, 2h)
+  expect stock_after([(0, 2, :receive(depot)), (1, each(1, 3), release)]) fails :not_all(_, 2)
+  expect stock_after([(0, 2, :receive(branch)), (1, 2, release)]) fails :not_all(_, 0)
 }
