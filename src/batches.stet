@@ -1,5 +1,7 @@
 // Reads the file of scans, and sorts them into batches.
+import time
 import unicode
+import ./limits { Allowance, Kind, Release }
 import ./places { Places }
 import ./products { Product, Products }
 import ./scans { Action, Packs, Scan, in_order }
@@ -76,6 +78,34 @@ fn parse_action(row: Sheet, edit places: Places) -> Action {
     "move" => :move(places.find_or_add(row.name("from")), places.find_or_add(row.name("to")))
     "dispense" => :dispense(places.find_or_add(row.name("from")))
     "discard" => :discard(places.find_or_add(row.name("from")))
-    else => fail row.expected("action", "receive, move, dispense or discard")
+    "release" => :release(places.find_or_add(row.name("from")), Frozen.of(parse_release(row)))
+    else => fail row.expected("action", "receive, move, dispense, discard or release")
   }
+}
+
+// `allows` is written as the report's "Over the limit" cells are.
+fn parse_release(row: Sheet) -> Release {
+  for column in ["by", "allows"] { row.need(column) }
+
+  var release = Release { by: row.name("by"), allows: [none; Kind.all.size] }
+  for item in row.cell("allows").split(',') {
+    (kind, length) = parse_allowance(item) else fail row.expected(
+      "allows",
+      "lengths for warm, hot, frozen or unmonitored, such as \"warm 2h30m, unmonitored 2h\"",
+    )
+    if release.length(kind) is not none { fail row.problem("allows has {kind.name} twice") }
+    release.allows[Int(kind)] = length
+  }
+
+  release
+}
+
+fn parse_allowance(item: Str) -> (Kind, Allowance)? {
+  (name, rest) = unicode.trim(item).cut(' ')
+  kind = try Kind.from_name(name.lower_ascii())
+
+  // Units such as 2h have to be in lower case to be parsed, but PT2H has to be in capitals.
+  text = unicode.trim(try rest)
+  length = time.parse_duration(text) else time.parse_duration(text.lower_ascii())
+  (kind, try Allowance.of(try length))
 }

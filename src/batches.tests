@@ -1,15 +1,20 @@
-import ./helpers { minute, problem_in }
+import ./helpers { minute, problem_in, release_of }
 import ./places { Place }
 import ./products
+import ./wording
 
-fn parse_rows(rows: [Str]) -> List<Batch> {
+fn parse_rows(rows: [Str], more_columns: Str = "") -> List<Batch> {
   var places = Places.new()
   known = products.parse("""
     product,warm_above,never_above,frozen_at,max_warm,max_frozen,max_unmonitored,max_gap
     Insulin,8,25,0,1h,0m,2h,15m
     Vaccine,8,25,0,1h,0m,2h,15m
     """)
-  parse("time,action,product,batch,packs,from,to\n{rows.join("\n")}", known, edit places)
+  parse(
+    "time,action,product,batch,packs,from,to{more_columns}\n{rows.join("\n")}",
+    known,
+    edit places,
+  )
 }
 
 fn problem(row: Str) -> Text {
@@ -50,4 +55,60 @@ test "a scan that makes no sense is refused" {
 test "a time without a zone is refused, since it's ambiguous when the clocks change" {
   expect problem_in(() => _ = parse_rows(["2027-10-31T01:30:00,receive,Insulin,B1,1,,Depot"]))
     .starts_with("2: time should be a time with its zone")
+}
+
+const release_start: Str = "1970-01-01T00:00:00Z,release,Insulin,B1,1"
+
+fn release_allowing(allows: Str) -> Action {
+  parse_rows(["{release_start},Depot,, Ana ,\"{allows}\""], ",by,allows")[0].scans[0].action
+}
+
+fn release_problem(cells: Str, more_columns: Str = ",by,allows") -> Text {
+  problem_in(() => _ = parse_rows(["{release_start},{cells}"], more_columns))
+}
+
+test "a release names its kinds in any order or case" {
+  allows = each(
+    "warm 2h30m, unmonitored 2h",
+    "Unmonitored 2H,WARM 2H30M",
+    " warm  2h 30m , unmonitored PT2H",
+  )
+  expect release_allowing(allows)
+    == :release(Place(0), Frozen.of(release_of([(:warm, 150m), (:unmonitored, 2h)])))
+}
+
+test "any lengths that the report prints can be allowed" (
+  first: (Kind, Allowance),
+  others: List<(Kind, Allowance)>,
+) {
+  lengths = Map.of_pairs([first] + others).map((kind, length) => (kind, length))
+  cell = lengths.map(((kind, length)) => "{kind.name} {wording.length(length)}").join(", ")
+  expect release_allowing(cell) == :release(Place(0), Frozen.of(release_of(lengths)))
+}
+
+test "a release that makes no sense is refused" {
+  expect release_problem(",,Ana,warm 2h") == "2: from should be a name, but it's blank"
+  expect release_problem("Depot,Tote,Ana,warm 2h")
+    == `2: to should be blank for this action, but it's "Tote"`
+  expect release_problem("Depot,, ,warm 2h") == "2: by should be a name, but it's blank"
+  expect release_problem("Depot,,A\tna,warm 2h") == "2: by has a control character in it"
+  expect release_problem(`Depot,,Ana,"warm 2h, hot 1m, Warm 2h"`) == "2: allows has warm twice"
+
+  allows =
+    each("", "no", "2h", "cold 2h", "warm", "warm 2", "warm -2h", "warm 2h,", "warm 2h hot 1m")
+  expect release_problem("Depot,,Ana,\"{allows}\"").starts_with("2: allows should be lengths for")
+}
+
+test "a release needs each of its columns once" {
+  expect release_problem("Depot,,warm 2h", ",allows")
+    == "2: this row needs a column named by, but the header has none"
+  expect release_problem("Depot,,Ana", ",by")
+    == "2: this row needs a column named allows, but the header has none"
+  expect release_problem("Depot,,Ana,warm 2h,warm 9h", ",by,allows,Allows")
+    == "2: this row needs the column allows, but the header has it twice"
+}
+
+test "other actions ignore by and allows, even if the header has them twice" {
+  row = "1970-01-01T00:00:00Z,receive,Insulin,B1,1,,Depot"
+  expect parse_rows(["{row},,warm 9h,A\tna,nonsense"], ",by,allows,by,allows") == parse_rows([row])
 }

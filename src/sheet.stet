@@ -84,8 +84,17 @@ pub fn Sheet.problem(self, message: Str) -> BadLine { BadLine { line: @line(), m
 
 pub fn Sheet.has(self, column: Str) -> Bool { @names.any(name => name == column) }
 
+// For a column that only some rows need, so that the header is only at fault if there's such a row.
+pub fn Sheet.need(self, column: Str) {
+  match @names.count(name => name == column) {
+    0 => fail @problem("this row needs a column named {column}, but the header has none")
+    1 => {}
+    else => fail @problem("this row needs the column {column}, but the header has it twice")
+  }
+}
+
 pub fn Sheet.cell(self, column: Str) -> Str {
-  at = @names.find_where(name => name == column) else panic("the column was given to Sheet.new")
+  at = @names.find_where(name => name == column) else panic("the header has the column")
   unicode.trim(@rows.row[at])
 }
 

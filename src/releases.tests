@@ -1,0 +1,145 @@
+// These tests run the real main on records that have releases.
+import server/scenarios { CommandResult, run_command }
+import ./main
+
+// Insulin may be warm for 1h, and unmonitored for 1h.
+fn run_on(scans: Str, log: Str, options: Str = "") -> CommandResult {
+  limits = "product,warm_above,never_above,frozen_at,max_warm,max_frozen,max_unmonitored,max_gap\n"
+    + "Insulin,8,25,0,1h,0m,1h,30m\n"
+  with_header = "time,action,product,batch,packs,from,to,by,allows\n{scans}"
+  files: [(Str, [u8])] = [("limits.csv", limits), ("scans.csv", with_header), ("log.csv", log)]
+
+  var result = CommandResult {}
+  scenarios.run(main.main, autostart: false, files: files, () => {
+    result = run_command("--limits limits.csv --scans scans.csv {options} log.csv")
+  })
+
+  result
+}
+
+// Each place has its temperature every half hour, between two times in minutes after 08:00.
+fn log_of(stretches: [(Str, Int, Int, Int)]) -> Text {
+  var log = "time,place,celsius\n"
+  for (place, celsius, first, last) in stretches {
+    for minutes in first..=last by 30 {
+      clock = "{(8 + minutes / 60).zero_pad(2)}:{(minutes % 60).zero_pad(2)}"
+      log.add("2027-01-04T{clock}:00Z,{place},{celsius}\n")
+    }
+  }
+
+  log
+}
+
+test "held packs that join released ones get them all held" with scenarios {
+  scans = """
+    2027-01-04T08:00:00Z,receive,Insulin,N41,10,,Tote 1,,
+    2027-01-04T11:00:00Z,move,Insulin,N41,10,Tote 1,Depot,,
+    2027-01-04T11:30:00Z,release,Insulin,N41,10,Depot,,duty pharmacist,warm 5h
+    2027-01-04T10:00:00Z,receive,Insulin,N41,5,,Tote 2,,
+    2027-01-04T12:00:00Z,move,Insulin,N41,5,Tote 2,Depot,,
+
+    """
+  log = log_of([("Tote 1", 12, 0, 180), ("Depot", 5, 180, 240), ("Tote 2", 10, 120, 240)])
+
+  expect run_on(scans, log) == CommandResult {
+    exit_code: 1,
+    stdout: """
+      Stock at 2027-01-04 12:00 UTC: hold 15 packs for review.
+      15 packs received = 15 to hold + 0 within limits + 0 dispensed + 0 discarded
+
+      HOLD FOR REVIEW
+      Place  Product  Batch  Packs  Over the limit
+      Depot  Insulin  N41    15     warm 3h
+
+      HOW THE EXPOSURE BUILT UP
+
+      15 packs of Insulin, batch N41, in Depot
+        warm for 3h, OVER the limit of 2h, raised from 1h
+          2027-01-04 08:00 to 2027-01-04 11:00  Tote 1  3h, up to 12 °C                                          total 3h
+          2027-01-04 11:30                      Depot   released up to 5h by duty pharmacist                     total 3h
+          2027-01-04 12:00                      Depot   mixed with packs that had 2h, up to 10 °C, limit now 2h  total 3h
+
+      """,
+  }
+}
+
+test "a release leaves the kinds that it doesn't name" with scenarios {
+  scans = """
+    2027-01-04T08:00:00Z,receive,Insulin,N41,10,,Tote 1,,
+    2027-01-04T09:30:00Z,move,Insulin,N41,10,Tote 1,Depot,,
+    2027-01-04T10:00:00Z,release,Insulin,N41,10,Depot,,duty pharmacist,"Unmonitored 2h, warm 1h30m"
+
+    """
+  log = log_of([("Tote 1", 12, 0, 60), ("Tote 1", 27, 90, 90), ("Depot", 5, 90, 120)])
+
+  expect run_on(scans, log) == CommandResult {
+    exit_code: 1,
+    stdout: """
+      Stock at 2027-01-04 10:00 UTC: hold 10 packs for review.
+      10 packs received = 10 to hold + 0 within limits + 0 dispensed + 0 discarded
+
+      HOLD FOR REVIEW
+      Place  Product  Batch  Packs  Over the limit
+      Depot  Insulin  N41    10     hot 30m
+
+      HOW THE EXPOSURE BUILT UP
+
+      10 packs of Insulin, batch N41, in Depot
+        warm for 1h30m, within the limit of 1h30m, raised from 1h
+          2027-01-04 08:00 to 2027-01-04 09:30  Tote 1  1h30m, up to 27 °C                       total 1h30m
+          2027-01-04 10:00                      Depot   released up to 1h30m by duty pharmacist  total 1h30m
+        hot for 30m, OVER the limit of 0m
+          2027-01-04 09:00 to 2027-01-04 09:30  Tote 1  30m, up to 27 °C  total 30m
+
+      """,
+  }
+}
+
+test "a release replaces an earlier one, and one after --at changes nothing" with scenarios {
+  scans = """
+    2027-01-04T08:00:00Z,receive,Insulin,N41,10,,Tote 1,,
+    2027-01-04T09:30:00Z,move,Insulin,N41,10,Tote 1,Depot,,
+    2027-01-04T10:00:00Z,release,Insulin,N41,10,Depot,,duty pharmacist,warm 5h
+    2027-01-04T10:30:00Z,release,Insulin,N41,10,Depot,,duty pharmacist,warm 1h15m
+    2027-01-04T11:00:00Z,release,Insulin,N41,10,Depot,,duty pharmacist,warm 1d
+
+    """
+  log = log_of([("Tote 1", 12, 0, 90), ("Depot", 5, 90, 180)])
+
+  expect run_on(scans, log, "--at 2027-01-04T10:45:00Z") == CommandResult {
+    exit_code: 1,
+    stdout: """
+      Stock at 2027-01-04 10:45 UTC: hold 10 packs for review.
+      10 packs received = 10 to hold + 0 within limits + 0 dispensed + 0 discarded
+
+      HOLD FOR REVIEW
+      Place  Product  Batch  Packs  Over the limit
+      Depot  Insulin  N41    10     warm 1h30m
+
+      HOW THE EXPOSURE BUILT UP
+
+      10 packs of Insulin, batch N41, in Depot
+        warm for 1h30m, OVER the limit of 1h15m, raised from 1h
+          2027-01-04 08:00 to 2027-01-04 09:30  Tote 1  1h30m, up to 12 °C                       total 1h30m
+          2027-01-04 10:00                      Depot   released up to 5h by duty pharmacist     total 1h30m
+          2027-01-04 10:30                      Depot   released up to 1h15m by duty pharmacist  total 1h30m
+
+      """,
+  }
+}
+
+test "a release of only some of the packs is refused, whatever --at says" with scenarios {
+  scans = """
+    2027-01-04T08:00:00Z,receive,Insulin,N41,10,,Tote 1,,
+    2027-01-04T09:30:00Z,move,Insulin,N41,10,Tote 1,Depot,,
+    2027-01-04T10:00:00Z,release,Insulin,N41,6,Depot,,duty pharmacist,warm 2h
+
+    """
+  log = log_of([("Tote 1", 12, 0, 90), ("Depot", 5, 90, 120)])
+
+  expect run_on(scans, log, each("", "--at 2027-01-04T09:00:00Z")) == CommandResult {
+    exit_code: 2,
+    stderr: "fridgetime: scans.csv:4: this releases 6 packs of Insulin, batch N41, "
+      + "but has to be for all those in Depot, which has 10 at that time\n",
+  }
+}
