@@ -207,6 +207,13 @@ pub fn History.needs_review(self) -> Bool {
   Kind.all.any(kind => @exceeds(kind))
 }
 
+// The kinds that are over the product's `limits`, whatever a release has allowed since.
+pub fn History.kinds_over(self, limits: Limits) -> List<Kind> {
+  claim every kind: Kind { result.has(kind) == (@total(kind) > limits.allowance(kind)) }
+
+  Kind.all.filter(kind => @total(kind) > limits.allowance(kind))
+}
+
 // Returns the entries of one kind, oldest first.
 pub fn History.entries(self, kind: Kind) -> List<Entry> { @entries_after(kind, _ => false) }
 

@@ -98,3 +98,16 @@ pub spec fn is_over(scans: [Scan], logs: Logs, limits: Limits, place: Place, now
     exposure(scans, logs, limits, place, kind, now) > limit(scans, logs, limits, place, kind)
   }
 }
+
+// The packs in a place are over a limit of their product, but within all their own.
+pub spec fn is_released(
+  scans: [Scan],
+  logs: Logs,
+  limits: Limits,
+  place: Place,
+  now: Moment,
+) -> Bool {
+  not is_over(scans, logs, limits, place, now) and any kind: Kind {
+    exposure(scans, logs, limits, place, kind, now) > limits.allowance(kind)
+  }
+}

@@ -17,10 +17,10 @@ import ./sheet { BadLine }
 // for review. Exits with 1 if any packs are over a limit.
 data Options {
   limits: cli.File,     // CSV of what the pharmacist allows for each product
-  scans: cli.File,      // CSV of the packs received, moved, dispensed and discarded
+  scans: cli.File,      // CSV of the packs received, moved, released, dispensed and discarded
   logs: LogFiles,       // CSV of temperatures, with time, place, celsius and an optional probe
   at: time.Timestamp?,  // report as of this time, and not the latest one in the files
-  all: Bool,            // also show the packs that are within their limits
+  all: Bool,            // also show the packs that are within limits, and explain released ones
 }
 
 type LogFiles = List<cli.File> where it.size > 0

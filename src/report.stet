@@ -8,9 +8,10 @@ import ./told { Story, Told }
 import ./wording
 
 // Passes the report to `add` a piece at a time.
-pub fn write<E>(review: Review, places: Places, show_cleared: Bool, add: fn(Str) fails E) {
+pub fn write<E>(review: Review, places: Places, show_all: Bool, add: fn(Str) fails E) {
   held = by_place(review.held, places)
-  cleared = by_place(if show_cleared { review.cleared[..] } else { [] }, places)
+  released = by_place(review.released, places)
+  cleared = by_place(if show_all { review.cleared[..] } else { [] }, places)
   dispensed = review.dispensed_over_limit.sorted_by(it => (it.scan.time, it.scan.line))
 
   add(summary(review))
@@ -29,9 +30,11 @@ pub fn write<E>(review: Review, places: Places, show_cleared: Bool, add: fn(Str)
     add("\nDISPENSED WHILE OVER A LIMIT\n{dispensed_table(dispensed, places)}")
   }
 
+  if not released.is_empty() { add("\nRELEASED\n{released_table(released, places)}") }
   if not cleared.is_empty() { add("\nWITHIN LIMITS\n{stock_table(cleared, places)}") }
 
-  if held.size + dispensed.size + cleared.size > 0 { add("\nHOW THE EXPOSURE BUILT UP\n") }
+  not_held = if show_all { released + cleared } else { [] }
+  if held.size + dispensed.size + not_held.size > 0 { add("\nHOW THE EXPOSURE BUILT UP\n") }
   for finding in held { add(stock_account(finding, places)) }
 
   var told_by_batch = Map<(Text, Text), Told>()
@@ -42,7 +45,7 @@ pub fn write<E>(review: Review, places: Places, show_cleared: Bool, add: fn(Str)
     add(account(finding, relation, places, kind => told.tell(finding.history, kind, scan.line)))
   }
 
-  for finding in cleared { add(stock_account(finding, places)) }
+  for finding in not_held { add(stock_account(finding, places)) }
 }
 
 // Staff clear one fridge at a time.
@@ -54,43 +57,58 @@ fn by_place(findings: [Finding], places: Places) -> List<Finding> {
 
 fn summary(review: Review) -> Text {
   held = review.held.sum(finding => i128(finding.packs))
+  released = review.released.sum(finding => i128(finding.packs))
   cleared = review.cleared.sum(finding => i128(finding.packs))
   verdict = if held == 0 { "nothing to hold" } else { "hold {wording.packs(held)} for review" }
   "Stock at {wording.moment(review.time)} UTC: {verdict}.\n"
-    + "{wording.packs(review.totals.received)} received = {held} to hold + {cleared} within limits"
-    + " + {review.totals.dispensed} dispensed + {review.totals.discarded} discarded\n"
+    + "{wording.packs(review.totals.received)} received = {held} to hold"
+    + (if released > 0 { " + {released} released" } else { "" })
+    + " + {cleared} within limits + {review.totals.dispensed} dispensed + {review.totals.discarded} discarded\n"
 }
 
 fn stock_table(findings: [Finding], places: Places) -> Text {
-  finding_table(["Place"], findings.map(it => [copy places.name(it.place)] + cells(it)))
+  rows = findings.map(it => [copy places.name(it.place)] + cells(it, over_the_limit(it)))
+  finding_table(["Place"], "Over the limit", rows)
+}
+
+fn released_table(findings: [Finding], places: Places) -> Text {
+  rows = findings.map(it => [copy places.name(it.place)] + cells(it, time_left(it)))
+  finding_table(["Place"], "Time left", rows)
 }
 
 fn dispensed_table(dispensed: [Dispensing], places: Places) -> Text {
   rows = dispensed.map(it => {
     [wording.moment(it.scan.time), "{it.scan.line}", copy places.name(it.finding.place)]
-      + cells(it.finding)
+      + cells(it.finding, over_the_limit(it.finding))
   })
 
-  finding_table(["Time", "Scan line", "Place"], rows)
+  finding_table(["Time", "Scan line", "Place"], "Over the limit", rows)
 }
 
-// Each row has the `leading` columns, and then a finding's `cells`.
-fn finding_table(leading: [Text], rows: [List<Text>]) -> Text {
-  header = leading + ["Product", "Batch", "Packs", "Over the limit"]
+// Each row has the `leading` columns, and then a finding's `cells`, which end with the `last`.
+fn finding_table(leading: [Text], last: Str, rows: [List<Text>]) -> Text {
+  header = leading + ["Product", "Batch", "Packs", last]
   unicode.format_table([header] + rows, [])
 }
 
-fn cells(finding: Finding) -> List<Text> {
-  Finding { batch, packs, history, .. } = finding
-  reasons = Kind.all
-    .filter(kind => history.exceeds(kind))
-    .map(kind => "{kind.name} {wording.length(history.total(kind))}")
-  [
-    batch.product.name,
-    batch.code,
-    "{packs}",
-    if reasons.is_empty() { "no" } else { reasons.join(", ") },
-  ]
+fn cells(finding: Finding, take last: Text) -> List<Text> {
+  [finding.batch.product.name, finding.batch.code, "{finding.packs}", last]
+}
+
+// A pharmacist may paste this into a release, so batches.parse has to be able to read it.
+fn over_the_limit(finding: Finding) -> Text {
+  kinds = Kind.all.filter(kind => finding.history.exceeds(kind))
+  if kinds.is_empty() { "no" } else { lengths(kinds, kind => finding.history.total(kind)) }
+}
+
+fn time_left(finding: Finding) -> Text {
+  Finding { batch, history, .. } = finding
+  lengths(history.kinds_over(batch.product.limits), kind => history.time_left(kind))
+}
+
+// As in "warm 2h30m, unmonitored 2h".
+fn lengths(kinds: [Kind], length_of: fn(Kind) -> Duration) -> Text {
+  kinds.map(kind => "{kind.name} {wording.length(length_of(kind))}").join(", ")
 }
 
 // Packs in stock get their whole story, since the pharmacist decides on each portion by itself.

@@ -22,6 +22,7 @@ pub data Totals { received: i128 = 0, dispensed: i128 = 0, discarded: i128 = 0 }
 pub data Review {
   time: Moment,
   held: List<Finding> = [],
+  released: List<Finding> = [],  // These are over a limit of their product, but within their own.
   cleared: List<Finding> = [],
   dispensed_over_limit: List<Dispensing> = [],
   totals: Totals = Totals {},
@@ -63,8 +64,9 @@ pub fn review(batches: [Batch], logs: Logs, places: Places, time: Moment) -> Rev
 
     (stock, dispensed_over_limit) = replay(batch, logs, places, time)
     found.dispensed_over_limit.append(dispensed_over_limit)
-    (held, cleared) = assess(batch, stock, logs, time)
+    (held, released, cleared) = assess(batch, stock, logs, time)
     found.held.append(held)
+    found.released.append(released)
     found.cleared.append(cleared)
     found.totals.received += stock.received
     found.totals.dispensed += stock.dispensed
@@ -177,13 +179,23 @@ fn check_later_scans(take stock: Stock, batch: Batch, first: Size, logs: Logs, p
   }
 }
 
-// Sorts a batch's portions into those to hold and those within their limits.
-fn assess(batch: Batch, stock: Stock, logs: Logs, time: Moment) -> (List<Finding>, List<Finding>) {
+// Sorts a batch's portions into those to hold, those released and those within their product's
+// limits.
+fn assess(
+  batch: Batch,
+  stock: Stock,
+  logs: Logs,
+  time: Moment,
+) -> (List<Finding>, List<Finding>, List<Finding>) {
   from batch
   proved require stock.follows(batch.scans_by(time), logs) and stock.limits == batch.product.limits
 
-  // Every pack in stock is in one list or the other.
-  claim packs_in(result.0) + packs_in(result.1) + stock.dispensed + stock.discarded
+  // Every pack in stock is in one of the lists.
+  claim packs_in(result.0)
+      + packs_in(result.1)
+      + packs_in(result.2)
+      + stock.dispensed
+      + stock.discarded
     == stock.received
 
   // A portion is held if it's over a limit, and only then.
@@ -194,8 +206,13 @@ fn assess(batch: Batch, stock: Stock, logs: Logs, time: Moment) -> (List<Finding
   }
 
   claim every finding in result.0 { is_over(batch, finding.place, logs, time) }
-  claim every finding in result.1 { not is_over(batch, finding.place, logs, time) }
-  claim every finding in result.0 + result.1 {
+  claim every finding in result.1 { is_released(batch, finding.place, logs, time) }
+  claim every finding in result.2 {
+    not is_over(batch, finding.place, logs, time)
+      and not is_released(batch, finding.place, logs, time)
+  }
+
+  claim every finding in result.0 + result.1 + result.2 {
     identical(finding.batch, batch) and finding.is_true(logs, time)
   }
 
@@ -210,10 +227,11 @@ fn assess(batch: Batch, stock: Stock, logs: Logs, time: Moment) -> (List<Finding
     if is_over(batch, place, logs, time) { stock.portions.has(place) }
   }
 
-  var held = List<Finding>(), cleared = List<Finding>()
+  var held = List<Finding>(), released = List<Finding>(), cleared = List<Finding>()
   portions = stock.portions.entry_list()
   for at, MapEntry { key: place, value: portion } in portions {
-    invariant packs_in(held) + packs_in(cleared) == portions[..at].sum(entry => entry.value.packs)
+    invariant packs_in(held) + packs_in(released) + packs_in(cleared)
+      == portions[..at].sum(entry => entry.value.packs)
     invariant every entry in portions[..at] {
       if is_over(batch, entry.key, logs, time) {
         any finding in held { finding.place == entry.key }
@@ -222,10 +240,16 @@ fn assess(batch: Batch, stock: Stock, logs: Logs, time: Moment) -> (List<Finding
 
     history = stock.history_in(place, time, logs)
     finding = Finding { batch, place, packs: portion.packs, history }
-    if history.needs_review() { held.push(finding) } else { cleared.push(finding) }
+    if history.needs_review() {
+      held.push(finding)
+    } else if history.kinds_over(stock.limits).is_empty() {
+      cleared.push(finding)
+    } else {
+      released.push(finding)
+    }
   }
 
-  (held, cleared)
+  (held, released, cleared)
 }
 
 fn explain(refusal: Refusal, scan: Scan, batch: Batch, places: Places) -> BadLine {

@@ -6,6 +6,10 @@ spec fn is_over(batch: Batch, place: Place, logs: Logs, time: Moment) -> Bool {
   ledger.is_over(batch.scans_by(time), logs, batch.product.limits, place, time)
 }
 
+spec fn is_released(batch: Batch, place: Place, logs: Logs, time: Moment) -> Bool {
+  ledger.is_released(batch.scans_by(time), logs, batch.product.limits, place, time)
+}
+
 spec fn is_scanned(batches: [Batch], place: Place) -> Bool {
   any batch in batches { mention(batch.scans, place) }
 }
@@ -60,7 +64,12 @@ spec fn packs_in(findings: [Finding]) -> Int { findings.sum(finding => finding.p
 
 // The counts on the report's second line add up, and are those of the scans.
 spec fn Review.adds_up(self, batches: [Batch]) -> Bool {
-  @totals.received == packs_in(@held) + packs_in(@cleared) + @totals.dispensed + @totals.discarded
+  @totals.received
+      == packs_in(@held)
+        + packs_in(@released)
+        + packs_in(@cleared)
+        + @totals.dispensed
+        + @totals.discarded
     and @totals.received == batches.sum(batch => ledger.received(batch.scans_by(@time)))
     and @totals.dispensed == batches.sum(batch => ledger.dispensed(batch.scans_by(@time)))
     and @totals.discarded == batches.sum(batch => ledger.discarded(batch.scans_by(@time)))
@@ -86,11 +95,15 @@ spec fn Review.misses_nothing(self, batches: [Batch], logs: Logs) -> Bool {
 
 // Each finding is true, and is in the right list.
 spec fn Review.invents_nothing(self, batches: [Batch], logs: Logs) -> Bool {
-  (every finding in @held + @cleared {
+  (every finding in @held + @released + @cleared {
     batches.has(finding.batch) and finding.is_true(logs, @time)
   })
     and (every finding in @held { is_over(finding.batch, finding.place, logs, @time) })
-    and (every finding in @cleared { not is_over(finding.batch, finding.place, logs, @time) })
+    and (every finding in @released { is_released(finding.batch, finding.place, logs, @time) })
+    and (every finding in @cleared {
+      not is_over(finding.batch, finding.place, logs, @time)
+        and not is_released(finding.batch, finding.place, logs, @time)
+    })
     and (every listed in @dispensed_over_limit {
       batches.has(listed.finding.batch) and listed.is_true(logs, @time)
     })
