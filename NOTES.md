@@ -28,7 +28,7 @@ None.
 - Packs that aren't held can be released too. They count as within limits until a total passes the product's limit.
 - The lengths in `allows` may be in any case too, as in `WARM 2H`. A comma with nothing after it is refused.
 - A mix isn't shown under a kind that neither side had any time of, unless it lowered that kind's limit.
-- A dispensing refers back for a release, as it does for a mix. But it never refers back for `0m`, and repeats the rows that came before its first spell.
+- A dispensing refers back for a release, as it does for a mix. If all that it shares came before any spell, that reads `the first 0m is as for scan line 4, above`.
 - If a probe has several readings at one time, both the warmest and the coldest count.
 - A blank temperature is a missed reading, and leaves a gap. One below absolute zero, such as a logger's -999, is refused.
 - The time just before a warm or frozen reading that ends a long gap counts as unmonitored too.

@@ -12,8 +12,18 @@ type Minute = Int where 0 <= it <= 90
 type Degrees = Int where -1 <= it <= 10
 type Few = Int where 1 <= it <= 4
 type Wait = Int where 0 <= it <= 12
+type KindIndex = Int where 0 <= it <= 3
 
-type Deed = receive(Shelf) | move(Shelf, Shelf) | dispense(Shelf) | discard(Shelf)
+// What a release allows for one of `kinds`, and for any of the others.
+data Grant { kind: KindIndex, minutes: Minute, others: [Minute?; 4] }
+
+type Deed =
+  | receive(Shelf)
+  | move(Shelf, Shelf)
+  | dispense(Shelf)
+  | discard(Shelf)
+  | release(Shelf, Grant)
+
 data Lot { drug: Drug, code: Code }
 data Step { wait: Wait, lot: Lot, packs: Few, deed: Deed }
 data Row { minute: Int, lot: Lot, packs: Int, deed: Deed }  // of the scans file
@@ -42,16 +52,19 @@ data Tick { kind: Int, shelf: Shelf, minute: Int }
 // A temperature during one of `kinds`.
 data Heat { kind: Int, degrees: Int }
 
-// A mix, as an account should tell of it under one of `kinds`.
-data Mix { kind: Int, words: Text }
+// A mix or a release, as an account should tell of it under one of `kinds`.
+data Note { kind: Int, words: Text }
 
 data Pack {
   lot: Lot,
   shelf: Shelf,
   minutes: [Int; 4] = [0; 4],  // a total for each of `kinds`
-  ticks: List<Tick> = [],      // the minutes that explain those
-  mixes: List<Mix> = [],       // the mixes among those minutes
-  met: List<Heat> = [],        // all that this pack, or any that it can't be told from, has met
+  allowed: [Int; 4],           // its limit for each
+  allowed_if_apart: [Int; 4],  // its limits and totals, had it never been mixed
+  minutes_if_apart: [Int; 4] = [0; 4],
+  ticks: List<Tick> = [],  // the minutes that explain its totals
+  notes: List<Note> = [],  // the mixes and releases among those minutes
+  met: List<Heat> = [],    // all that this pack, or any that it can't be told from, has met
 }
 
 fn extreme(heats: [Heat], kind: Int) -> Int? {
@@ -91,7 +104,22 @@ fn Deed.columns(self) -> (Str, Shelf?, Shelf?) {
     :move(source, destination) => ("move", source, destination)
     :dispense(shelf) => ("dispense", shelf, none)
     :discard(shelf) => ("discard", shelf, none)
+    :release(shelf, _) => ("release", shelf, none)
   }
+}
+
+// Each kind that it names, with its minutes.
+fn Grant.lengths(self) -> List<(Int, Int)> {
+  var lengths: List<(Int, Int)> = [(@kind, @minutes)]
+  for kind, other in @others {
+    if kind != @kind and other is some(minutes) { lengths.push((kind, minutes)) }
+  }
+
+  lengths
+}
+
+fn Grant.cell(self) -> Text {
+  @lengths().map(((kind, minutes)) => "{kinds[kind]} {minutes}m").join(", ")
 }
 
 // The readings that speak for one minute on a shelf. Each probe has its own.
@@ -122,6 +150,7 @@ fn World.wait_a_minute(edit self) {
     for kind, is_exposed in exposure(near, pack.lot.drug, @now) {
       if not is_exposed { continue }
       pack.minutes[kind] += 1
+      pack.minutes_if_apart[kind] += 1
       pack.ticks.push(Tick { kind, shelf: pack.shelf, minute: @now })
       for reading in near {
         pack.met.push_unique(Heat { kind, degrees: reading.degrees })
@@ -147,13 +176,17 @@ fn World.pick(edit self, row: Row, line: Int, shelf: Shelf) -> List<Pack> {
   picked
 }
 
-// The mixes that packs have been through, once `arrival` has joined `resident`.
-fn mixes_of(resident: Pack, arrival: Pack, now: Int) -> List<Mix> {
-  var mixes = List<Mix>()
+fn Pack.left(self, kind: Int) -> Int { @allowed[kind] - @minutes[kind] }
+
+// The mixes and releases that packs have been through, once `arrival` has joined `resident`.
+fn notes_of(resident: Pack, arrival: Pack, now: Int) -> List<Note> {
+  var notes = List<Note>()
   for kind in 0..4 {
     is_worse = arrival.minutes[kind] > resident.minutes[kind]
     (shown, other) = if is_worse { (arrival, resident) } else { (resident, arrival) }
-    if shown.minutes[kind] == 0 { continue }
+    notes.extend(shown.notes.filter(note => note.kind == kind))
+    is_lowered = other.left(kind) < shown.left(kind)
+    if shown.minutes[kind] == 0 and not is_lowered { continue }
 
     var words =
       "{shown_time(now)}|{resident.shelf}|mixed with packs that had {hours(other.minutes[kind])}"
@@ -161,11 +194,14 @@ fn mixes_of(resident: Pack, arrival: Pack, now: Int) -> List<Mix> {
       words.add(", {if kinds[kind] == "frozen" { "down" } else { "up" }} to {degrees} °C")
     }
 
-    mixes.extend(shown.mixes.filter(mix => mix.kind == kind))
-    mixes.push(Mix { kind, words })
+    if is_lowered {
+      words.add(", limit now {hours(shown.minutes[kind] + other.left(kind))}")
+    }
+
+    notes.push(Note { kind, words })
   }
 
-  mixes
+  notes
 }
 
 fn World.put(edit self, packs: [Pack], shelf: Shelf) {
@@ -174,13 +210,13 @@ fn World.put(edit self, packs: [Pack], shelf: Shelf) {
   resident = present else arrival
   ticks = arrival.ticks.filter(it => arrival.minutes[it.kind] > resident.minutes[it.kind])
     + resident.ticks.filter(it => arrival.minutes[it.kind] <= resident.minutes[it.kind])
-  mixes = if present is none { copy arrival.mixes } else { mixes_of(resident, arrival, @now) }
+  notes = if present is none { copy arrival.notes } else { notes_of(resident, arrival, @now) }
   met = Set.of(resident.met + arrival.met).keys()
 
   for pack in packs { @packs.push(Pack { ..pack, shelf }) }
   for edit pack in @packs {
     if pack.lot == arrival.lot and pack.shelf == shelf {
-      (pack.ticks, pack.mixes, pack.met) = (ticks, mixes, met)
+      (pack.ticks, pack.notes, pack.met) = (ticks, notes, met)
     }
   }
 
@@ -188,27 +224,54 @@ fn World.put(edit self, packs: [Pack], shelf: Shelf) {
     for edit pack in @packs {
       if pack.lot != other.lot or pack.shelf != other.shelf { continue }
       for kind in 0..4 {
+        left = min(pack.left(kind), other.left(kind))
         pack.minutes[kind] = max(pack.minutes[kind], other.minutes[kind])
+        pack.allowed[kind] = pack.minutes[kind] + left
       }
     }
   }
 }
 
+fn World.release(edit self, row: Row, line: Int, shelf: Shelf, grant: Grant) {
+  present = @packs.count(pack => pack.lot == row.lot and pack.shelf == shelf)
+  if present != row.packs {
+    fail Impossible {
+      message: "scans:{line}: this releases {counted(row.packs)} of {row.lot.drug}, batch "
+        + "{row.lot.code}, but has to be for all those in {shelf}, which has {present} at that time",
+    }
+  }
+
+  for edit pack in @packs {
+    if pack.lot != row.lot or pack.shelf != shelf { continue }
+    for (kind, minutes) in grant.lengths() {
+      pack.allowed[kind] = max(minutes, pack.lot.drug.allowed[kind])
+      pack.allowed_if_apart[kind] = pack.allowed[kind]
+      words = "{shown_time(@now)}|{shelf}|released up to {hours(minutes)} by Ana"
+      pack.notes.push(Note { kind, words })
+    }
+  }
+}
+
 fn World.scan(edit self, row: Row, line: Int) {
+  if row.deed is :release(shelf, grant) { return @release(row, line, shelf, grant) }
+
   (_, from, to) = row.deed.columns()
+  allowed = row.lot.drug.allowed
   packs = match from {
     some(shelf) => @pick(row, line, shelf)
-    none => List.filled(row.packs, Pack { lot: row.lot, shelf: :a })
+    none =>
+      List.filled(row.packs, Pack { lot: row.lot, shelf: :a, allowed, allowed_if_apart: allowed })
   }
 
   if to is some(shelf) { @put(packs, shelf) }
   match row.deed {
     :receive(_) => @received += packs.size
-    :move(_, _) => {}
+    :move(_, _) | :release(_, _) => {}
     :dispense(_) => @dispensed += packs.size
     :discard(_) => @discarded += packs.size
   }
 
+  for pack in packs { pack.check_mixes_let_nothing_through() }
   if row.deed is :dispense(_) and is_over(packs[0]) {
     @alerts.push(Alert { minute: @now, line, packs })
   }
@@ -227,7 +290,21 @@ fn World.run(edit self, rows: [Row], until: Int) {
 }
 
 fn is_over(pack: Pack) -> Bool {
-  [0, 1, 2, 3].any(kind => pack.minutes[kind] > pack.lot.drug.allowed[kind])
+  [0, 1, 2, 3].any(kind => pack.minutes[kind] > pack.allowed[kind])
+}
+
+type Standing = held | released | cleared
+
+fn Pack.standing(self) -> Standing {
+  if is_over(self) { return :held }
+  is_past_usual = [0, 1, 2, 3].any(kind => @minutes[kind] > @lot.drug.allowed[kind])
+  if is_past_usual { :released } else { :cleared }
+}
+
+fn Pack.check_mixes_let_nothing_through(self) {
+  for kind in 0..4 {
+    expect @left(kind) <= @allowed_if_apart[kind] - @minutes_if_apart[kind]
+  }
 }
 
 fn hours(minutes: Int) -> Text {
@@ -238,10 +315,17 @@ fn hours(minutes: Int) -> Text {
 fn counted(packs: Int) -> Text { "{packs} {if packs == 1 { "pack" } else { "packs" }}" }
 
 fn table_row(packs: [Pack]) -> Text {
-  Pack { lot, shelf, minutes, .. } = packs[0]
-  reasons = [0, 1, 2, 3]
-    .filter(kind => minutes[kind] > lot.drug.allowed[kind])
-    .map(kind => "{kinds[kind]} {hours(minutes[kind])}")
+  Pack { lot, shelf, minutes, allowed, .. } = packs[0]
+  reasons = if packs[0].standing() is :released {
+    [0, 1, 2, 3]
+      .filter(kind => minutes[kind] > lot.drug.allowed[kind])
+      .map(kind => "{kinds[kind]} {hours(allowed[kind] - minutes[kind])}")
+  } else {
+    [0, 1, 2, 3]
+      .filter(kind => minutes[kind] > allowed[kind])
+      .map(kind => "{kinds[kind]} {hours(minutes[kind])}")
+  }
+
   verdict = if reasons.is_empty() { "no" } else { reasons.join(", ") }
   "{shelf}|{lot.drug}|{lot.code}|{packs.size}|{verdict}\n"
 }
@@ -252,29 +336,43 @@ fn account(packs: [Pack], relation: Str) -> Text {
     + "{relation} {pack.shelf}\n"
   if pack.minutes == [0; 4] { text.add("  no exposure\n") }
   for kind, minutes in pack.minutes {
-    allowed = pack.lot.drug.allowed[kind]
+    (allowed, usual) = (pack.allowed[kind], pack.lot.drug.allowed[kind])
+    limit = if allowed == usual {
+      hours(usual)
+    } else {
+      "{hours(allowed)}, raised from {hours(usual)}"
+    }
+
     verdict = if minutes > allowed { "OVER" } else { "within" }
     if minutes > 0 {
-      text.add("  {kinds[kind]} for {hours(minutes)}, {verdict} the limit of {hours(allowed)}\n")
+      text.add("  {kinds[kind]} for {hours(minutes)}, {verdict} the limit of {limit}\n")
     }
   }
 
   text
 }
 
-fn World.portions(self, are_over: Bool) -> List<List<Pack>> {
+fn World.portions(self, standing: Standing) -> List<List<Pack>> {
   @packs
-    .filter(pack => is_over(pack) == are_over)
+    .filter(pack => pack.standing() == standing)
     .sorted_by(pack => "{pack.shelf}{pack.lot.drug}{pack.lot.code}")
     .group_by(pack => (pack.shelf, pack.lot))
     .values()
 }
 
+// The portions whose accounts come last.
+fn World.not_held(self, shows_all: Bool) -> List<List<Pack>> {
+  if shows_all { @portions(:released) + @portions(:cleared) } else { [] }
+}
+
 fn World.summary(self) -> Text {
   held = @packs.count(pack => is_over(pack))
+  released = @packs.count(pack => pack.standing() is :released)
   verdict = if held == 0 { "nothing to hold" } else { "hold {counted(held)} for review" }
   var text = "Stock at {shown_time(@now)} UTC: {verdict}.\n"
-    + "{counted(@received)} received = {held} to hold + {@packs.size - held} within limits"
+    + "{counted(@received)} received = {held} to hold + "
+    + (if released == 0 { "" } else { "{released} released + " })
+    + "{@packs.size - held - released} within limits"
     + " + {@dispensed} dispensed + {@discarded} discarded\n"
 
   unread = @named.filter(shelf => not @readings.any(reading => reading.shelf == shelf))
@@ -298,19 +396,23 @@ fn section(heading: Str, rows: [Text]) -> Text {
 
 // The report as `outline` should give it.
 fn World.report(self, shows_all: Bool) -> Text {
-  held = @portions(true)
-  cleared = @portions(false).filter(_ => shows_all)
+  (held, released) = (@portions(:held), @portions(:released))
+  cleared = @portions(:cleared).filter(_ => shows_all)
   alert_rows = @alerts.map(it => "{shown_time(it.minute)}|{it.line}|{table_row(it.packs)}")
   accounts = held.map(packs => account(packs, "in"))
     + @alerts.map(
       it => account(it.packs, "dispensed at {shown_time(it.minute)} (scan line {it.line}) from")
     )
-    + cleared.map(packs => account(packs, "in"))
+    + @not_held(shows_all).map(packs => account(packs, "in"))
 
   columns = "Place|Product|Batch|Packs|Over the limit"
   @summary()
     + section("HOLD FOR REVIEW\n{columns}", held.map(packs => table_row(packs)))
     + section("DISPENSED WHILE OVER A LIMIT\nTime|Scan line|{columns}", alert_rows)
+    + section(
+      "RELEASED\nPlace|Product|Batch|Packs|Time left",
+      released.map(packs => table_row(packs)),
+    )
     + section("WITHIN LIMITS\n{columns}", cleared.map(packs => table_row(packs)))
     + section("HOW THE EXPOSURE BUILT UP", accounts)
 }
@@ -330,7 +432,8 @@ fn outline(report: Str) -> Text {
 data Telling {
   shown: List<Tick> = [],     // the minutes that an account shows as spells
   referred: List<Tick> = [],  // those that it refers to an earlier account for
-  mixes: List<Mix> = [],
+  referred_kinds: List<Int> = [],
+  notes: List<Note> = [],
   quoted: List<Heat> = [],  // the temperatures in it, and in any that it refers to
 }
 
@@ -360,7 +463,8 @@ fn read_account(
         ticks = (earlier.referred + earlier.shown).filter(tick => tick.kind == kind)
         telling.referred.extend(ticks[..total])
         telling.quoted.extend(earlier.quoted.filter(heat => heat.kind == kind))
-        told_to = telling.referred[telling.referred.size - 1].minute + 1
+        telling.referred_kinds.push(kind)
+        if total > 0 { told_to = ticks[total - 1].minute + 1 }
         continue
       }
       [day, clock, "to", end_day, end_clock, place, length, ..] => {
@@ -374,7 +478,8 @@ fn read_account(
 
         (total, told_to) = (total + end - start, end)
       }
-      [_, _, _, "mixed", ..] => telling.mixes.push(Mix { kind, words: cells(line)[..3].join("|") })
+      [_, _, _, "mixed" | "released", ..] =>
+        telling.notes.push(Note { kind, words: cells(line)[..3].join("|") })
       else => {}
     }
 
@@ -391,18 +496,20 @@ fn read_account(
 }
 
 // An account, with any that it refers to, shows the most extreme reading that its packs may have
-// met, and the mixes that it shows are their latest. One that stands alone shows all their mixes,
-// and nothing more extreme.
+// met, and the mixes and releases that it shows are their latest. One that stands alone shows all
+// of them, and nothing more extreme.
 fn Telling.check_temperatures(self, pack: Pack, kind: Int) {
   if extreme(pack.met, kind) is some(degrees) {
     expect extreme(@quoted + [Heat { kind, degrees }], kind) == extreme(@quoted, kind)
   }
 
-  (told, mixes) = (@mixes.filter(it => it.kind == kind), pack.mixes.filter(it => it.kind == kind))
-  if @referred.any(tick => tick.kind == kind) {
-    expect told == mixes.last_items(told.size)
+  // A kind that has no time is left out, even if it was released.
+  told = @notes.filter(it => it.kind == kind)
+  notes = pack.notes.filter(it => it.kind == kind and pack.minutes[kind] > 0)
+  if @referred_kinds.has(kind) {
+    expect told == notes.last_items(told.size)
   } else {
-    expect told == mixes and extreme(@quoted, kind) == extreme(pack.met, kind)
+    expect told == notes and extreme(@quoted, kind) == extreme(pack.met, kind)
   }
 }
 
@@ -410,10 +517,9 @@ fn Telling.check_temperatures(self, pack: Pack, kind: Int) {
 // batch's dispensings never show a minute twice, or the report would grow with their square.
 fn World.check_accounts(self, report: Str, shows_all: Bool) {
   accounts = (report.cut_text("BUILT UP\n\n").1 else "").split_text("\n\n").list()
-  held = @portions(true)
-  cleared = @portions(false).filter(_ => shows_all)
+  held = @portions(:held)
   var shown_for_dispensings = Set<(Lot, Tick)>(), above = Map<Text, Telling>()
-  for at, packs in held + @alerts.map(alert => alert.packs) + cleared {
+  for at, packs in held + @alerts.map(alert => alert.packs) + @not_held(shows_all) {
     pack = packs[0]
     telling = read_account(accounts[at], pack.lot.drug, @readings, above)
     for kind in 0..4 { telling.check_temperatures(pack, kind) }
@@ -425,7 +531,7 @@ fn World.check_accounts(self, report: Str, shows_all: Bool) {
       for tick in shown { expect shown_for_dispensings.add((pack.lot, tick)) }
       above["{alert.line}"] = telling
     } else {
-      expect referred.is_empty()
+      expect telling.referred_kinds.is_empty()
     }
   }
 }
@@ -435,8 +541,8 @@ fn minute_of(day: Str, clock: Str) -> Int {
   (moment - Moment.epoch()) / 1m
 }
 
-// Turns steps into scans, in order of time. Each takes no more packs than are there, except that
-// the step at `slip` takes one too many.
+// Turns steps into scans, in order of time. Each takes no more packs than are there, and a release
+// is of them all, except that the step at `slip` is of one too many.
 fn rows_for(steps: [Step], slip: Int?) -> List<Row> {
   var rows = List<Row>(), counts = Map<(Lot, Shelf), Int>(), minute = 0
   for drug in Drug.all {
@@ -455,7 +561,9 @@ fn rows_for(steps: [Step], slip: Int?) -> List<Row> {
     if from == to { continue }
 
     var packs = Int(wanted)
-    if from is some(shelf) {
+    if deed is :release(shelf, _) {
+      packs = counts.get_or_insert((lot, shelf), 0) + (if index == slip { 1 } else { 0 })
+    } else if from is some(shelf) {
       edit count = counts.get_or_insert((lot, shelf), 0)
       packs = if index == slip { count + 1 } else { min(packs, count) }
       count = max(count - packs, 0)
@@ -480,7 +588,7 @@ fn Probe.cell(self) -> Str {
 }
 
 type Records {
-  scans: Text = "time,action,product,batch,packs,from,to\n",
+  scans: Text = "time,action,product,batch,packs,from,to,by,allows\n",
   depot_log: Text = "time,place,probe,celsius\n",
   branch_log: Text = "celsius,Probe,place,time\n",
   plain_log: Text = "time,place,celsius\n",
@@ -495,7 +603,8 @@ fn Records.new(rows: [Row], logged: [Logged]) -> Records {
   for Row { minute, lot, packs, deed } in rows {
     (action, from, to) = deed.columns()
     records.scans.add("{stamp(minute)},{action},{lot.drug},{lot.code},{packs},")
-    records.scans.add("{from?.name else ""},{to?.name else ""}\n")
+    decision = if deed is :release(_, grant) { "Ana,\"{grant.cell()}\"" } else { "," }
+    records.scans.add("{from?.name else ""},{to?.name else ""},{decision}\n")
     for shelf in [from, to].filter_map(it => it) { records.mention(minute, shelf) }
   }
 
@@ -563,6 +672,7 @@ fn check_against_model(rows: [Row], logged: [Logged], at: Int?, shows_all: Bool)
     expect outline(result.stdout) == world.report(shows_all)
     expect result.exit_code == (if is_all_clear { 0 } else { 1 }) and result.stderr.is_empty()
     world.check_accounts(result.stdout, shows_all)
+    for pack in world.packs { pack.check_mixes_let_nothing_through() }
   })
 }
 
@@ -594,6 +704,20 @@ test "the report matches the model when one batch is dispensed after every step"
   })
 
   check_against_model(rows_for(busy, none), logged, none, true)
+}
+
+test "the report matches the model when one batch is released before every step" (
+  logged: List<Logged>,
+  lot: Lot,
+  steps: List<(Shelf, Grant, Step)>,
+  shows_all: Bool,
+) with scenarios {
+  set_time_limit(120s)
+  busy = steps.flat_map(((shelf, grant, step)) => {
+    [Step { wait: 0, lot, packs: 1, deed: :release(shelf, grant) }, Step { ..step, lot }]
+  })
+
+  check_against_model(rows_for(busy, none), logged, none, shows_all)
 }
 
 test "a scan of one pack too many stops the run, wherever it comes and whatever the report's time" (

@@ -319,3 +319,28 @@ test "a log that comes in late holds released packs again" with scenarios {
   expect result.exit_code == 1
   expect result.stdout.lines()[5] == "Depot  Insulin  N41    10     warm 2h"
 }
+
+test "a dispensing refers back for a release, even one that came before any spell" with scenarios {
+  scans = """
+    2027-01-04T08:00:00Z,receive,Insulin,N41,2,,Depot,,
+    2027-01-04T08:00:00Z,release,Insulin,N41,2,Depot,,Ana,"warm 90m, frozen 1h"
+    2027-01-04T08:00:00Z,move,Insulin,N41,1,Depot,Quay,,
+    2027-01-04T10:00:00Z,dispense,Insulin,N41,1,Depot,,,
+    2027-01-04T10:00:00Z,dispense,Insulin,N41,1,Quay,,,
+
+    """
+  log = log_of([("Depot", 12, 0, 120), ("Quay", 9, 0, 120)])
+
+  expect run_on(scans, log).stdout.cut_text("BUILT UP\n\n").1 == """
+    1 pack of Insulin, batch N41, dispensed at 2027-01-04 10:00 (scan line 5) from Depot
+      warm for 2h, OVER the limit of 1h30m, raised from 1h
+        2027-01-04 08:00                      Depot  released up to 1h30m by Ana  total 0m
+        2027-01-04 08:00 to 2027-01-04 10:00  Depot  2h, up to 12 °C              total 2h
+
+    1 pack of Insulin, batch N41, dispensed at 2027-01-04 10:00 (scan line 6) from Quay
+      warm for 2h, OVER the limit of 1h30m, raised from 1h
+        the first 0m is as for scan line 5, above
+        2027-01-04 08:00 to 2027-01-04 10:00  Quay  2h, up to 9 °C  total 2h
+
+    """
+}
