@@ -238,8 +238,21 @@ fn assess(
       }
     }
 
+    invariant every finding in held {
+      identical(finding.batch, batch) and finding.is_true(logs, time)
+    }
+
+    invariant every finding in released {
+      identical(finding.batch, batch) and finding.is_true(logs, time)
+    }
+
+    invariant every finding in cleared {
+      identical(finding.batch, batch) and finding.is_true(logs, time)
+    }
+
     history = stock.history_in(place, time, logs)
     finding = Finding { batch, place, packs: portion.packs, history }
+    prove finding.is_true(logs, time)
     if history.needs_review() {
       held.push(finding)
     } else if history.kinds_over(stock.limits).is_empty() {

@@ -114,6 +114,12 @@ pub fn Stock.advance(edit self, scans: [Scan], at: Size, logs: Logs) -> History 
       == ledger.exposure(scans[..at + 1], logs, @limits, place, kind, scan.time)
   }
 
+  prove every place: Place, kind: Kind {
+    @limit(place, kind) == ledger.limit(scans[..at + 1], logs, @limits, place, kind)
+  } by {
+    cases scan.action
+  }
+
   history
 }
 
