@@ -4,8 +4,8 @@ part proofs/ledger
 
 import ./limits { Kind, Limits }
 import ./places { Place }
-import ./scans { Scan }
-import ./temperatures { Logs, more_probes_hide_nothing }
+import ./scans { Scan, in_order }
+import ./temperatures { Logs, cut_changes_nothing, more_probes_hide_nothing }
 
 pub spec fn received(scans: [Scan]) -> Int {
   scans.sum(scan => if scan.action is :receive(_) { scan.packs } else { 0 })
