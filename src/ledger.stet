@@ -69,6 +69,8 @@ pub spec fn exposure(
 // The total that the packs in a place may have. A release replaces it, and it travels with the
 // packs. In a mix, it's the larger total plus the smaller time left.
 pub spec fn limit(scans: [Scan], logs: Logs, limits: Limits, place: Place, kind: Kind) -> Duration {
+  claim result >= limits.allowance(kind)
+
   usual = limits.allowance(kind)
   last = scans.last() else return usual
   if packs_in(scans, place) == 0 { return usual }
