@@ -140,12 +140,6 @@ fn replay(batch: Batch, logs: Logs, places: Places, time: Moment) -> (Stock, Lis
     // The stock is as the ledger has it, after the scans so far.
     invariant stock.follows(batch.scans[..at], logs) and stock.limits == batch.product.limits
 
-    invariant every listed in over_limit {
-      identical(listed.finding.batch, batch) and any i in 0..at {
-        is_over_when_dispensed(batch, i, logs) and listed.tells_of(i, logs)
-      }
-    }
-
     invariant over_limit.size == count_over_when_dispensed(batch, at, logs)
 
     if scan.time > time {

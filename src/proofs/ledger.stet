@@ -73,7 +73,6 @@ pub proof fn releases_change_no_total(
 
   if scans.last() is some(last) {
     earlier = scans[..scans.size - 1]
-    prove scans == earlier + [last]
     releases_change_no_count(scans, place)
     if last.action is :release(_, _) {
       releases_change_no_total(earlier, logs, limits, place, kind, now)
@@ -175,7 +174,6 @@ proof fn no_time_is_gained(
 
   if scans.last() is some(last) {
     (so_far, earlier) = (route[..route.size - 1], scans[..scans.size - 1])
-    prove scans == earlier + [last]
     fits(earlier, logs, limits, here, kind, last.time)
     if last.action is :move(from, _) { fits(earlier, logs, limits, from, kind, last.time) }
     if so_far.last() is some(before) {
