@@ -17,9 +17,9 @@ def check(scans, readings, dispensed):
         file.write("product,warm_above,never_above,frozen_at,max_warm,max_frozen,max_unmonitored,max_gap\n")
         file.write("p,8,25,0,0m,0m,0m,15m\n")
     with open("scans.csv", "w") as file:
-        file.write("time,action,packs,from,to,product,batch\n")
-        file.write(f"{stamp(0)},receive,{dispensed},,depot,p,b\n")
-        file.writelines(f"{stamp(minute)},{scan},p,b\n" for minute, scan in scans)
+        file.write("time,action,packs,from,to,product,batch,by,allows\n")
+        file.write(f"{stamp(0)},receive,{dispensed},,depot,p,b,,\n")
+        file.writelines(f"{stamp(minute)},{scan},p,b,Ana,unmonitored 1s\n" for minute, scan in scans)
     with open("log.csv", "w") as file:
         file.write("time,place,celsius\n")
         file.writelines(f"{stamp(minute)},depot,{celsius}\n" for minute, celsius in readings)
@@ -43,3 +43,8 @@ check(deliveries, cycling, len(hours))
 
 # The log was forgotten, so there's one long spell, which each scan cuts in two.
 check([(minute, "dispense,1,depot,") for minute in range(1, 200_001)], [], 200_000)
+
+# The same, but the packs are released before each dispensing, and always for too little.
+sales = range(1, 100_001)
+scans = [(m, scan) for m in sales for scan in (f"release,{len(sales) + 1 - m},depot,", "dispense,1,depot,")]
+check(scans, [], len(sales))
