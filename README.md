@@ -20,29 +20,51 @@ It prints [example/report.txt](example/report.txt), which begins:
 Then come any packs that were already over a limit when they were dispensed, and every spell and mix behind each total. A mix shows what the other packs had, as in `mixed with packs that had 1h20m, up to 24 °C`. That's the most extreme reading of that kind behind them, including through their own earlier mixes. A dispensing that shares its history with an earlier one refers back to it, and shows only what's new.
 
 - `--at 2027-01-04T09:45:00Z` reports as of that time. Otherwise it's the latest time in the files.
-- `--all` also shows the portions that are within their limits.
+- `--all` also shows the portions that are within their product's limits, and the accounts of released ones.
 
 **In a daily run, pass the present time to `--at`,** as in `--at "$(date -u +%Y-%m-%dT%H:%M:%SZ)"`. Otherwise, if every export stops, the old files go on giving an all-clear. With it, the silence counts as unmonitored.
 
-It exits with 0 if no packs are over a limit, and 1 if some are to be held or were dispensed over one. It exits with 2, and no report, for input that can't be read or can't be true, such as a scan of more packs than a place has. 3 means that the report couldn't be written.
+It exits with 0 if no packs are over a limit, and 1 if some are to be held or were dispensed over one. Released packs don't make it 1. It exits with 2, and no report, for input that can't be read or can't be true, such as a scan of more packs than a place has. 3 means that the report couldn't be written.
+
+## Releasing held packs
+Once the pharmacist has passed some packs, add a scan with the action `release`. It needs two more columns, `by` and `allows`, which other actions ignore. [example/scans_with_release.csv](example/scans_with_release.csv) has this one:
+
+    time,action,product,batch,packs,from,to,by,allows
+    2027-01-04T13:00:00Z,release,Insulin,N41,14,Quay Street,,duty pharmacist,"warm 3h, unmonitored 2h"
+
+- `from` is the place, and `to` is blank. `packs` has to be all of that batch in that place at that time.
+- `by` says who decided.
+- `allows` gives new limits for one or more of warm, hot, frozen and unmonitored, in any order or case. Put it in quotes if it has a comma. You can paste in a held row's "Over the limit" cell, which leaves the packs no more time of those kinds.
+
+With that file as `--scans`, the summary has `9 to hold + 14 released + 122 within limits`, and this table follows the held and dispensed ones:
+
+    RELEASED
+    Place        Product  Batch  Packs  Time left
+    Quay Street  Insulin  N41    14     warm 30m
+
+It lists the stock that's over a limit of its product, but within all its own. An account shows each release, as in `released up to 3h by duty pharmacist`, and the limit, as in `within the limit of 3h, raised from 2h`.
+
+**A length limits the whole total, and isn't extra time.** It replaces any earlier limit of that kind, but never goes below the product's. Other kinds keep theirs. The packs are held whenever a total passes its limit, whether through a new spell, a log that comes in late or a release that allowed too little. A dispensing is judged by the limits that its packs had then, so a later release doesn't take it off the list.
+
+**Limits travel with the packs,** and both parts of a split keep them. For each kind, mixed packs get the larger total and the smaller time left, and their limit is the sum of those. Say the product allows 1h, and packs with 3h are released up to 5h. If packs with 20m join them, the mix's row ends with `limit now 3h40m`. If held packs with 2h join them instead, the limit becomes 2h, and all are held.
 
 ## The files
 All are UTF-8 CSV with a header. Rows and columns may be in any order, except that a batch's scans with the same time are applied in the file's order, so list those as they happened. Other columns are ignored. Times need a zone, as in `2027-01-04T08:30:00Z` or `2027-07-04T09:30:00+01:00`, and are reported in UTC.
 
 A file is refused if its last line doesn't end with a line break, since it may have been cut off. So is one with a line break inside any cell, even in an ignored column, since stray quotes may have swallowed rows. Windows line endings and quoted commas are fine. A file that was cut off exactly between two lines can't be told from a whole one.
 
-**Limits** has a row for each product. Temperatures are in °C, and lengths of time look like `0m`, `1h30m` or `3d`. Packs are held when a total is more than its limit. The example's numbers are made up, and aren't advice about any medicine.
+**Limits** has a row for each product. Temperatures are in °C, and lengths of time look like `0m`, `1h30m` or `3d`. Packs are held when a total is more than its limit, unless a release has raised that. The example's numbers are made up, and aren't advice about any medicine.
 
 | Column | Meaning |
 |-|-|
 | `product` | the name that the scans use |
 | `warm_above` | a reading above this is warm |
-| `never_above` | a reading above this is also *hot*, and any hot time holds the packs. Leave it blank for no ceiling |
+| `never_above` | a reading above this is also *hot*, and the product's limit for hot time is `0m`. Leave it blank for no ceiling |
 | `frozen_at` | a reading at or below this is frozen |
 | `max_warm`, `max_frozen`, `max_unmonitored` | the total time allowed of each kind |
 | `max_gap` | a place is unmonitored once its latest reading is older than this, and before its first |
 
-**Scans** has the columns `time`, `action`, `product`, `batch`, `packs`, `from` and `to`. The action is `receive` (from a supplier, with `to`), `move` (with both), `dispense` or `discard` (with `from`). A place is a fridge, a tote or anywhere else that packs wait. Packs of one batch in one place count as mixed, so give a quarantine shelf its own name and its own readings.
+**Scans** has the columns `time`, `action`, `product`, `batch`, `packs`, `from` and `to`. The action is `receive` (from a supplier, with `to`), `move` (with both), `dispense` or `discard` (with `from`), or `release` (see above). A place is a fridge, a tote or anywhere else that packs wait. Packs of one batch in one place count as mixed, so give a quarantine shelf its own name and its own readings.
 
 **Logs,** as many files as you like, have the columns `time`, `place` and `celsius`. A reading that's out of range counts from the reading before it to the one after it, up to `max_gap` each way. Readings for a place that no scan names aren't used, so spell each place as the scans do. The report names such places after its summary. That doesn't change the exit code, since a fridge may be idle.
 
@@ -60,25 +82,28 @@ The proofs start from the limits, the batches' scans and the places' readings, o
 **Proved of each scan:**
 - It moves exactly its own packs, so the packs received equal those in stock, dispensed and discarded.
 - No scan and no wait lowers any portion's exposure, and both parts of a split keep all of it.
-- When packs are mixed, all of them get the larger total of each kind, and the mix is recorded for each kind that they have.
+- When packs are mixed, all of them get the larger total and the smaller time left of each kind. The mix is recorded for each kind that they have, or whose limit it lowers.
+- A release sets just the limits that it names, never below the product's, and is recorded for each. Both parts of a split keep their limits.
 - The spells and mixes that a history keeps still hold the most extreme reading of both sides of a mix. Finding each spell's extreme reading, and carrying it from the log to the printed account, is only tested.
 
-**Proved of the whole review,** against src/ledger.stet, which defines each place's count and exposure straight from the scans and the logs:
+**Proved of the whole review,** against src/ledger.stet, which defines each place's count, exposure and limits straight from the scans and the logs:
 - Every scan up to the report's time is applied, in order of time, and those with the same time keep their order.
-- The review is refused exactly when a scan, even a later one, takes packs that aren't there or brings in too many to count.
-- Every portion that's over a limit is held, and no other is. Each one that's listed has the right count and totals.
-- Every scan that dispensed packs over a limit is listed, and no other is.
+- The review is refused exactly when a scan, even a later one, takes packs that aren't there, brings in too many to count, or releases other than all the packs in its place.
+- Every portion that's over one of its own limits is held, and no other is. Each one that's listed as released is over a limit of its product, and none that's listed as within limits is. Each one that's listed has the right count, totals and limits.
+- Every scan that dispensed packs over a limit that they had then is listed, and no other is.
+- Every count and every total is the same as if the releases had never been scanned.
+- Take any route that one pack may have followed, with only its own exposure and the releases that it was there for. If that puts it over a limit, then the portion that it's in is over one, whatever it was mixed with.
 - Adding another probe never lowers any pack's warm, hot or frozen total at a given time.
-- The packs received, dispensed and discarded are those of the scans, and add up with those held and within limits.
+- The packs received, dispensed and discarded are those of the scans, and add up with those held, released and within limits.
 - Every place that has readings but is in no scan, even a later one, is listed, and no other is.
-- A run that reports exits with 0 exactly when no packs are over a limit and none were dispensed over one, and otherwise with 1. A file that can't be read, or is refused, never leads to 0 or 1.
+- A run that reports exits with 0 exactly when no packs are over one of their own limits and none were dispensed over one, and otherwise with 1. A file that can't be read, or is refused, never leads to 0 or 1.
 
 **Only tested:**
-- Reading the files: parsing, refusing bad rows and damaged files, matching names, and giving each row to its batch, or to its place and probe.
+- Reading the files: parsing, which includes `allows` and pasted cells, refusing bad rows and damaged files, matching names, and giving each row to its batch, or to its place and probe.
 - Choosing the report's time.
-- Printing the report. That includes its tables, the places that have no readings, the line about those that have no scans, and the spells, temperatures, mixes and references back that are shown under each total.
+- Printing the report. That includes its tables, the places that have no readings, the line about those that have no scans, and the spells, temperatures, mixes, releases and references back that are shown under each total.
 - That damaged input causes no crash.
 
-src/model.tests runs the command on generated records, and compares its summary, tables, totals, spells, mixes, extreme readings, refusals and exit code with a separate model that follows every pack for every minute. The records have several batches, probes and logs, scans out of order and impossible scans.
+src/model.tests runs the command on generated records, and compares its summary, tables, totals, limits, spells, mixes, releases, extreme readings, refusals and exit code with a separate model that follows every pack for every minute. The records have several batches, probes and logs, scans out of order and impossible scans.
 
 A year of records for 200 branches, with 10 million readings and 2 million scans, takes about 30 seconds and 600 MB. test/year.py makes those records. With a new probe in every place each week, it takes twice as long. Fridges with thousands of spells take much more, since each portion's spells are kept and listed.

@@ -27,5 +27,10 @@ diff "$example/report.txt" out
 expect_exit 2 "$PROGRAM" "$@" missing.csv
 expect_text err 'no such file or folder'
 
+expect_exit 1 "$PROGRAM" --limits "$example/limits.csv" --scans "$example/scans_with_release.csv" \
+  "$example/fridges.csv" "$example/totes.csv"
+expect_text out '9 to hold + 14 released + 122 within limits'
+expect_text out 'Quay Street  Insulin  N41    14     warm 30m'
+
 expect_exit 0 "$PROGRAM" --help
 expect_text out usage
