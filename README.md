@@ -106,4 +106,4 @@ The proofs start from the limits, the batches' scans and the places' readings, o
 
 src/model.tests runs the command on generated records, and compares its summary, tables, totals, limits, spells, mixes, releases, extreme readings, refusals and exit code with a separate model that follows every pack for every minute. The records have several batches, probes and logs, scans out of order and impossible scans.
 
-A year of records for 200 branches, with 10 million readings and 2 million scans, takes about 30 seconds and 600 MB. test/year.py makes those records. With a new probe in every place each week, it takes twice as long. Fridges with thousands of spells take much more, since each portion's spells are kept and listed.
+A year of records for 200 branches, with 10 million readings and 2 million scans, takes about 30 seconds and 630 MB. test/year.py makes those records. With a million releases too, it takes 900 MB. With a new probe in every place each week, it takes twice as long. Fridges with thousands of spells take much more, since each portion's spells are kept and listed.
