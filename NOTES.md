@@ -1,7 +1,7 @@
 # Notes
 
 ## Open questions about the spec
-None.
+1. Are two labels for one place two probes? The ticket on aliases doesn't say, and until then only the `probe` column told probes apart. But two labels may be two loggers, and as one probe, the cold one would cut the other's warm spells short, against rule 7. So each alias has its own probes, apart from those under the place's own name, even if `probe` is the same. The cost comes when one logger is only relabeled during a spell, which may then count for up to `max_gap` longer than if its export had been edited by hand.
 
 ## Rules that must always hold
 1. No pack is lost or invented. Every pack received is in exactly one place, or was dispensed or discarded.
@@ -15,6 +15,7 @@ None.
 9. An account, with any that it refers back to, shows the most extreme reading of each kind that any of its packs may have met.
 10. A release never lowers any total, or changes any count of packs.
 11. A release covers only the packs that were there, for the time that it allows. Mixing never lets through packs that would be held had they been kept apart.
+12. An alias never changes where any packs are, or how many are there.
 
 ## Other rules that a user would notice
 - Mixed packs carry the longest total of each kind, so they may be held for two reasons that no single pack had together.
@@ -41,3 +42,5 @@ None.
 - A scans file with no scans is refused, as is a scan of a product that has no limits.
 - The report names the places that have no readings at all.
 - It then names those that have a temperature but are in no scan, whatever `--at` says. They're in the order that they first appear, as first spelled, even if that row's temperature is blank.
+- If an alias's place is in no scan, the report names the place, and not the alias. It appears where the alias first does in the logs, spelled as on that alias's row.
+- An alias that's also in the `place` column is refused at the alias's own line, even if that's the same row. Any other fault in the aliases file is reported first.
