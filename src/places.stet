@@ -22,6 +22,8 @@ pub fn Places.find_or_add(edit self, name: Str) -> Place {
   place
 }
 
+pub fn Places.has(self, name: Str) -> Bool { @by_key.has(unicode.name_key(name)) }
+
 pub fn Places.all(self) -> List<Place> { List.filled_by(@names.size, at => Place(at)) }
 
 pub fn Places.name(self, place: Place) -> Str { @names[Int(place)] }
