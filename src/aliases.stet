@@ -39,4 +39,7 @@ pub fn parse(text: Str, scanned: Places) -> Aliases {
   Aliases { by_key }
 }
 
-pub fn Aliases.find(self, name: Str) -> read Alias? { @by_key.get(unicode.name_key(name)) }
+pub fn Aliases.find(self, name: Str) -> read Alias? {
+  if @by_key.is_empty() { return none }  // This saves working out a key for every reading.
+  @by_key.get(unicode.name_key(name))
+}

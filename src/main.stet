@@ -1,10 +1,11 @@
-// fridgetime --limits FILE --scans FILE [--at TIME] [--all] LOG...
+// fridgetime --limits FILE --scans FILE [--aliases FILE] [--at TIME] [--all] LOG...
 //
 // Reads the files, and prints the report. No other module reaches outside the program.
 import cli
 import io
 import system
 import time
+import ./aliases { Aliases }
 import ./batches
 import ./places { Places }
 import ./products
@@ -19,6 +20,7 @@ data Options {
   limits: cli.File,     // CSV of what the pharmacist allows for each product
   scans: cli.File,      // CSV of the packs received, moved, released, dispensed and discarded
   logs: LogFiles,       // CSV of temperatures, with time, place, celsius and an optional probe
+  aliases: cli.File?,   // CSV of the loggers' own names for places, with alias and place
   at: time.Timestamp?,  // report as of this time, and not the latest one in the files
   all: Bool,            // also show the packs that are within limits, and explain released ones
 }
@@ -76,7 +78,14 @@ fn run(options: Options) -> Outcome {
   var places = Places.new(), readings = Readings.new()
   known = load(options.limits, text => products.parse(text))
   scanned = load(options.scans, text => batches.parse(text, known, edit places))
-  for file in options.logs { load(file, text => readings.add_file(text, edit places)) }
+  labels = match options.aliases {
+    some(file) => load(file, text => aliases.parse(text, places))
+    none => Aliases.new()
+  }
+
+  for file in options.logs {
+    load(file, text => readings.add_file(text, labels, edit places))
+  }
 
   last_scan = scanned.filter_map(batch => batch.scans.last()?.time).max()
     else fail in_file(options.scans, BadLine { line: 1, message: "there are no scans" })

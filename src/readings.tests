@@ -4,7 +4,10 @@ import ./limits { Kind }
 
 fn read_files(files: [Str]) -> Readings {
   var places = Places.new(), readings = Readings.new()
-  for rows in files { readings.add_file("time,place,celsius\n{rows}", edit places) }
+  for rows in files {
+    readings.add_file("time,place,celsius\n{rows}", Aliases.new(), edit places)
+  }
+
   readings
 }
 
@@ -28,14 +31,15 @@ test "a missed reading is a gap, but shows that time has passed" {
 test "other columns are ignored, even if they share a name" {
   var places = Places.new(), readings = Readings.new()
   text = "time,place,celsius,unit,humidity,unit\n1970-01-01T00:00:00Z,Tote,5,C,40,%\n"
-  readings.add_file(text, edit places)
+  readings.add_file(text, Aliases.new(), edit places)
   expect readings.into_logs().of(Place(0)) == log_of([(0, 5)])
 }
 
 test "a log with two probe columns is refused" {
   var places = Places.new(), readings = Readings.new()
-  expect problem_in(() => readings.add_file("time,place,probe,celsius,Probe\n", edit places))
-    == "1: two columns have the same name"
+  expect problem_in(
+    () => readings.add_file("time,place,probe,celsius,Probe\n", Aliases.new(), edit places)
+  ) == "1: two columns have the same name"
 }
 
 test "a reading that isn't a temperature is refused" {
@@ -52,7 +56,7 @@ type Name = door | back
 // The time that packs are charged for an hour in the depot, given these rows of its log.
 fn charged(kind: Kind, rows: [Text]) -> Duration {
   var places = Places.new(), readings = Readings.new()
-  readings.add_file("time,place,probe,celsius\n{rows.join("")}", edit places)
+  readings.add_file("time,place,probe,celsius\n{rows.join("")}", Aliases.new(), edit places)
   spells = readings.into_logs().of(Place(0)).spells(kind, usual_limits, minute(0), minute(60))
   spells.sum(spell => spell.length().seconds()) * 1s
 }
