@@ -8,6 +8,7 @@ import ./main
 type Shelf = a | b | c
 type Code = k | m
 type Probe = unnamed | door | back
+type Label = own | first | second  // A log names a shelf by its own name, or by one of two aliases.
 type Minute = Int where 0 <= it <= 90
 type Degrees = Int where -1 <= it <= 10
 type Few = Int where 1 <= it <= 4
@@ -27,16 +28,29 @@ type Deed =
 data Lot { drug: Drug, code: Code }
 data Step { wait: Wait, lot: Lot, packs: Few, deed: Deed }
 data Row { minute: Int, lot: Lot, packs: Int, deed: Deed }  // of the scans file
-data Reading { minute: Minute, shelf: Shelf, probe: Probe, degrees: Degrees }
+data Reading { minute: Minute, shelf: Shelf, label: Label, probe: Probe, degrees: Degrees }
 
 // A row of a log. A missed reading leaves the temperature blank.
-type Logged = depot_log(Reading) | branch_log(Reading) | missed(Minute, Shelf, Probe)
+type Logged = depot_log(Reading) | branch_log(Reading) | missed(Minute, Shelf, Label, Probe)
 
 // The products differ in every limit, and share their batch codes.
 const limits_file = """
   product,warm_above,never_above,frozen_at,max_warm,max_frozen,max_unmonitored,max_gap
   x,8,,0,10m,0m,20m,15m
   y,6,9,1,25m,5m,50m,10m
+
+  """
+
+// No scan or log names d, and some name no c.
+const aliases_file = """
+  alias,place
+  FIRST-A,A
+  FIRST-B,B
+  FIRST-C,c
+  FIRST-D,d
+  second-a,a
+  second-b,b
+  second-c,c
 
   """
 const kinds: [Str] = ["warm", "hot", "frozen", "unmonitored"]
@@ -122,10 +136,10 @@ fn Grant.cell(self) -> Text {
   @lengths().map(((kind, minutes)) => "{kinds[kind]} {minutes}m").join(", ")
 }
 
-// The readings that speak for one minute on a shelf. Each probe has its own.
+// The readings that speak for one minute on a shelf. Each probe of each label has its own.
 fn nearby(readings: [Reading], drug: Drug, shelf: Shelf, now: Int) -> List<Reading> {
-  Probe.all.flat_map(probe => {
-    own = readings.filter(reading => reading.shelf == shelf and reading.probe == probe)
+  on_shelf = readings.filter(reading => reading.shelf == shelf)
+  on_shelf.group_by(reading => (reading.label, reading.probe)).values().flat_map(own => {
     latest = own.map(reading => reading.minute).filter(minute => minute <= now).max()
     next = own.map(reading => reading.minute).filter(minute => minute > now).min()
     own.filter(reading => {
@@ -587,6 +601,20 @@ fn Probe.cell(self) -> Str {
   if self is :unnamed { "" } else { @name }
 }
 
+fn Label.cell(self, shelf: Shelf) -> Text {
+  if self is :own { "{shelf}" } else { "{self}-{shelf}" }
+}
+
+fn Reading.place(self) -> Text { @label.cell(@shelf) }
+
+fn Logged.without_alias(self) -> Logged {
+  match self {
+    :depot_log(reading) => :depot_log(Reading { ..reading, label: :own })
+    :branch_log(reading) => :branch_log(Reading { ..reading, label: :own })
+    :missed(minute, shelf, _, probe) => :missed(minute, shelf, :own, probe)
+  }
+}
+
 type Records {
   scans: Text = "time,action,product,batch,packs,from,to,by,allows\n",
   depot_log: Text = "time,place,probe,celsius\n",
@@ -612,14 +640,14 @@ fn Records.new(rows: [Row], logged: [Logged]) -> Records {
   for entry in logged {
     match entry {
       :depot_log(it) =>
-        records.depot_log.add("{stamp(it.minute)},{it.shelf},{it.probe.cell()},{it.degrees}\n")
+        records.depot_log.add("{stamp(it.minute)},{it.place()},{it.probe.cell()},{it.degrees}\n")
       :branch_log(it) if it.probe is :unnamed =>
-        records.plain_log.add("{stamp(it.minute)},{it.shelf},{it.degrees}\n")
+        records.plain_log.add("{stamp(it.minute)},{it.place()},{it.degrees}\n")
       :branch_log(it) => records.branch_log.add(
-        "{it.degrees}, {it.probe.name.upper_ascii()},{it.shelf},{stamp(it.minute)}\n"
+        "{it.degrees}, {it.probe.name.upper_ascii()},{it.place()},{stamp(it.minute)}\n"
       )
-      :missed(minute, shelf, probe) => {
-        records.depot_log.add("{stamp(minute)},{shelf},{probe.cell()},\n")
+      :missed(minute, shelf, label, probe) => {
+        records.depot_log.add("{stamp(minute)},{label.cell(shelf)},{probe.cell()},\n")
         records.mention(minute, shelf)
       }
     }
@@ -646,14 +674,23 @@ fn refusal_of(rows: [Row], until: Int) -> Text? {
 }
 
 // Without `at`, the report is as of the latest time in the files.
-fn check_against_model(rows: [Row], logged: [Logged], at: Int?, shows_all: Bool) {
-  records = Records.new(rows, logged)
+fn check_against_model(
+  rows: [Row],
+  logged: [Logged],
+  at: Int?,
+  shows_all: Bool,
+  has_aliases: Bool = false,
+) {
+  records =
+    Records.new(rows, logged.map(entry => if has_aliases { entry } else { entry.without_alias() }))
   var command = "--limits limits --scans scans depot branch plain"
   if at is some(minute) { command.add(" --at {stamp(minute)}") }
   if shows_all { command.add(" --all") }
+  if has_aliases { command.add(" --aliases aliases") }
 
   files: [(Str, [u8])] = [
     ("limits", limits_file),
+    ("aliases", aliases_file),
     ("scans", records.scans),
     ("depot", records.depot_log),
     ("branch", records.branch_log),
@@ -718,6 +755,14 @@ test "the report matches the model when one batch is released before every step"
   })
 
   check_against_model(rows_for(busy, none), logged, none, shows_all)
+}
+
+test "the report matches the model when the logs use aliases" (
+  logged: List<Logged>,
+  steps: List<Step>,
+  at: Minute?,
+) with scenarios {
+  check_against_model(rows_for(steps, none), logged, at, true, has_aliases: true)
 }
 
 test "a scan of one pack too many stops the run, wherever it comes and whatever the report's time" (

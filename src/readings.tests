@@ -53,16 +53,18 @@ type Minute = Int where 0 <= it <= 60
 type Degrees = Int where -1 <= it <= 27
 type Name = door | back
 
-// The time that packs are charged for an hour in the depot, given these rows of its log.
+// The time that packs are charged for an hour in the depot, given these rows of its log. Its
+// aliases are D1 and D2.
 fn charged(kind: Kind, rows: [Text]) -> Duration {
   var places = Places.new(), readings = Readings.new()
-  readings.add_file("time,place,probe,celsius\n{rows.join("")}", Aliases.new(), edit places)
+  labels = aliases.parse("alias,place\nD1,Depot\nD2,Depot\n", places)
+  readings.add_file("time,place,probe,celsius\n{rows.join("")}", labels, edit places)
   spells = readings.into_logs().of(Place(0)).spells(kind, usual_limits, minute(0), minute(60))
   spells.sum(spell => spell.length().seconds()) * 1s
 }
 
-fn row(at: Int, probe: Str, degrees: Int) -> Text {
-  "{time.format(minute(at))},Depot,{probe},{degrees}\n"
+fn row(at: Int, probe: Str, degrees: Int, label: Str = "Depot") -> Text {
+  "{time.format(minute(at))},{label},{probe},{degrees}\n"
 }
 
 test "another probe's readings never lower the warm, hot or frozen time" (
@@ -71,5 +73,15 @@ test "another probe's readings never lower the warm, hot or frozen time" (
 ) {
   before = known.map(((at, name, degrees)) => row(at, name?.name else "", degrees))
   after = before + added.map(((at, degrees)) => row(at, "new", degrees))
+  for kind in [Kind.warm, :hot, :frozen] { expect charged(kind, after) >= charged(kind, before) }
+}
+
+test "another label's readings never lower the warm, hot or frozen time" (
+  known: List<(Minute, Name?, Degrees)>,
+  added: List<(Minute, Name?, Degrees)>,
+) {
+  (first, second) = each(("Depot", "D1"), ("D1", "Depot"), ("D1", "D2"))
+  before = known.map(((at, name, degrees)) => row(at, name?.name else "", degrees, first))
+  after = before + added.map(((at, name, degrees)) => row(at, name?.name else "", degrees, second))
   for kind in [Kind.warm, :hot, :frozen] { expect charged(kind, after) >= charged(kind, before) }
 }
