@@ -244,3 +244,58 @@ test "an alias's place is named if it has readings but no scans" with scenarios 
       """,
   }
 }
+
+type Site = depot | tote | annex
+type Tag = t1 | t2 | t3 | t4
+type Minute = Int where 0 <= it <= 180
+type Degrees = Int where -1 <= it <= 27
+
+data Logged { minute: Minute, tag: Tag, celsius: Degrees }
+
+// Each trip takes a new pack from the depot to the tote, and no scan names the annex. `sites` has
+// the place of each tag that's an alias.
+fn run_trips(trips: [Minute], sites: [Site?; 4], rows: [Logged]) -> CommandResult {
+  var scans = "2027-01-04T08:00:00Z,receive,Insulin,N41,10,,Depot\n", file = "alias,place\n"
+  for minute in trips {
+    scans.add("{after_eight(minute)},receive,Insulin,N41,1,,Depot\n")
+    scans.add("{after_eight(minute)},move,Insulin,N41,1,Depot,Tote\n")
+  }
+
+  for tag in Tag.all {
+    site = sites[Int(tag)] else continue
+    file.add("{tag},{if tag is :t1 { site.name.upper_ascii() } else { site.name }}\n")
+  }
+
+  lines = rows.map(row => "{after_eight(row.minute)},{row.tag},{row.celsius}\n")
+  run_on(scans, file, ["time,place,celsius\n{lines.join("")}"], "--all")
+}
+
+test "an alias never changes where packs are, or how many are there" (
+  trips: List<Minute>,
+  sites: [Site?; 4],
+  rows: List<Logged>,
+) with scenarios {
+  var expected: List<Text> = ["10 packs of Insulin, batch N41, in Depot"]
+  if not trips.is_empty() {
+    expected.push("{trips.size.with_noun("pack", "packs")} of Insulin, batch N41, in Tote")
+  }
+
+  report = run_trips(trips, sites, rows).stdout
+  portions = report.lines().filter(line => line.contains(" of Insulin"))
+  expect portions.sorted().join("\n") == expected.sorted().join("\n")
+}
+
+test "a row whose alias is in no log changes nothing" (
+  trips: List<Minute>,
+  sites: [Site?; 4],
+  rows: List<Logged>,
+  unused: Tag,
+  site: Site,
+) with scenarios {
+  others = rows.filter(row => row.tag != unused)
+  var listed = sites, unlisted = sites
+  (listed[Int(unused)], unlisted[Int(unused)]) = (site, none)
+
+  result = run_trips(trips, listed, others)
+  expect result.exit_code <= 1 and result == run_trips(trips, unlisted, others)
+}
