@@ -21,10 +21,28 @@ Then come any packs that were already over a limit when they were dispensed, and
 
 - `--at 2027-01-04T09:45:00Z` reports as of that time. Otherwise it's the latest time in the files.
 - `--all` also shows the portions that are within their product's limits, and the accounts of released ones.
+- `--aliases aliases.csv` lists the loggers' own names for places (see below).
 
 **In a daily run, pass the present time to `--at`,** as in `--at "$(date -u +%Y-%m-%dT%H:%M:%SZ)"`. Otherwise, if every export stops, the old files go on giving an all-clear. With it, the silence counts as unmonitored.
 
 It exits with 0 if no packs are over a limit, and 1 if some are to be held or were dispensed over one. Released packs don't make it 1. It exits with 2, and no report, for input that can't be read or can't be true, such as a scan of more packs than a place has. 3 means that the report couldn't be written.
+
+## Using the loggers' own names
+If your loggers export labels that the scans don't use, list them once in a file with the columns `alias` and `place`, such as [example/aliases.csv](example/aliases.csv):
+
+    alias,place
+    MR-FRIDGE-01,Mill Road
+    TL-0042,Tote 1
+    TL-0057,Tote 2
+
+A log row whose `place` is an alias then counts as a reading for that alias's place. So this gives the same report as above, with places spelled as the scans do:
+
+    ../out/fridgetime --limits limits.csv --scans scans.csv --aliases aliases.csv fridges.csv totes_as_exported.csv
+
+- Case and spaces at either end don't matter, and a header with no rows is fine.
+- A place may have several aliases, and readings under its own name too. **Each label counts as a separate logger, with its own probes,** so a cold reading under one never ends a warm spell under another.
+- One list can serve the whole chain. An alias that's in no log changes nothing. If an alias has readings, but its place is in no scan, the report names that place.
+- Aliases are only for logs. The run exits with 2, and names the line, if an alias is also a place in any scan, even one after `--at`, or in this file's `place` column. It does the same if an alias is listed twice, or if a row's `alias` or `place` is blank.
 
 ## Releasing held packs
 Once the pharmacist has passed some packs, add a scan with the action `release`. It needs two more columns, `by` and `allows`, which other actions ignore. [example/scans_with_release.csv](example/scans_with_release.csv) has this one:
@@ -66,9 +84,9 @@ A file is refused if its last line doesn't end with a line break, since it may h
 
 **Scans** has the columns `time`, `action`, `product`, `batch`, `packs`, `from` and `to`. The action is `receive` (from a supplier, with `to`), `move` (with both), `dispense` or `discard` (with `from`), or `release` (see above). A place is a fridge, a tote or anywhere else that packs wait. Packs of one batch in one place count as mixed, so give a quarantine shelf its own name and its own readings.
 
-**Logs,** as many files as you like, have the columns `time`, `place` and `celsius`. A reading that's out of range counts from the reading before it to the one after it, up to `max_gap` each way. Readings for a place that no scan names aren't used, so spell each place as the scans do. The report names such places after its summary. That doesn't change the exit code, since a fridge may be idle.
+**Logs,** as many files as you like, have the columns `time`, `place` and `celsius`. A reading that's out of range counts from the reading before it to the one after it, up to `max_gap` each way. Readings for a place that no scan names aren't used, so spell each place as the scans do, or list its label as an alias. The report names such places after its summary. That doesn't change the exit code, since a fridge may be idle.
 
-**If a place has several probes, name them in a `probe` column.** Probes are only told apart by this column, and not by the file that they're in. A place's rows with a blank probe, or from files without the column, are together one more probe, so a cold reading in one of them ends a warm spell in another. The rules for readings apply to each probe by itself, across all the files. A place is warm, hot or frozen while any of its probes says so, and unmonitored only while all of them are. Time counts once for each kind, and spells of one kind that touch or overlap are shown as one, with the most extreme reading.
+**If a place has several probes, name them in a `probe` column.** Under one label, whether that's the place's name or an alias, probes are only told apart by this column, and not by the file that they're in. A label's rows with a blank probe, or from files without the column, are together one more probe, so a cold reading in one of them ends a warm spell in another. The rules for readings apply to each probe by itself, across all the files. A place is warm, hot or frozen while any of its probes says so, and unmonitored only while all of them are. Time counts once for each kind, and spells of one kind that touch or overlap are shown as one, with the most extreme reading.
 
 ## What's proved, and what's tested
 The proofs start from the limits, the batches' scans and the places' readings, once those have been read. They end at the lists and counts that the report is printed from, and at the exit code. They're about runs that finish, and don't rule out a crash.

@@ -537,7 +537,9 @@ test "a log in which two stray quotes swallow a row is refused" with scenarios {
   })
 }
 
-type Input = limits | scans | fridges | totes
+type Input = limits | scans | aliases | fridges | totes
+
+const every_input: Text = "{example} --aliases aliases.csv"
 
 // Returns a file of the example, with one more column, which the command ignores.
 fn with_notes(input: Input, line_ending: Str) -> Text {
@@ -548,7 +550,7 @@ fn with_notes(input: Input, line_ending: Str) -> Text {
 test "Windows line endings and quoted commas are read" with scenarios {
   with_example(() => {
     for input in Input.all { write_file("{input}.csv", with_notes(input, "\r\n")) }
-    expect run_command(example)
+    expect run_command(every_input)
       == CommandResult { exit_code: 1, stdout: example_report.utf8_lossy() }
   })
 }
@@ -565,7 +567,7 @@ test "any file that's cut off within a line is refused at that line" (
 
     write_file("{input}.csv", kept)
     line = kept.count(byte => byte == '\n') + 1
-    expect run_command(example) == refusal("{input}.csv:{line}: {cut_off}")
+    expect run_command(every_input) == refusal("{input}.csv:{line}: {cut_off}")
   })
 }
 
@@ -582,7 +584,7 @@ test "a line break in any cell of any file is refused at the line where its row 
     cell = "\"{cell}{each("\n", "\r\n", "\r")}\""
 
     write_file("{input}.csv", rows.map(cells => "{cells.join(",")}\n").join(""))
-    expect run_command(example) == refusal("{input}.csv:{index + 1}: {broken_cell}")
+    expect run_command(every_input) == refusal("{input}.csv:{index + 1}: {broken_cell}")
   })
 }
 
@@ -600,7 +602,7 @@ test "damaged input gives a report or a refusal, and never a crash" (
     if new_byte is none and each(false, true) { bytes.push('\n') }
     write_file("{input}.csv", bytes)
 
-    result = run_command(example)
+    result = run_command(every_input)
     if result.exit_code == 2 {
       expect result.stdout.is_empty() and result.stderr.starts_with("fridgetime: ")
     } else {
@@ -613,6 +615,7 @@ test "a wrong command line is refused" with scenarios {
   with_example(() => {
     expect run_command("--limits limits.csv --scans scans.csv").exit_code == 2
     expect run_command("--scans other.csv {example}").exit_code == 2
+    expect run_command("{every_input} --aliases aliases.csv").exit_code == 2
     expect run_command("{example} --at 2027-01-04").exit_code == 2
     expect run_command("--help").stdout.contains("usage")
   })

@@ -24,6 +24,12 @@ set -- --limits "$example/limits.csv" --scans "$example/scans.csv" "$example/fri
 expect_exit 1 "$PROGRAM" "$@" "$example/totes.csv"
 diff "$example/report.txt" out
 
+expect_exit 1 "$PROGRAM" "$@" --aliases "$example/aliases.csv" "$example/totes_as_exported.csv"
+diff "$example/report.txt" out
+
+expect_exit 2 "$PROGRAM" "$@" --aliases missing.csv
+expect_text err 'no such file or folder'
+
 expect_exit 2 "$PROGRAM" "$@" missing.csv
 expect_text err 'no such file or folder'
 
