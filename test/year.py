@@ -15,12 +15,18 @@ stamps = [
     for tick in range(weeks * ticks_per_week)
 ]
 
+# Every other branch's logger has its own label.
+labels = {f"b{b}": f"FRIDGE-{b:04}" for b in range(0, branches, 2)}
+with open("aliases.csv", "w") as aliases:
+    aliases.write("alias,place\n")
+    aliases.writelines(f"{label},{place}\n" for place, label in labels.items())
+
 
 def write_log(place, is_warm):
     with open(f"{place}.log", "w") as log:
         log.write("time,place,celsius\n")
         for tick, stamp in enumerate(stamps):
-            log.write(f"{stamp},{place},{12.5 if is_warm(tick) else 4.5}\n")
+            log.write(f"{stamp},{labels.get(place, place)},{12.5 if is_warm(tick) else 4.5}\n")
     return f"{place}.log"
 
 
@@ -45,7 +51,8 @@ with open("scans.csv", "w") as scans:
                 scans.write(f"{sold},dispense,{batch},2,b{b},\n")
 
 began = time.monotonic()
-command = [os.environ["PROGRAM"], "--limits", "limits.csv", "--scans", "scans.csv", *logs]
+command = [os.environ["PROGRAM"], "--limits", "limits.csv", "--scans", "scans.csv"]
+command += ["--aliases", "aliases.csv", *logs]
 run = subprocess.run(command, capture_output=True, text=True)
 print(f"{len(logs) * len(stamps)} readings took {time.monotonic() - began:.1f} s")
 
