@@ -116,12 +116,16 @@ The proofs start from the limits, the batches' scans and the places' readings, o
 - Every place that has readings but is in no scan, even a later one, is listed, and no other is.
 - A run that reports exits with 0 exactly when no packs are over one of their own limits and none were dispensed over one, and otherwise with 1. A file that can't be read, or is refused, never leads to 0 or 1.
 
+**Proved of aliases:**
+- They never change where packs are at a given time, or how many are there. The scans are read before the aliases, and are reviewed just as they were read.
+- In a list that's accepted, no alias is one of the places that were found in the scans, or the place of any alias.
+
 **Only tested:**
-- Reading the files: parsing, which includes `allows` and pasted cells, refusing bad rows and damaged files, matching names, and giving each row to its batch, or to its place and probe.
+- Reading the files: parsing, which includes `allows` and pasted cells, refusing bad rows and damaged files, matching names, and giving each row to its batch, or to its place and probe. That includes accepting a sound list of aliases, giving an alias's readings to its place, and keeping each label's probes apart.
 - Choosing the report's time.
 - Printing the report. That includes its tables, the places that have no readings, the line about those that have no scans, and the spells, temperatures, mixes, releases and references back that are shown under each total.
 - That damaged input causes no crash.
 
-src/model.tests runs the command on generated records, and compares its summary, tables, totals, limits, spells, mixes, releases, extreme readings, refusals and exit code with a separate model that follows every pack for every minute. The records have several batches, probes and logs, scans out of order and impossible scans.
+src/model.tests runs the command on generated records, and compares its summary, tables, totals, limits, spells, mixes, releases, extreme readings, refusals and exit code with a separate model that follows every pack for every minute. The records have several batches, probes, aliases and logs, scans out of order and impossible scans.
 
-A year of records for 200 branches, with 10 million readings and 2 million scans, takes about 30 seconds and 630 MB. test/year.py makes those records. With a million releases too, it takes 900 MB. With a new probe in every place each week, it takes twice as long. Fridges with thousands of spells take much more, since each portion's spells are kept and listed.
+A year of records for 200 branches, with 10 million readings and 2 million scans, takes about 30 seconds and 630 MB, with or without aliases. test/year.py makes those records. With a million releases too, it takes 900 MB. With a new probe in every place each week, it takes twice as long. Fridges with thousands of spells take much more, since each portion's spells are kept and listed.

@@ -14,8 +14,23 @@ pub fn Aliases.new() -> Aliases { Aliases {} }
 
 // `scanned` has the places of all the scans, and none yet from the logs.
 pub fn parse(text: Str, scanned: Places) -> Aliases {
+  // No alias takes a scanned place's own readings away from it, or leads to another alias.
+  claim if succeeds {
+    every name: Text {
+      if scanned.has(name) { result.find(name) is none }
+    }
+  }
+
+  claim if succeeds {
+    every name: Text {
+      if result.find(name) is some(alias) { result.find(alias.place) is none }
+    }
+  }
+
   var rows = Sheet.new(text, columns), by_key = Map<Text, Alias>(), place_keys = Set<Text>()
   while rows.next() {
+    invariant every _, alias in by_key { place_keys.has(unicode.name_key(alias.place)) }
+
     (name, place) = (rows.name("alias"), rows.name("place"))
     key = unicode.name_key(name)
     if by_key.get(key) is some(earlier) {
@@ -31,6 +46,8 @@ pub fn parse(text: Str, scanned: Places) -> Aliases {
   }
 
   for key, Alias { line, name, .. } in by_key {
+    invariant every done, _ in by_key { _rest.has(done) or not place_keys.has(done) }
+
     if place_keys.has(key) {
       fail BadLine { line, message: "{name} is a place in this file, so it can't be an alias" }
     }

@@ -69,8 +69,15 @@ fn run(options: Options) -> Outcome {
       and sheet.check_ending never failed
       and products.parse never failed
       and batches.parse never failed
+      and aliases.parse never failed
       and Readings.add_file never failed
       and Readings.add_file.calls.size == options.logs.size
+  }
+
+  // An alias can't move or miscount packs, since the scans are read first, and reviewed as read.
+  claim before batches.parse(_, _, _) { aliases.parse never called }
+  claim before review.review(scanned, _, _, _) {
+    any batches.parse(_, _, _) returned parsed { parsed == scanned }
   }
 
   claim if fails Failure(failure) { failure.outcome is :bad_input | :output_lost }
@@ -83,7 +90,9 @@ fn run(options: Options) -> Outcome {
     none => Aliases.new()
   }
 
-  for file in options.logs {
+  for at, file in options.logs {
+    invariant Readings.add_file.calls.size == at
+
     load(file, text => readings.add_file(text, labels, edit places))
   }
 
