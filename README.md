@@ -89,7 +89,9 @@ A file is refused if its last line doesn't end with a line break, since it may h
 **If a place has several probes, name them in a `probe` column.** Under one label, whether that's the place's name or an alias, probes are only told apart by this column, and not by the file that they're in. A label's rows with a blank probe, or from files without the column, are together one more probe, so a cold reading in one of them ends a warm spell in another. The rules for readings apply to each probe by itself, across all the files. A place is warm, hot or frozen while any of its probes says so, and unmonitored only while all of them are. Time counts once for each kind, and spells of one kind that touch or overlap are shown as one, with the most extreme reading.
 
 ## What's proved, and what's tested
-The proofs start from the limits, the batches' scans and the places' readings, once those have been read. They end at the lists and counts that the report is printed from, and at the exit code. They're about runs that finish, and don't rule out a crash.
+The proofs start from the limits, the batches' scans and the places' readings, once those have been read. They end at the lists and counts that the report is printed from, and at the exit code. They're about runs that finish, and don't rule out a crash. Every rule here relies on the jobs under "Only tested", below.
+
+A *portion* is the packs of one batch in one place, and a *stay* is their time there. The *kinds* of exposure are warm, hot, frozen and unmonitored.
 
 **Proved of a place's log:**
 - Putting a probe's readings in order loses none and invents none.
@@ -100,9 +102,12 @@ The proofs start from the limits, the batches' scans and the places' readings, o
 **Proved of each scan:**
 - It moves exactly its own packs, so the packs received equal those in stock, dispensed and discarded.
 - No scan and no wait lowers any portion's exposure, and both parts of a split keep all of it.
-- When packs are mixed, all of them get the larger total and the smaller time left of each kind. The mix is recorded for each kind that they have, or whose limit it lowers.
-- A release sets just the limits that it names, never below the product's, and is recorded for each. Both parts of a split keep their limits.
-- The spells and mixes that a history keeps still hold the most extreme reading of both sides of a mix. Finding each spell's extreme reading, and carrying it from the log to the printed account, is only tested.
+- When packs are mixed, all of them get the larger total and the smaller time left of each kind.
+- A release sets just the limits that it names, never below the product's. Both parts of a split keep their limits.
+
+**Proved of the steps that build an account,** though it's only tested that each scan takes these steps:
+- Mixing keeps the most extreme reading of both sides. It adds a row under each kind that either side has time of, or whose limit it lowers.
+- Releasing adds a row under each kind that it names.
 
 **Proved of the whole review,** against src/ledger.stet, which defines each place's count, exposure and limits straight from the scans and the logs:
 - Every scan up to the report's time is applied, in order of time, and those with the same time keep their order.
@@ -110,19 +115,21 @@ The proofs start from the limits, the batches' scans and the places' readings, o
 - Every portion that's over one of its own limits is held, and no other is. Each one that's listed as released is over a limit of its product, and none that's listed as within limits is. Each one that's listed has the right count, totals and limits.
 - Every scan that dispensed packs over a limit that they had then is listed, and no other is.
 - Every count and every total is the same as if the releases had never been scanned.
-- Take any route that one pack may have followed, with only its own exposure and the releases that it was there for. If that puts it over a limit, then the portion that it's in is over one, whatever it was mixed with.
+- Mixing never lets a pack through. If it would be held had it been kept apart, with only its own exposure and the releases that it was there for, then its portion is held.
 - Adding another probe never lowers any pack's warm, hot or frozen total at a given time.
 - The packs received, dispensed and discarded are those of the scans, and add up with those held, released and within limits.
 - Every place that has readings but is in no scan, even a later one, is listed, and no other is.
 - A run that reports exits with 0 exactly when no packs are over one of their own limits and none were dispensed over one, and otherwise with 1. A file that can't be read, or is refused, never leads to 0 or 1.
 
 **Proved of aliases:**
-- They never change where packs are at a given time, or how many are there. The scans are read before the aliases, and are reviewed just as they were read.
-- In a list that's accepted, no alias is one of the places that were found in the scans, or the place of any alias.
+- They change no scan, so they never change where packs are at a given time, or how many are there. That each place keeps its name in the report is only tested.
+- In a list that's accepted, no alias is also a place in that list, or one of the places that were found in the scans. Finding those is only tested.
 
 **Only tested:**
 - Reading the files: parsing, which includes `allows` and pasted cells, refusing bad rows and damaged files, matching names, and giving each row to its batch, or to its place and probe. That includes accepting a sound list of aliases, giving an alias's readings to its place, and keeping each label's probes apart.
+- Giving each kind the right one of its product's limits: `max_warm`, `max_frozen`, `max_unmonitored`, or `0m` for hot.
 - Choosing the report's time.
+- Finding each spell's extreme reading, and carrying it through the scans to the account.
 - Printing the report. That includes its tables, the places that have no readings, the line about those that have no scans, and the spells, temperatures, mixes, releases and references back that are shown under each total.
 - That damaged input causes no crash.
 
