@@ -69,3 +69,70 @@ Others:
 - Odd temperatures, times and lengths of time.
 - A log given twice, logs joined into one, the wrong kind of file, UTF-16, a folder, a link, slow pipes, the report piped back in, and a full disk.
 - One portion with a million spells (1 s), and 2,000 batches that wait a year under four probes that read every minute (14 s).
+
+## 2027-01-07, a second review, of commit 3f2322e
+The code is as it was for the review above, so those findings stand. This one looked elsewhere, and its numbers go on from there.
+
+### Bugs
+Neither changes a total or lets a pack through. Both use the limits and the command above, and this log:
+
+    time,place,celsius
+    2027-01-04T08:00:00Z,A,9
+    2027-01-04T08:30:00Z,A,4
+    2027-01-04T08:30:00Z,B,4
+    2027-01-04T08:30:00Z,T,24
+
+**3. A dispensing that refers back can be given a mix or a release that its packs had no part in.** It's akin to bug 2, but here every spell that's shared is right. The scans:
+
+    time,action,product,batch,packs,from,to
+    2027-01-04T08:00:00Z,receive,P,B,2,,A
+    2027-01-04T08:30:00Z,receive,P,B,1,,T
+    2027-01-04T08:35:00Z,move,P,B,1,A,B
+    2027-01-04T08:40:00Z,move,P,B,1,T,A
+    2027-01-04T08:50:00Z,dispense,P,B,2,A,
+    2027-01-04T08:55:00Z,dispense,P,B,1,B,
+
+- Right answer: the pack of scan line 7 had `30m, up to 9 °C` and no mix, since it left A before the pack from T came. Had it left at 08:45, it might be the pack that met 24 °C. The report has to say how the exposure accumulated (SPEC.md), and the most extreme reading that the packs may have met (rule 9), so the two have to differ.
+- What it did: **the reports for 08:35 and 08:45 are the same, byte for byte.** Line 7's account is `the first 30m is as for scan line 6, above`. Line 6's has two rows that end in `total 30m`, and the second is `mixed with packs that had 10m, up to 24 °C`. A pharmacist who includes that row overstates one case, and one who stops before it understates the other.
+- Likewise, a pack that left A before a release there is referred to an account with `released up to 25m by Ana`. Of 16,234 references back in random records, 2,159 took in a mix or a release that wasn't theirs.
+
+**4. `allows` refuses one form of length in lower case.** It's trivial, and the refusal is clear. The scans:
+
+    time,action,product,batch,packs,from,to,by,allows
+    2027-01-04T08:00:00Z,receive,P,B,2,,A,,
+    2027-01-04T08:30:00Z,release,P,B,2,A,,Ana,warm pt2h
+
+- Right answer: 2 packs released and exit 0, as for `warm PT2H`. NOTES.md says that the lengths may be in any case.
+- What it did: exit 2, with `allows should be lengths for warm, hot, frozen or unmonitored`.
+
+### For the owner to decide
+I saw each of these, mostly with 1h allowed for warm and 1h for unmonitored. They follow from the rules as written.
+
+These let packs through, with no warning:
+
+13. **One batch that's spelled in two ways never mixes.** Packs of `00417` with 1h30m warm joined packs of `417`, as a spreadsheet would save it. Only 5 of the 9 were held, and a dispensing from among them wasn't listed. A zero-width space after the code does the same, and can't be seen. Unlike a misspelled place, this gets no line in the report.
+14. **An export that has its newest scans first can clear a dispensing.** Warm packs arrived and some were dispensed in the same minute. Oldest first, that exited with 1. The same rows in reverse exited with 0.
+15. **A repeated scan can make held packs vanish.** With 10 held, a discard of 5 that appears twice, as from overlapping exports, gave "nothing to hold" and exit 0.
+16. **A gap between two warm readings isn't all warm.** A tote read 24 °C at each end of a 1h30m trip, with nothing between. That counted as 1h warm and 1h unmonitored, so the packs passed both limits.
+17. **A release of packs that aren't held can leave no trace.** After `warm 30d, hot 30d`, the account under `--all` read only `no exposure`. Those packs then had 8h at 40 °C and were dispensed, and no line of the report told of the release or the heat.
+18. **Ten hours at 0.1 °C is no exposure** with the example's `frozen_at` of 0, and neither is a stay in a warm tote whose two scans have the same time.
+
+Others:
+
+19. **One dispensing over a limit makes every later run exit with 1,** even three years on, for as long as its scan is in the file. Nothing marks it as dealt with, so a daily run's exit code stops telling of new holds.
+20. **An account can omit the very spell that holds its packs.** Released packs with 3h were joined by held ones with 2h from a tote. The account listed the spell that had already been passed, and neither the tote nor the times of its spell were in the report.
+21. **One impossible scan withholds the whole chain's report,** including the holds of other batches.
+22. **An `--at` before the first scan, as from a mistyped year, exits with 0** and "nothing to hold". Only the date and `0 packs received` hint at it.
+23. **Two kinds of records are slow.** With a new logger in the tote every three hours (2,912 aliases), the 200-branch year took 75 s in place of 22 s. And if a depot's log is left out while one batch goes from it to many named places, the time grows with their square: 0.7 s for 20,000 places, 32 s for 100,000 and 121 s for 200,000, against 0.8 s with the log. I doubt that a chain has so many, so I don't count that as a bug.
+
+### What else I tried, and found sound
+- 2,000 random sets of records, with times down to the microsecond on a leap day, and readings at each threshold:
+  - Every account's rows added up to its totals, and each spell's times matched its length.
+  - Each dispensing had the same totals and limits when it was the only one. With those that it referred back to, it lacked none of its mixes or releases.
+  - Shuffling the rows, with tied scans kept in order, changed no count and no account of stock.
+  - `--at` gave the same tables and accounts as removing the later scans.
+  - Pasting each "Over the limit" cell into a release, 4,152 in all, left nothing to hold.
+- Names in German, Greek and Persian, and with combining accents. `KADIKÖY` doesn't match `Kadıköy`, nor does a no-break space inside a name match a plain one, but the report names both places and holds the packs.
+- A `max_gap` from 1ns to 290,000 years, a mix of two releases of 30,000 years, and an `--at` that's blank, has no time or is in the year 9999. None crashed.
+- 73,000 log files in one run (0.4 s), a file name that isn't UTF-8, a repeated option, and a closed standard output (exit 3).
+- The 200-branch year with `--all` (29 s), and with every branch's log left out (11 s, 1.7 GB of memory and a report of 1 GB).
