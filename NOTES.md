@@ -1,7 +1,7 @@
 # Notes
 
 ## Open questions about the spec
-1. Are two labels for one place two probes? The ticket on aliases doesn't say, and until then only the `probe` column told probes apart. But two labels may be two loggers, and as one probe, the cold one would cut the other's warm spells short, against rule 7. So each alias has its own probes, apart from those under the place's own name, even if `probe` is the same. The cost comes when one logger is only relabeled during a spell, which may then count for up to `max_gap` longer than if its export had been edited by hand.
+None.
 
 ## Rules that must always hold
 1. No pack is lost or invented. Every pack received is in exactly one place, or was dispensed or discarded.
@@ -27,7 +27,7 @@
 - After a mix, an account shows the spells of the packs that had the larger total. If the totals were equal, it shows those of the packs that were there first.
 - A place passes on no history, and no raised limit, once it's empty of that batch.
 - Packs that aren't held can be released too. They count as within limits until a total passes the product's limit.
-- The lengths in `allows` may be in any case too, as in `WARM 2H`. A comma with nothing after it is refused.
+- The lengths in `allows` may be in any case too, as in `WARM 2H`, except that one such as `PT2H` needs its capitals. A comma with nothing after it is refused.
 - A mix isn't shown under a kind that neither side had any time of, unless it lowered that kind's limit.
 - A dispensing refers back for a release, as it does for a mix. If all that it shares came before any spell, that reads `the first 0m is as for scan line 4, above`.
 - If a probe has several readings at one time, both the warmest and the coldest count.
@@ -42,5 +42,6 @@
 - A scans file with no scans is refused, as is a scan of a product that has no limits.
 - The report names the places that have no readings at all.
 - It then names those that have a temperature but are in no scan, whatever `--at` says. They're in the order that they first appear, as first spelled, even if that row's temperature is blank.
+- Two labels for one place are two loggers, even with the same `probe`. So if a logger is only relabeled during a spell, that spell may count for up to `max_gap` longer.
 - If an alias's place is in no scan, the report names the place, and not the alias. It appears where the alias first does in the logs, spelled as on that alias's row.
 - An alias that's also in the `place` column is refused at the alias's own line, even if that's the same row. Any other fault in the aliases file is reported first.
