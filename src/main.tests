@@ -23,12 +23,12 @@ fn refusal(message: Str) -> CommandResult {
   CommandResult { exit_code: 2, stderr: "fridgetime: {message}\n" }
 }
 
-// Runs the command on these scans and logs, with 1h warm allowed. The first log is log1.csv.
-fn run_on(scans: Str, logs: [Str], options: Str = "") -> CommandResult {
+// Runs the command on these scans and logs. The first log is log1.csv.
+fn run_on(scans: Str, logs: [Str], options: Str = "", max_warm: Str = "1h") -> CommandResult {
   write_file(
     "limits.csv",
     "product,warm_above,never_above,frozen_at,max_warm,max_frozen,max_unmonitored,max_gap\n"
-      + "Insulin,8,25,0,1h,0m,1h,30m\n",
+      + "Insulin,8,25,0,{max_warm},0m,1h,30m\n",
   )
   write_file("scans.csv", scans_header + scans)
 
@@ -193,6 +193,55 @@ test "a cold probe doesn't hide a warm one" with scenarios {
 
         """,
     }
+  })
+}
+
+// The top probe is warm for 30m. As one probe, they'd be warm for only 2m.
+fn run_on_two_probes(heading: Str) -> CommandResult {
+  log = """
+    time,place,celsius,{heading}
+    2027-01-04T08:00:00Z,Depot,15,top
+    2027-01-04T08:01:00Z,Depot,4,low
+    2027-01-04T08:29:00Z,Depot,4,low
+    2027-01-04T08:30:00Z,Depot,15,top
+
+    """
+  run_on(ten_in_depot, [log], max_warm: "20m")
+}
+
+const top_probe_report: Str = """
+  Stock at 2027-01-04 08:30 UTC: hold 10 packs for review.
+  10 packs received = 10 to hold + 0 within limits + 0 dispensed + 0 discarded
+
+  HOLD FOR REVIEW
+  Place  Product  Batch  Packs  Over the limit
+  Depot  Insulin  N41    10     warm 30m
+
+  HOW THE EXPOSURE BUILT UP
+
+  10 packs of Insulin, batch N41, in Depot
+    warm for 30m, OVER the limit of 20m
+      2027-01-04 08:00 to 2027-01-04 08:30  Depot  30m, up to 15 °C  total 30m
+
+  """
+
+fn nearly_probe(heading: Str) -> CommandResult {
+  refusal(
+    "log1.csv:1: the header has \"{heading}\" but no column named probe, so rename that column. "
+      + "Call it probe if that's what it is, and otherwise leave that word out"
+  )
+}
+
+test "a no-break space after the heading probe hides no warm probe" with scenarios {
+  with_example(() => {
+    expect run_on_two_probes("probe\u{a0}")
+      == CommandResult { exit_code: 1, stdout: top_probe_report }
+  })
+}
+
+test "a log whose probes are under the heading Probe ID is refused" with scenarios {
+  with_example(() => {
+    expect run_on_two_probes("Probe ID") == nearly_probe("Probe ID")
   })
 }
 
