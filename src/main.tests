@@ -1,4 +1,5 @@
 // These tests run the real main on a simulated machine.
+import unicode
 import server/scenarios {
   CommandResult, read_file, read_file_bytes, run_command, start_command, write_file,
 }
@@ -243,6 +244,38 @@ test "a log whose probes are under the heading Probe ID is refused" with scenari
   with_example(() => {
     expect run_on_two_probes("Probe ID") == nearly_probe("Probe ID")
   })
+}
+
+// What may stand beside a word in a heading.
+table Affix  | typed: Str | is_space: Bool {
+  space      | " "        | true
+  no_break   | "\u{a0}"   | true
+  wide       | "\u{3000}" | true
+  zero_width | "\u{200b}" | false
+  underscore | "_"        | false
+  plural     | "s"        | false
+  word       | "Nº"       | false
+}
+
+test "however the probes' heading is written, they're told apart or the log is refused" (
+  before: List<Affix>,
+  capitals: [Bool; 5],
+  after: List<Affix>,
+) with scenarios {
+  var heading = before.map(affix => affix.typed).join("")
+  for at, is_capital in capitals {
+    heading.add((if is_capital { "PROBE" } else { "probe" })[at..at + 1])
+  }
+
+  for affix in after { heading.add(affix.typed) }
+
+  expected = if (before + after).all(affix => affix.is_space) {
+    CommandResult { exit_code: 1, stdout: top_probe_report }
+  } else {
+    nearly_probe(unicode.trim(heading))
+  }
+
+  with_example(() => { expect run_on_two_probes(heading) == expected })
 }
 
 test "rows that name no probe are one more probe, and spells that overlap are shown as one"
@@ -601,6 +634,27 @@ test "Windows line endings and quoted commas are read" with scenarios {
     for input in Input.all { write_file("{input}.csv", with_notes(input, "\r\n")) }
     expect run_command(every_input)
       == CommandResult { exit_code: 1, stdout: example_report.utf8_lossy() }
+  })
+}
+
+test "any space around the headings of any file is ignored" with scenarios {
+  spaces = List
+    .filled_by(0x10000, code => u32(code))
+    .filter_map(code => Char.of(code))
+    .filter(it => it.is_space())
+  with_example(() => {
+    files = Input.all.map(input => read_file("{input}.csv") else panic("the example has that file"))
+    for space in spaces {
+      if space is '\n' | '\r' { continue }  // No cell may have a line break.
+      for at, input in Input.all {
+        (header, some(rows)) = files[at].cut('\n') else panic("the header is a whole line")
+        padded = header.split(',').map(heading => "{space}{heading}{space}").join(",")
+        write_file("{input}.csv", "{padded}\n{rows}")
+      }
+
+      expect run_command(every_input)
+        == CommandResult { exit_code: 1, stdout: example_report.utf8_lossy() }
+    }
   })
 }
 
