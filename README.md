@@ -67,7 +67,7 @@ It lists the stock that's over a limit of its product, but within all its own. A
 **Limits travel with the packs,** and both parts of a split keep them. For each kind, mixed packs get the larger total and the smaller time left, and their limit is the sum of those. Say the product allows 1h, and packs with 3h are released up to 5h. If packs with 20m join them, the mix's row ends with `limit now 3h40m`. If held packs with 2h join them instead, the limit becomes 2h, and all are held.
 
 ## The files
-All are UTF-8 CSV with a header. Rows and columns may be in any order, except that a batch's scans with the same time are applied in the file's order, so list those as they happened. Other columns are ignored. Times need a zone, as in `2027-01-04T08:30:00Z` or `2027-07-04T09:30:00+01:00`, and are reported in UTC.
+All are UTF-8 CSV with a header. Rows and columns may be in any order, except that a batch's scans with the same time are applied in the file's order, so list those as they happened. Case and spaces at either end of a heading don't matter, even no-break spaces. Other columns are ignored. Times need a zone, as in `2027-01-04T08:30:00Z` or `2027-07-04T09:30:00+01:00`, and are reported in UTC.
 
 A file is refused if its last line doesn't end with a line break, since it may have been cut off. So is one with a line break inside any cell, even in an ignored column, since stray quotes may have swallowed rows. Windows line endings and quoted commas are fine. A file that was cut off exactly between two lines can't be told from a whole one.
 
@@ -87,6 +87,8 @@ A file is refused if its last line doesn't end with a line break, since it may h
 **Logs,** as many files as you like, have the columns `time`, `place` and `celsius`. A reading that's out of range counts from the reading before it to the one after it, up to `max_gap` each way. Readings for a place that no scan names aren't used, so spell each place as the scans do, or list its label as an alias. The report names such places after its summary. That doesn't change the exit code, since a fridge may be idle.
 
 **If a place has several probes, name them in a `probe` column.** Under one label, whether that's the place's name or an alias, probes are only told apart by this column, and not by the file that they're in. A label's rows with a blank probe, or from files without the column, are together one more probe, so a cold reading in one of them ends a warm spell in another. The rules for readings apply to each probe by itself, across all the files. A place is warm, hot or frozen while any of its probes says so, and unmonitored only while all of them are. Time counts once for each kind, and spells of one kind that touch or overlap are shown as one, with the most extreme reading.
+
+A log with no `probe` column is refused if one of its headings contains "probe" in any case, as `Probe ID` does. Rename that column to `probe` if it names the probes, and otherwise to something without that word. **This can't catch** probes under a heading such as `Sensor`, `Channel` or `prboe`, probes that no column names, or a second column beside one that's called `probe`.
 
 ## What's proved, and what's tested
 The proofs start from the limits, the batches' scans and the places' readings, once those have been read. They end at the lists and counts that the report is printed from, and at the exit code. They're about runs that finish, and don't rule out a crash. Every rule here relies on the jobs under "Only tested", below.
@@ -126,7 +128,7 @@ A *portion* is the packs of one batch in one place, and a *stay* is their time t
 - In a list that's accepted, no alias is also a place in that list, or one of the places that were found in the scans. Finding those is only tested.
 
 **Only tested:**
-- Reading the files: parsing, which includes `allows` and pasted cells, refusing bad rows and damaged files, matching names, and giving each row to its batch, or to its place and probe. That includes accepting a sound list of aliases, giving an alias's readings to its place, and keeping each label's probes apart.
+- Reading the files: parsing, which includes `allows` and pasted cells, refusing bad headers, bad rows and damaged files, matching names, and giving each row to its batch, or to its place and probe. That includes accepting a sound list of aliases, giving an alias's readings to its place, and keeping each label's probes apart.
 - Giving each kind the right one of its product's limits: `max_warm`, `max_frozen`, `max_unmonitored`, or `0m` for hot.
 - Choosing the report's time.
 - Finding each spell's extreme reading, and carrying it through the scans to the account.

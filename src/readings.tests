@@ -42,6 +42,14 @@ test "a log with two probe columns is refused" {
   ) == "1: two columns have the same name"
 }
 
+test "a heading that only contains probe is refused, unless the log has a probe column" {
+  var places = Places.new(), readings = Readings.new()
+  header = "time,place,celsius,Probe type"
+  expect readings.add_file("{header},probe\n", Aliases.new(), edit places) succeeds
+  expect problem_in(() => readings.add_file("\n{header}\n", Aliases.new(), edit places))
+    .starts_with(`2: the header has "Probe type" but no column named probe`)
+}
+
 test "a reading that isn't a temperature is refused" {
   expect problem_in(() => _ = read_files(["1970-01-01T00:00:00Z,Tote,-999"]))
     == `2: celsius should be above absolute zero, but it's "-999"`

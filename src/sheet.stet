@@ -26,10 +26,12 @@ pub fn check_ending(file: [u8]) {
 pub fn Sheet.new(text: Str, columns: [Str], optional: [Str] = []) -> Sheet {
   var rows = csv.reader(text, ',')
   has_header = next_row(edit rows)
-  names = if has_header { rows.row.map(name => name.trim().lower_ascii()) } else { [] }
+  names = if has_header { rows.row.map(name => unicode.trim(name).lower_ascii()) } else { [] }
   for column in columns + optional {
     match names.count(name => name == column) {
-      0 if optional.has(column) => {}
+      0 if optional.has(column) => if names.find_where(name => name.contains(column)) is some(at) {
+        fail misnamed(rows.line, unicode.trim(rows.row[at]), column)
+      }
       0 => fail BadLine { line: rows.line, message: "the header has no column named {column}" }
       1 => {}
       else => fail malformed(csv.ParseError { line: rows.line, kind: :duplicate_column })
@@ -37,6 +39,15 @@ pub fn Sheet.new(text: Str, columns: [Str], optional: [Str] = []) -> Sheet {
   }
 
   Sheet { rows, names }
+}
+
+// An optional column isn't missed, so one whose heading is only nearly right would go unread.
+fn misnamed(line: Int, heading: Str, column: Str) -> BadLine {
+  BadLine {
+    line,
+    message: "the header has \"{heading}\" but no column named {column}, so rename that column. "
+      + "Call it {column} if that's what it is, and otherwise leave that word out",
+  }
 }
 
 // CSV lets a quoted cell span lines, but then two stray quotes would swallow the rows between them.
