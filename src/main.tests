@@ -589,6 +589,38 @@ test "a look back is refused if a later scan shows that a move was never scanned
   })
 }
 
+const warm_tote_log: Str = """
+  time,place,celsius
+  2027-01-04T08:00:00Z,Tote,15
+  2027-01-04T08:30:00Z,Tote,15
+  2027-01-04T08:00:00Z,Depot,4
+  2027-01-04T08:30:00Z,Depot,4
+
+  """
+
+fn respelled(line: Int, code: Str, other_line: Int, other: Str) -> CommandResult {
+  refusal(
+    "scans.csv:{line}: Insulin, batch {code}, differs from batch {other} on line {other_line} "
+      + "only by leading zeros or invisible characters. Spell each batch in one way"
+  )
+}
+
+test "a batch that's spelled in two ways is refused, whatever --at says" with scenarios {
+  code = each("417", "00417\u{200b}")
+  scans = """
+    2027-01-04T08:00:00Z,receive,Insulin,00417,5,,Tote
+    2027-01-04T08:00:00Z,receive,Insulin,{code},5,,Depot
+    2027-01-04T08:30:00Z,move,Insulin,00417,5,Tote,Depot
+    2027-01-04T08:40:00Z,dispense,Insulin,{code},1,Depot,
+
+    """
+
+  with_example(() => {
+    expect run_on(scans, [warm_tote_log], each("", "--at 2027-01-04T07:00:00Z"), max_warm: "20m")
+      == respelled(3, code, 2, "00417")
+  })
+}
+
 test "a log that's cut off in its last number is refused" with scenarios {
   log = "time,place,celsius\n2027-01-04T08:00:00Z,Depot,5\n2027-01-04T08:15:00Z,Depot,3"
   with_example(() => {
