@@ -57,6 +57,68 @@ test "a time without a zone is refused, since it's ambiguous when the clocks cha
     .starts_with("2: time should be a time with its zone")
 }
 
+type Drug = insulin | vaccine
+type Few = Int where 0 <= it <= 3
+
+// These are different batches, though some differ only by a zero.
+table Lot  | code: Str {
+  plain    | "417"
+  trailing | "4170"
+  lettered | "n41"
+  inner    | "n041"
+}
+
+table Invisible | typed: Str {
+  space         | "\u{200b}"
+  non_joiner    | "\u{200c}"
+  joiner        | "\u{200d}"
+  word_joiner   | "\u{2060}"
+  order_mark    | "\u{feff}"
+}
+
+// A batch, and how one row spells its code.
+data Spelling { drug: Drug, lot: Lot, zeros: Few, hidden: (Few, Invisible)?, is_upper: Bool }
+
+fn Spelling.typed(self) -> Text {
+  var code = "0".repeat(@zeros) + @lot.code
+  if @hidden is some((at, mark)) { code.insert(at, mark.typed) }
+  if @is_upper { code.upper_ascii() } else { code }
+}
+
+fn receipt(drug: Drug, code: Str) -> Text { "1970-01-01T00:00:00Z,receive,{drug},{code},1,,Depot" }
+
+test "a batch's rows are never read as two batches, and only its second spelling is refused" (
+  spellings: List<Spelling>,
+) {
+  var rows = List<Text>(), firsts = Map<(Drug, Lot), (Int, Text)>()
+  for spelling in spellings {
+    (line, code) = (rows.size + 2, spelling.typed())
+    (first_line, first) = copy firsts.get_or_insert((spelling.drug, spelling.lot), (line, code))
+    row = receipt(spelling.drug, code)
+    if code.equals_no_case_ascii(first) {
+      rows.extend([row, receipt(spelling.drug, code.upper_ascii())])
+    } else {
+      found = problem_in(() => _ = parse_rows([rows.join("\n"), row, row]))
+      expect found.starts_with("{line}: ")
+      expect found.contains("batch {code}, differs from batch {first} on line {first_line} ")
+    }
+  }
+
+  expect parse_rows([rows.join("\n")]).size == firsts.size
+}
+
+test "spaces and accents don't hide a second spelling" {
+  (first, second) = each(
+    ("417", "417 \u{200b}"),
+    ("417", "\u{feff} 0417"),
+    ("417", "00 417"),
+    ("É1", "e\u{2060}\u{301}1"),
+    ("0", "000"),
+  )
+  expect problem_in(() => _ = parse_rows([receipt(:insulin, first), receipt(:insulin, second)]))
+    .starts_with("3: Insulin, batch {second}, differs from batch {first} on line 2 ")
+}
+
 const release_start: Str = "1970-01-01T00:00:00Z,release,Insulin,B1,1"
 
 fn release_allowing(allows: Str) -> Action {
