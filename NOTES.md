@@ -24,6 +24,7 @@ None.
 - Two identical scans count twice.
 - A header that has a needed column, or `probe`, twice is refused. `by` and `allows` are only needed by a release, so a header that lacks one, or has it twice, is refused at the first release's line.
 - Names of places, probes, products and batches are compared without regard to case or to spaces at either end. The same batch code under two products is two batches.
+- Batch codes are compared in the same way once their invisible characters and leading zeros are dropped. So `00 417` is a second spelling of `417`, and `000` of `0`.
 - After a mix, an account shows the spells of the packs that had the larger total. If the totals were equal, it shows those of the packs that were there first.
 - A place passes on no history, and no raised limit, once it's empty of that batch.
 - Packs that aren't held can be released too. They count as within limits until a total passes the product's limit.

@@ -84,6 +84,8 @@ A file is refused if its last line doesn't end with a line break, since it may h
 
 **Scans** has the columns `time`, `action`, `product`, `batch`, `packs`, `from` and `to`. The action is `receive` (from a supplier, with `to`), `move` (with both), `dispense` or `discard` (with `from`), or `release` (see above). A place is a fridge, a tote or anywhere else that packs wait. Packs of one batch in one place count as mixed, so give a quarantine shelf its own name and its own readings.
 
+**Spell each batch in one way,** or its packs wouldn't count as mixed. Two batches of one product are refused if their codes would match once the invisible characters U+200B to U+200D, U+2060 and U+FEFF are dropped, and then any leading zeros, as `00417` and `417` would. The refusal names the first line with the second spelling, and the line that first had the other, even if those scans are after `--at`. **This can't catch** any other difference, such as `N041` for `N41`, `O` for `0`, a spreadsheet's `4.17E+11`, a hyphen or another invisible character. Those still make two batches.
+
 **Logs,** as many files as you like, have the columns `time`, `place` and `celsius`. A reading that's out of range counts from the reading before it to the one after it, up to `max_gap` each way. Readings for a place that no scan names aren't used, so spell each place as the scans do, or list its label as an alias. The report names such places after its summary. That doesn't change the exit code, since a fridge may be idle.
 
 **If a place has several probes, name them in a `probe` column.** Under one label, whether that's the place's name or an alias, probes are only told apart by this column, and not by the file that they're in. A label's rows with a blank probe, or from files without the column, are together one more probe, so a cold reading in one of them ends a warm spell in another. The rules for readings apply to each probe by itself, across all the files. A place is warm, hot or frozen while any of its probes says so, and unmonitored only while all of them are. Time counts once for each kind, and spells of one kind that touch or overlap are shown as one, with the most extreme reading.
@@ -128,7 +130,7 @@ A *portion* is the packs of one batch in one place, and a *stay* is their time t
 - In a list that's accepted, no alias is also a place in that list, or one of the places that were found in the scans. Finding those is only tested.
 
 **Only tested:**
-- Reading the files: parsing, which includes `allows` and pasted cells, refusing bad headers, bad rows and damaged files, matching names, and giving each row to its batch, or to its place and probe. That includes accepting a sound list of aliases, giving an alias's readings to its place, and keeping each label's probes apart.
+- Reading the files: parsing, which includes `allows` and pasted cells, refusing bad headers, bad rows and damaged files, matching names, finding a batch's second spelling, and giving each row to its batch, or to its place and probe. That includes accepting a sound list of aliases, giving an alias's readings to its place, and keeping each label's probes apart.
 - Giving each kind the right one of its product's limits: `max_warm`, `max_frozen`, `max_unmonitored`, or `0m` for hot.
 - Choosing the report's time.
 - Finding each spell's extreme reading, and carrying it through the scans to the account.

@@ -41,16 +41,43 @@ const columns: [Str] = ["time", "action", "product", "batch", "packs", "from", "
 pub fn parse(text: Str, products: Products, edit places: Places) -> List<Batch> {
   // Two makers can use the same code, so the key has the product too.
   var rows = Sheet.new(text, columns), drafts = Map<(Text, Text), Draft>()
+  var spellings = Spellings {}
   while rows.next() {
     name = rows.name("product")
     product = products.find(name) else fail rows.problem("no limits were given for {name}")
     code = rows.name("batch")
     scan = parse_scan(rows, edit places)
     key = (copy product.name, unicode.name_key(code))
+    if not drafts.has(key) { spellings.add(rows, product, code) }
     drafts.get_or_insert_by(key, () => Draft { product, code }).scans.push(scan)
   }
 
   drafts.map((_, draft) => Batch.new(draft.product, draft.code, draft.scans))
+}
+
+// Each batch's code and first line, by its product and its bare code.
+type Spellings { by_key: Map<(Text, Text), (Text, Int)> = Map() }
+
+// Takes the first row of a batch. If that's an earlier batch in another spelling, their packs would
+// never count as mixed.
+fn Spellings.add(edit self, row: Sheet, product: Product, code: Str) {
+  key = (copy product.name, bare_code(code))
+  if @by_key.get(key) is some((other, line)) {
+    fail row.problem(
+      "{product.name}, batch {code}, differs from batch {other} on line {line} "
+        + "only by leading zeros or invisible characters. Spell each batch in one way"
+    )
+  }
+
+  @by_key[key] = (code, row.line())
+}
+
+const invisible: [Str] = ["\u{200b}", "\u{200c}", "\u{200d}", "\u{2060}", "\u{feff}"]
+
+// Pasting a code can add characters that nobody sees, and a spreadsheet drops its leading zeros.
+fn bare_code(take code: Text) -> Text {
+  for mark in invisible { code = code.replace(mark, "") }
+  unicode.trim(unicode.name_key(code).trim_start_chars("0"))
 }
 
 fn parse_scan(row: Sheet, edit places: Places) -> Scan {
