@@ -29,7 +29,8 @@ fn run_on(scans: Str, logs: [Str], options: Str = "", max_warm: Str = "1h") -> C
   write_file(
     "limits.csv",
     "product,warm_above,never_above,frozen_at,max_warm,max_frozen,max_unmonitored,max_gap\n"
-      + "Insulin,8,25,0,{max_warm},0m,1h,30m\n",
+      + "Insulin,8,25,0,{max_warm},0m,1h,30m\n"
+      + "Vaccine,8,25,0,{max_warm},0m,1h,30m\n",
   )
   write_file("scans.csv", scans_header + scans)
 
@@ -618,6 +619,56 @@ test "a batch that's spelled in two ways is refused, whatever --at says" with sc
   with_example(() => {
     expect run_on(scans, [warm_tote_log], each("", "--at 2027-01-04T07:00:00Z"), max_warm: "20m")
       == respelled(3, code, 2, "00417")
+  })
+}
+
+test "scans that are newest first are refused at a batch's first tie, whatever --at says"
+    with scenarios {
+  scans = """
+    2027-01-04T08:40:00Z,discard,Insulin,N41,9,Depot,
+    2027-01-04T08:30:00Z,dispense,Insulin,N41,1,Depot,
+    2027-01-04T08:30:00Z,move,Insulin,N41,5,Tote,Depot
+    2027-01-04T08:01:00Z,receive,Insulin,N41,5,,Depot
+    2027-01-04T08:00:00Z,receive,Insulin,N41,5,,Tote
+
+    """
+
+  with_example(() => {
+    expect run_on(scans, [warm_tote_log], each("", "--at 2027-01-04T08:00:00Z"), max_warm: "20m")
+      == refusal(
+        "scans.csv:4: the newest scans come first, and this one has the same batch and time as "
+          + "line 3, so their order is in doubt. Please list the scans as they happened"
+      )
+  })
+}
+
+test "scans that are newest first are accepted if only different batches tie" with scenarios {
+  scans = """
+    2027-01-04T08:30:00Z,move,Insulin,00417,5,Tote,Depot
+    2027-01-04T08:00:00Z,receive,Vaccine,417,3,,Depot
+    2027-01-04T08:00:00Z,receive,Insulin,00417,5,,Tote
+
+    """
+
+  with_example(() => {
+    expect run_on(scans, [warm_tote_log], max_warm: "20m") == CommandResult {
+      exit_code: 1,
+      stdout: """
+        Stock at 2027-01-04 08:30 UTC: hold 5 packs for review.
+        8 packs received = 5 to hold + 3 within limits + 0 dispensed + 0 discarded
+
+        HOLD FOR REVIEW
+        Place  Product  Batch  Packs  Over the limit
+        Depot  Insulin  00417  5      warm 30m
+
+        HOW THE EXPOSURE BUILT UP
+
+        5 packs of Insulin, batch 00417, in Depot
+          warm for 30m, OVER the limit of 20m
+            2027-01-04 08:00 to 2027-01-04 08:30  Tote  30m, up to 15 °C  total 30m
+
+        """,
+    }
   })
 }
 
