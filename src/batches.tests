@@ -85,7 +85,9 @@ fn Spelling.typed(self) -> Text {
   if @is_upper { code.upper_ascii() } else { code }
 }
 
-fn receipt(drug: Drug, code: Str) -> Text { "1970-01-01T00:00:00Z,receive,{drug},{code},1,,Depot" }
+fn receipt(drug: Drug, code: Str, at: Int = 0) -> Text {
+  "{time.format(minute(at))},receive,{drug},{code},1,,Depot"
+}
 
 test "a batch's rows are never read as two batches, and only its second spelling is refused" (
   spellings: List<Spelling>,
@@ -117,6 +119,42 @@ test "spaces and accents don't hide a second spelling" {
   )
   expect problem_in(() => _ = parse_rows([receipt(:insulin, first), receipt(:insulin, second)]))
     .starts_with("3: Insulin, batch {second}, differs from batch {first} on line 2 ")
+}
+
+data Delivery { at: Few, drug: Drug, lot: Lot }
+
+fn parse_deliveries(deliveries: [Delivery]) -> List<Batch> {
+  parse_rows([deliveries.map(it => receipt(it.drug, it.lot.code, it.at)).join("\n")])
+}
+
+test "scans that are listed backwards are refused, or else applied as they happened" (
+  deliveries: List<Delivery>,
+) {
+  listed = deliveries.sorted_by(it => it.at).reversed()
+  if listed.first()?.at == listed.last()?.at { return }  // Nothing shows that these are backwards.
+
+  batches = parse_deliveries(listed) catch e {
+    above = listed[..e.line - 2]
+    expect above.has(listed[e.line - 2]) and Set.of(above).size == above.size
+    return
+  }
+
+  for batch in batches {
+    expect batch.scans.map(scan => scan.line).reversed().is_sorted()
+  }
+}
+
+test "ties are accepted if all the times are the same, or if any is later than the one above" (
+  deliveries: List<Delivery>,
+  position: u8,
+) {
+  expect parse_deliveries(deliveries.map(it => Delivery { ..it, at: 0 })) succeeds
+
+  listed = deliveries.sorted_by(it => it.at).reversed()
+  cut = Int(position) % (listed.size + 1)
+  tied = Delivery { at: 1, drug: :insulin, lot: :plain }
+  later = Delivery { at: 2, drug: :vaccine, lot: :plain }
+  expect parse_deliveries(listed[..cut] + [tied, tied, later] + listed[cut..]) succeeds
 }
 
 const release_start: Str = "1970-01-01T00:00:00Z,release,Insulin,B1,1"
