@@ -40,6 +40,7 @@ None.
 - An account is never summarized. Each portion in stock lists all its spells, however long that makes the report.
 - Discarded packs aren't listed, whatever their exposure.
 - A lone CR inside a cell counts as a line break. A file whose last line has no line break is refused for that, before any of its rows is looked at.
+- A tie in a newest-first file is only refused once every row has been read. So a bad row or a batch's second spelling is reported first, wherever it is, and an impossible scan only afterwards.
 - A scans file with no scans is refused, as is a scan of a product that has no limits.
 - The report names the places that have no readings at all.
 - It then names those that have a temperature but are in no scan, whatever `--at` says. They're in the order that they first appear, as first spelled, even if that row's temperature is blank.

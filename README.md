@@ -67,7 +67,7 @@ It lists the stock that's over a limit of its product, but within all its own. A
 **Limits travel with the packs,** and both parts of a split keep them. For each kind, mixed packs get the larger total and the smaller time left, and their limit is the sum of those. Say the product allows 1h, and packs with 3h are released up to 5h. If packs with 20m join them, the mix's row ends with `limit now 3h40m`. If held packs with 2h join them instead, the limit becomes 2h, and all are held.
 
 ## The files
-All are UTF-8 CSV with a header. Rows and columns may be in any order, except that a batch's scans with the same time are applied in the file's order, so list those as they happened. Case and spaces at either end of a heading don't matter, even no-break spaces. Other columns are ignored. Times need a zone, as in `2027-01-04T08:30:00Z` or `2027-07-04T09:30:00+01:00`, and are reported in UTC.
+All are UTF-8 CSV with a header. Rows and columns may be in any order, except that a batch's scans with the same time are applied in the file's order, so list those as they happened (see below). Case and spaces at either end of a heading don't matter, even no-break spaces. Other columns are ignored. Times need a zone, as in `2027-01-04T08:30:00Z` or `2027-07-04T09:30:00+01:00`, and are reported in UTC.
 
 A file is refused if its last line doesn't end with a line break, since it may have been cut off. So is one with a line break inside any cell, even in an ignored column, since stray quotes may have swallowed rows. Windows line endings and quoted commas are fine. A file that was cut off exactly between two lines can't be told from a whole one.
 
@@ -85,6 +85,8 @@ A file is refused if its last line doesn't end with a line break, since it may h
 **Scans** has the columns `time`, `action`, `product`, `batch`, `packs`, `from` and `to`. The action is `receive` (from a supplier, with `to`), `move` (with both), `dispense` or `discard` (with `from`), or `release` (see above). A place is a fridge, a tote or anywhere else that packs wait. Packs of one batch in one place count as mixed, so give a quarantine shelf its own name and its own readings.
 
 **Spell each batch in one way,** or its packs wouldn't count as mixed. Two batches of one product are refused if their codes would match once the invisible characters U+200B to U+200D, U+2060 and U+FEFF are dropped, and then any leading zeros, as `00417` and `417` would. The refusal names the first line with the second spelling, and the line that first had the other, even if those scans are after `--at`. **This can't catch** any other difference, such as `N041` for `N41`, `O` for `0`, a spreadsheet's `4.17E+11`, a hyphen or another invisible character. Those still make two batches.
+
+**List the scans as they happened.** A file is *newest first* if no row's time is later than the one above, and its first is later than its last. Such a file is refused at the first row that has the same batch and time as a row above it, since those two may be backwards. Without such a row, it's accepted. Scans after `--at` count for all of this. **This can't catch** tied scans that are backwards in any other file, such as one that joins several newest-first exports with the oldest on top, one that was sorted by time after it was exported, or one whose times are all the same. So reverse such an export's rows, and don't just sort them.
 
 **Logs,** as many files as you like, have the columns `time`, `place` and `celsius`. A reading that's out of range counts from the reading before it to the one after it, up to `max_gap` each way. Readings for a place that no scan names aren't used, so spell each place as the scans do, or list its label as an alias. The report names such places after its summary. That doesn't change the exit code, since a fridge may be idle.
 
@@ -130,7 +132,7 @@ A *portion* is the packs of one batch in one place, and a *stay* is their time t
 - In a list that's accepted, no alias is also a place in that list, or one of the places that were found in the scans. Finding those is only tested.
 
 **Only tested:**
-- Reading the files: parsing, which includes `allows` and pasted cells, refusing bad headers, bad rows and damaged files, matching names, finding a batch's second spelling, and giving each row to its batch, or to its place and probe. That includes accepting a sound list of aliases, giving an alias's readings to its place, and keeping each label's probes apart.
+- Reading the files: parsing, which includes `allows` and pasted cells, refusing bad headers, bad rows and damaged files, matching names, finding a batch's second spelling or a tie in a newest-first file, and giving each row to its batch, or to its place and probe. That includes accepting a sound list of aliases, giving an alias's readings to its place, and keeping each label's probes apart.
 - Giving each kind the right one of its product's limits: `max_warm`, `max_frozen`, `max_unmonitored`, or `0m` for hot.
 - Choosing the report's time.
 - Finding each spell's extreme reading, and carrying it through the scans to the account.

@@ -668,6 +668,16 @@ fn Records.mention(edit self, minute: Int, shelf: Shelf) {
 
 // Whether scans are possible depends on neither the logs nor the report's time.
 fn refusal_of(rows: [Row], until: Int) -> Text? {
+  minutes = rows.map(row => row.minute)
+  if minutes.reversed().is_sorted() and minutes.first() != minutes.last() {
+    for index, row in rows {
+      above =
+        rows[..index].find_where(it => it.lot == row.lot and it.minute == row.minute) else continue
+      return "scans:{index + 2}: the newest scans come first, and this one has the same batch and time "
+        + "as line {above + 2}, so their order is in doubt. Please list the scans as they happened"
+    }
+  }
+
   var world = World { readings: [], named: [], scanned: [] }
   world.run(rows, until) catch e { return e.message }
   none
@@ -774,4 +784,11 @@ test "a scan of one pack too many stops the run, wherever it comes and whatever 
 ) with scenarios {
   rows = rows_for(before + [slip] + after, before.size)
   check_against_model(shuffled(rows, seed), [], at, false)
+}
+
+test "the outcome matches the model when the newest scans come first" (
+  steps: List<Step>,
+  at: Minute?,
+) with scenarios {
+  check_against_model(rows_for(steps, none).sorted_by(row => -row.minute), [], at, false)
 }
