@@ -524,6 +524,106 @@ test "a dispensing refers back for what an earlier one told, and shows only what
   })
 }
 
+test "a dispensing that shares part of a spell refers back with its own temperature"
+    with scenarios {
+  scans = """
+    2027-01-04T08:00:00Z,receive,Insulin,N41,2,,Depot
+    2027-01-04T08:30:00Z,move,Insulin,N41,1,Depot,Quay
+    2027-01-04T09:00:00Z,dispense,Insulin,N41,1,Depot,
+    2027-01-04T09:00:00Z,dispense,Insulin,N41,1,Quay,
+
+    """
+  log = """
+    time,place,celsius
+    2027-01-04T08:00:00Z,Depot,9
+    2027-01-04T08:30:00Z,Depot,9
+    2027-01-04T08:45:00Z,Depot,9
+    2027-01-04T09:00:00Z,Depot,24
+    2027-01-04T08:30:00Z,Quay,4
+    2027-01-04T09:00:00Z,Quay,4
+
+    """
+
+  with_example(() => {
+    expect run_on(scans, [log], max_warm: "20m") == CommandResult {
+      exit_code: 1,
+      stdout: """
+        Stock at 2027-01-04 09:00 UTC: nothing to hold.
+        2 packs received = 0 to hold + 0 within limits + 2 dispensed + 0 discarded
+
+        DISPENSED WHILE OVER A LIMIT
+        Time              Scan line  Place  Product  Batch  Packs  Over the limit
+        2027-01-04 09:00  4          Depot  Insulin  N41    1      warm 1h
+        2027-01-04 09:00  5          Quay   Insulin  N41    1      warm 30m
+
+        HOW THE EXPOSURE BUILT UP
+
+        1 pack of Insulin, batch N41, dispensed at 2027-01-04 09:00 (scan line 4) from Depot
+          warm for 1h, OVER the limit of 20m
+            2027-01-04 08:00 to 2027-01-04 09:00  Depot  1h, up to 24 °C  total 1h
+
+        1 pack of Insulin, batch N41, dispensed at 2027-01-04 09:00 (scan line 5) from Quay
+          warm for 30m, OVER the limit of 20m
+            the first 30m, up to 9 °C, is as for scan line 4, above, as far as its row 1
+
+        """,
+    }
+  })
+}
+
+test "a dispensing refers back for a mix only if its packs were in it" with scenarios {
+  scans = """
+    2027-01-04T08:00:00Z,receive,Insulin,N41,3,,Depot
+    2027-01-04T08:30:00Z,receive,Insulin,N41,1,,Tote
+    2027-01-04T08:35:00Z,move,Insulin,N41,1,Depot,Quay
+    2027-01-04T08:40:00Z,move,Insulin,N41,1,Tote,Depot
+    2027-01-04T08:50:00Z,dispense,Insulin,N41,2,Depot,
+    2027-01-04T08:55:00Z,dispense,Insulin,N41,1,Quay,
+    2027-01-04T08:55:00Z,dispense,Insulin,N41,1,Depot,
+
+    """
+  log = """
+    time,place,celsius
+    2027-01-04T08:00:00Z,Depot,9
+    2027-01-04T08:30:00Z,Depot,4
+    2027-01-04T08:30:00Z,Quay,4
+    2027-01-04T08:30:00Z,Tote,24
+
+    """
+
+  with_example(() => {
+    expect run_on(scans, [log], max_warm: "20m") == CommandResult {
+      exit_code: 1,
+      stdout: """
+        Stock at 2027-01-04 08:55 UTC: nothing to hold.
+        4 packs received = 0 to hold + 0 within limits + 4 dispensed + 0 discarded
+
+        DISPENSED WHILE OVER A LIMIT
+        Time              Scan line  Place  Product  Batch  Packs  Over the limit
+        2027-01-04 08:50  6          Depot  Insulin  N41    2      warm 30m
+        2027-01-04 08:55  7          Quay   Insulin  N41    1      warm 30m
+        2027-01-04 08:55  8          Depot  Insulin  N41    1      warm 30m
+
+        HOW THE EXPOSURE BUILT UP
+
+        2 packs of Insulin, batch N41, dispensed at 2027-01-04 08:50 (scan line 6) from Depot
+          warm for 30m, OVER the limit of 20m
+            2027-01-04 08:00 to 2027-01-04 08:30  Depot  30m, up to 9 °C                             total 30m
+            2027-01-04 08:40                      Depot  mixed with packs that had 10m, up to 24 °C  total 30m
+
+        1 pack of Insulin, batch N41, dispensed at 2027-01-04 08:55 (scan line 7) from Quay
+          warm for 30m, OVER the limit of 20m
+            the first 30m, up to 9 °C, is as for scan line 6, above, as far as its row 1
+
+        1 pack of Insulin, batch N41, dispensed at 2027-01-04 08:55 (scan line 8) from Depot
+          warm for 30m, OVER the limit of 20m
+            the first 30m is as for scan line 6, above
+
+        """,
+    }
+  })
+}
+
 test "a dispensing never refers back to another batch's account" with scenarios {
   with_example(() => {
     other = each("Vaccine,V8", "Insulin,V7")

@@ -344,3 +344,26 @@ test "a dispensing refers back for a release, even one that came before any spel
 
     """
 }
+
+test "a dispensing doesn't refer back for a release that came after its packs left" with scenarios {
+  scans = """
+    2027-01-04T08:00:00Z,receive,Insulin,N41,2,,Bench,,
+    2027-01-04T10:00:00Z,move,Insulin,N41,1,Bench,Quay,,
+    2027-01-04T10:00:00Z,release,Insulin,N41,1,Bench,,Ana,unmonitored 90m
+    2027-01-04T10:00:00Z,dispense,Insulin,N41,1,Bench,,,
+    2027-01-04T10:00:00Z,dispense,Insulin,N41,1,Quay,,,
+
+    """
+
+  expect run_on(scans, log_of([])).stdout.cut_text("BUILT UP\n\n").1 == """
+    1 pack of Insulin, batch N41, dispensed at 2027-01-04 10:00 (scan line 5) from Bench
+      unmonitored for 2h, OVER the limit of 1h30m, raised from 1h
+        2027-01-04 08:00 to 2027-01-04 10:00  Bench  2h                           total 2h
+        2027-01-04 10:00                      Bench  released up to 1h30m by Ana  total 2h
+
+    1 pack of Insulin, batch N41, dispensed at 2027-01-04 10:00 (scan line 6) from Quay
+      unmonitored for 2h, OVER the limit of 1h
+        the first 2h is as for scan line 5, above, as far as its row 1
+
+    """
+}
