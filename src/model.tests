@@ -90,6 +90,11 @@ fn extreme(heats: [Heat], kind: Int) -> Int? {
   }
 }
 
+fn how_extreme(heats: [Heat], kind: Int) -> Text {
+  degrees = extreme(heats, kind) else return ""
+  ", {if kinds[kind] == "frozen" { "down" } else { "up" }} to {degrees} °C"
+}
+
 // Packs that were dispensed while over a limit.
 data Alert { minute: Int, line: Int, packs: List<Pack> }
 
@@ -204,10 +209,7 @@ fn notes_of(resident: Pack, arrival: Pack, now: Int) -> List<Note> {
 
     var words =
       "{shown_time(now)}|{resident.shelf}|mixed with packs that had {hours(other.minutes[kind])}"
-    if extreme(other.met, kind) is some(degrees) {
-      words.add(", {if kinds[kind] == "frozen" { "down" } else { "up" }} to {degrees} °C")
-    }
-
+    words.add(how_extreme(other.met, kind))
     if is_lowered {
       words.add(", limit now {hours(shown.minutes[kind] + other.left(kind))}")
     }
@@ -443,12 +445,71 @@ fn outline(report: Str) -> Text {
     .join("")
 }
 
+// A row of an account: the running totals before and after it, and the number of mixes and releases
+// that its kind has had by the end of it.
+data Printed { kind: Int, from: Int, to: Int, notes: Int }
+
 data Telling {
   shown: List<Tick> = [],     // the minutes that an account shows as spells
   referred: List<Tick> = [],  // those that it refers to an earlier account for
   referred_kinds: List<Int> = [],
-  notes: List<Note> = [],
-  quoted: List<Heat> = [],  // the temperatures in it, and in any that it refers to
+  rows: List<Printed> = [],
+  notes: List<Note> = [],   // the mixes and releases in it, and in the part that it refers to
+  quoted: List<Heat> = [],  // likewise, the temperatures
+}
+
+fn Telling.notes_under(self, kind: Int) -> List<Note> { @notes.filter(note => note.kind == kind) }
+
+fn heat_in(line: Str, kind: Int) -> Heat? {
+  (before, some(_)) = line.cut_text(" °C") else return none
+  Heat {
+    kind,
+    degrees: (before.cut_last(' ').1 else "").to_int() else panic("that's a temperature"),
+  }
+}
+
+// Takes in just the part of an earlier account that `line` refers to, and returns its minutes.
+fn Telling.follow(
+  edit self,
+  line: Str,
+  kind: Int,
+  drug: Drug,
+  readings: [Reading],
+  above: Map<Text, Telling>,
+) -> List<Tick> {
+  words = line.words().map(word => word.trim_suffix(","))
+  total = (time.parse_duration(words[2]) else panic("that's a length")) / 1m
+  number = words[(words.find("line") else panic("it names a line")) + 1]
+  earlier = above.get(number) else panic("that account came first")
+  ticks = (earlier.referred + earlier.shown).filter(tick => tick.kind == kind)
+  notes = earlier.notes_under(kind)
+  @referred.extend(ticks[..total])
+  @referred_kinds.push(kind)
+
+  [.., "row", row_number] = words else {
+    expect line == "    the first {hours(ticks.size)} is as for scan line {number}, above"
+    @notes.extend(notes)
+    @quoted.extend(earlier.quoted.filter(heat => heat.kind == kind))
+    return ticks
+  }
+
+  rows = earlier.rows.filter(it => it.kind == kind)
+  row = rows[(row_number.to_int() else panic("that's a number")) - 1]
+  expect row.from < total < row.to or total == row.to
+  expect total < ticks.size or row.notes < notes.size
+
+  in_spells = ticks[..total]
+    .flat_map(tick => nearby(readings, drug, tick.shelf, tick.minute))
+    .map(reading => Heat { kind, degrees: reading.degrees })
+  met = in_spells + notes[..row.notes].filter_map(note => heat_in(note.words, kind))
+  expect line
+    == "    the first {hours(total)}{how_extreme(met, kind)}"
+      + "{if extreme(met, kind) is none { "" } else { "," }} is as for scan line {number}, above, "
+      + "as far as its row {row_number}"
+
+  @notes.extend(notes[..row.notes])
+  if heat_in(line, kind) is some(heat) { @quoted.push(heat) }
+  ticks[..total]
 }
 
 // Each spell really happened in its place, none overlaps the one before it, and they add up to
@@ -466,19 +527,16 @@ fn read_account(
       (stated, total, told_to) = ("0m", 0, 0)
     }
 
+    from = total
     match line.words().list() {
       [name, "for", length, ..] => {
         kind = kinds.find(name) else panic("that's a kind")
         stated = length.trim_suffix(",")
       }
-      ["the", "first", length, "is", "as", "for", "scan", "line", number, "above"] => {
-        earlier = above.get(number.trim_suffix(",")) else panic("that account came first")
-        total = (time.parse_duration(length) else panic("that's a length")) / 1m
-        ticks = (earlier.referred + earlier.shown).filter(tick => tick.kind == kind)
-        telling.referred.extend(ticks[..total])
-        telling.quoted.extend(earlier.quoted.filter(heat => heat.kind == kind))
-        telling.referred_kinds.push(kind)
-        if total > 0 { told_to = ticks[total - 1].minute + 1 }
+      ["the", "first", ..] => {
+        ticks = telling.follow(line, kind, drug, readings, above)
+        total = ticks.size
+        if ticks.last() is some(tick) { told_to = tick.minute + 1 }
         continue
       }
       [day, clock, "to", end_day, end_clock, place, length, ..] => {
@@ -497,34 +555,24 @@ fn read_account(
       else => {}
     }
 
-    if line.cut_text(" °C") is (before, some(_)) {
-      degrees = (before.cut_last(' ').1 else "").to_int() else panic("that's a temperature")
-      telling.quoted.push(Heat { kind, degrees })
+    if heat_in(line, kind) is some(heat) { telling.quoted.push(heat) }
+    if line.starts_with("    ") {
+      expect line.ends_with("total {hours(total)}")
+      telling.rows.push(Printed { kind, from, to: total, notes: telling.notes_under(kind).size })
     }
-
-    if line.starts_with("    ") { expect line.ends_with("total {hours(total)}") }
   }
 
   expect hours(total) == stated
   telling
 }
 
-// An account, with any that it refers to, shows the most extreme reading that its packs may have
-// met, and the mixes and releases that it shows are their latest. One that stands alone shows all
-// of them, and nothing more extreme.
+// An account, with just the part that it refers to, shows the most extreme reading that its packs
+// may have met, and their mixes and releases. That's so whether or not it stands alone.
 fn Telling.check_temperatures(self, pack: Pack, kind: Int) {
-  if extreme(pack.met, kind) is some(degrees) {
-    expect extreme(@quoted + [Heat { kind, degrees }], kind) == extreme(@quoted, kind)
-  }
+  expect extreme(@quoted, kind) == extreme(pack.met, kind)
 
   // A kind that has no time is left out, even if it was released.
-  told = @notes.filter(it => it.kind == kind)
-  notes = pack.notes.filter(it => it.kind == kind and pack.minutes[kind] > 0)
-  if @referred_kinds.has(kind) {
-    expect told == notes.last_items(told.size)
-  } else {
-    expect told == notes and extreme(@quoted, kind) == extreme(pack.met, kind)
-  }
+  expect @notes_under(kind) == pack.notes.filter(it => it.kind == kind and pack.minutes[kind] > 0)
 }
 
 // Each account tells of exactly the minutes that its own packs were exposed. The accounts of a
@@ -765,6 +813,25 @@ test "the report matches the model when one batch is released before every step"
   })
 
   check_against_model(rows_for(busy, none), logged, none, shows_all)
+}
+
+test "the report matches the model when a pack is set aside, and dispensed after those that stayed" (
+  logged: List<Logged>,
+  lot: Lot,
+  rounds: List<(Wait, Step, Wait)>,
+) with scenarios {
+  set_time_limit(120s)
+  busy = rounds.flat_map(((before, step, after)) => {
+    [
+      Step { wait: before, lot, packs: 1, deed: :move(:a, :c) },
+      Step { ..step, lot },
+      Step { wait: after, lot, packs: 2, deed: :receive(:a) },
+      Step { wait: 0, lot, packs: 1, deed: :dispense(:a) },
+      Step { wait: 0, lot, packs: 4, deed: :dispense(:c) },
+    ]
+  })
+
+  check_against_model(rows_for(busy, none), logged, none, false)
 }
 
 test "the report matches the model when the logs use aliases" (
