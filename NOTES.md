@@ -12,7 +12,7 @@ None.
 6. A record that can't be read, or can't be true, stops the run. It's never skipped to give an all-clear.
 7. Adding another probe's readings never lowers any pack's warm, hot or frozen time.
 8. A reading for a place that no scan names is never dropped without the report naming that place.
-9. An account, with any that it refers back to, shows the most extreme reading of each kind that any of its packs may have met.
+9. An account, with any that it refers back to, shows the most extreme reading of each kind that any of its packs may have met. A dispensing's account, with just the part that it refers back to, shows the same extreme readings, mixes and releases as if it were the only one listed.
 10. A release never lowers any total, or changes any count of packs.
 11. A release covers only the packs that were there, for the time that it allows. Mixing never lets through packs that would be held had they been kept apart.
 12. An alias never changes where any packs are, or how many are there.
@@ -30,7 +30,8 @@ None.
 - Packs that aren't held can be released too. They count as within limits until a total passes the product's limit.
 - The lengths in `allows` may be in any case too, as in `WARM 2H`, except that one such as `PT2H` needs its capitals. A comma with nothing after it is refused.
 - A mix isn't shown under a kind that neither side had any time of, unless it lowered that kind's limit.
-- A dispensing refers back for a release, as it does for a mix. If all that it shares came before any spell, that reads `the first 0m is as for scan line 4, above`.
+- A dispensing refers back for a release, as it does for a mix. If all that it shares came before any spell, that reads `the first 0m is as for scan line 4, above, as far as its row 1`.
+- A dispensing refers to the account that printed the last row that it shares, even if a later one has just the same history as its own.
 - If a probe has several readings at one time, both the warmest and the coldest count.
 - A blank temperature is a missed reading, and leaves a gap. One below absolute zero, such as a logger's -999, is refused.
 - The time just before a warm or frozen reading that ends a long gap counts as unmonitored too.

@@ -17,7 +17,11 @@ It prints [example/report.txt](example/report.txt), which begins:
     Mill Road    Vaccine  V7     9      warm 1h30m
     Quay Street  Insulin  N41    14     warm 2h30m
 
-Then come any packs that were already over a limit when they were dispensed, and every spell and mix behind each total. A mix shows what the other packs had, as in `mixed with packs that had 1h20m, up to 24 °C`. That's the most extreme reading of that kind behind them, including through their own earlier mixes. A dispensing that shares its history with an earlier one refers back to it, and shows only what's new.
+Then come any packs that were already over a limit when they were dispensed, and every spell and mix behind each total. A mix shows what the other packs had, as in `mixed with packs that had 1h20m, up to 24 °C`. That's the most extreme reading of that kind behind them, including through their own earlier mixes. A dispensing that shares its history with an earlier one refers back to it, and shows only what's new. If its packs share all that the earlier account has under that kind, that reads `the first 30m is as for scan line 4, above`. If they share less, it reads:
+
+    the first 30m, up to 9 °C, is as for scan line 4, above, as far as its row 1
+
+That row is the last that they share, in whole or in part. Count that account's rows under that kind from 1, leaving out its own line that refers back. The temperature, if there is one, is the most extreme in all the shared history, including its mixes and what it refers back to. **Quote that one,** since the row may show a reading from after these packs had left.
 
 - `--at 2027-01-04T09:45:00Z` reports as of that time. Otherwise it's the latest time in the files.
 - `--all` also shows the portions that are within their product's limits, and the accounts of released ones.

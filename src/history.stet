@@ -46,7 +46,7 @@ pub fn Event.length(self) -> Duration {
   }
 }
 
-fn Event.extreme(self) -> Celsius? {
+pub fn Event.extreme(self) -> Celsius? {
   match self {
     :spell(spell) => spell.extreme
     :mixed(_, _, _, extreme, _) => extreme

@@ -624,6 +624,30 @@ test "a dispensing refers back for a mix only if its packs were in it" with scen
   })
 }
 
+test "a reference back counts an account's own rows, but takes its temperature from all before them"
+    with scenarios {
+  scans = """
+    2027-01-04T08:00:00Z,receive,Insulin,N41,2,,Ice
+    2027-01-04T08:05:00Z,receive,Insulin,N41,1,,Tote
+    2027-01-04T08:10:00Z,move,Insulin,N41,1,Tote,Ice
+    2027-01-04T08:10:00Z,dispense,Insulin,N41,1,Ice,
+    2027-01-04T08:20:00Z,receive,Insulin,N41,1,,Ice
+    2027-01-04T08:25:00Z,discard,Insulin,N41,1,Ice,
+    2027-01-04T08:30:00Z,move,Insulin,N41,1,Ice,Depot
+    2027-01-04T08:40:00Z,dispense,Insulin,N41,1,Ice,
+    2027-01-04T08:40:00Z,dispense,Insulin,N41,1,Depot,
+
+    """
+  log = steady_log([("Depot", 5), ("Ice", -1), ("Tote", -7)])
+
+  with_example(() => {
+    expect run_on(scans, [log]).stdout.lines().filter(line => line.contains("the first")) == [
+      "    the first 10m is as for scan line 5, above",
+      "    the first 30m, down to -7 °C, is as for scan line 9, above, as far as its row 3",
+    ]
+  })
+}
+
 test "a dispensing never refers back to another batch's account" with scenarios {
   with_example(() => {
     other = each("Vaccine,V8", "Insulin,V7")

@@ -339,7 +339,7 @@ test "a dispensing refers back for a release, even one that came before any spel
 
     1 pack of Insulin, batch N41, dispensed at 2027-01-04 10:00 (scan line 6) from Quay
       warm for 2h, OVER the limit of 1h30m, raised from 1h
-        the first 0m is as for scan line 5, above
+        the first 0m is as for scan line 5, above, as far as its row 1
         2027-01-04 08:00 to 2027-01-04 10:00  Quay  2h, up to 9 °C  total 2h
 
     """

@@ -4,7 +4,7 @@ import ./history { Entry }
 import ./limits { Celsius, Kind }
 import ./places { Places }
 import ./review { Dispensing, Finding, Review }
-import ./told { Story, Told }
+import ./told { Recap, Story, Told }
 import ./wording
 
 // Passes the report to `add` a piece at a time.
@@ -132,9 +132,7 @@ fn account(finding: Finding, relation: Str, places: Places, story_of: fn(Kind) -
     text.add("{wording.length(limit)}{raised}\n")
 
     Story { recap, entries } = story_of(kind)
-    if recap is some(it) {
-      text.add("    the first {wording.length(it.total)} is as for scan line {it.line}, above\n")
-    }
+    if recap is some(it) { text.add("    {reference_back(it, kind)}\n") }
 
     rows = entries.map(entry => entry_cells(entry, kind, places))
     table = unicode.format_table(rows, [])
@@ -142,6 +140,14 @@ fn account(finding: Finding, relation: Str, places: Places, story_of: fn(Kind) -
   }
 
   text
+}
+
+fn reference_back(recap: Recap, kind: Kind) -> Text {
+  Recap { line, total, extreme, last_row } = recap
+  source = "is as for scan line {line}, above"
+  row = last_row else return "the first {wording.length(total)} {source}"
+  comma = if extreme is none { "" } else { "," }
+  "the first {exposure(total, extreme, kind)}{comma} {source}, as far as its row {row}"
 }
 
 fn entry_cells(entry: Entry, kind: Kind, places: Places) -> List<Text> {
