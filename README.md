@@ -121,7 +121,7 @@ A *portion* is the packs of one batch in one place, and a *stay* is their time t
 
 **Proved of the whole review,** against src/ledger.stet, which defines each place's count, exposure and limits straight from the scans and the logs:
 - Every scan up to the report's time is applied, in order of time, and those with the same time keep their order.
-- The review is refused exactly when a scan, even a later one, takes packs that aren't there, brings in too many to count, or releases other than all the packs in its place.
+- Once the files have been accepted, the review is refused exactly when a scan, even a later one, takes packs that aren't there, brings in too many to count, or releases other than all the packs in its place.
 - Every portion that's over one of its own limits is held, and no other is. Each one that's listed as released is over a limit of its product, and none that's listed as within limits is. Each one that's listed has the right count, totals and limits.
 - Every scan that dispensed packs over a limit that they had then is listed, and no other is.
 - Every count and every total is the same as if the releases had never been scanned.
@@ -143,6 +143,6 @@ A *portion* is the packs of one batch in one place, and a *stay* is their time t
 - Printing the report. That includes its tables, the places that have no readings, the line about those that have no scans, and the spells, temperatures, mixes, releases and references back that are shown under each total.
 - That damaged input causes no crash.
 
-src/model.tests runs the command on generated records, and compares its summary, tables, totals, limits, spells, mixes, releases, extreme readings, refusals and exit code with a separate model that follows every pack for every minute. The records have several batches, probes, aliases and logs, scans out of order and impossible scans.
+src/model.tests runs the command on generated records, and compares its summary, tables, totals, limits, spells, mixes, releases, extreme readings, references back, refusals and exit code with a separate model that follows every pack for every minute. The records have several batches, probes, aliases and logs, scans out of order and impossible scans.
 
 A year of records for 200 branches, with 10 million readings and 2 million scans, takes about 30 seconds and 630 MB, with or without aliases. test/year.py makes those records. With a million releases too, it takes 900 MB. With a new probe in every place each week, it takes twice as long. Fridges with thousands of spells take much more, since each portion's spells are kept and listed.

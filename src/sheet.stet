@@ -22,7 +22,7 @@ pub fn check_ending(file: [u8]) {
 
 // The header needs each of `columns` once, in any order and any case, and may have each of
 // `optional` once. It may have any others too, even with one name twice, which csv.named_reader
-// would refuse.
+// would refuse. But if it lacks an optional one, no heading may contain that name.
 pub fn Sheet.new(text: Str, columns: [Str], optional: [Str] = []) -> Sheet {
   var rows = csv.reader(text, ',')
   has_header = next_row(edit rows)
