@@ -1,8 +1,5 @@
 # Notes
 
-## Open questions about the spec
-None.
-
 ## Rules that must always hold
 1. No pack is lost or invented. Every pack received is in exactly one place, or was dispensed or discarded.
 2. Going back into a cold fridge never takes any exposure away.
@@ -18,33 +15,32 @@ None.
 12. An alias never changes where any packs are, or how many are there.
 
 ## Other rules that a user would notice
-- Mixed packs carry the longest total of each kind, so they may be held for two reasons that no single pack had together.
-- Unmonitored time doesn't use up the warm allowance. To assume the worst, make the two limits add up to the maker's allowance.
+### Exposure
 - Packs arrive from the supplier with no exposure. So packs that may come back have to be moved to a named place, and not dispensed and then received again.
 - Two identical scans count twice.
-- A header that has a needed column, or `probe`, twice is refused. `by` and `allows` are only needed by a release, so a header that lacks one, or has it twice, is refused at the first release's line.
-- Names of places, probes, products and batches are compared without regard to case or to spaces at either end. The same batch code under two products is two batches.
-- Batch codes are compared in the same way once their invisible characters and leading zeros are dropped. So `00 417` is a second spelling of `417`, and `000` of `0`.
-- After a mix, an account shows the spells of the packs that had the larger total. If the totals were equal, it shows those of the packs that were there first.
 - A place passes on no history, and no raised limit, once it's empty of that batch.
-- Packs that aren't held can be released too. They count as within limits until a total passes the product's limit.
-- The lengths in `allows` may be in any case too, as in `WARM 2H`, except that one such as `PT2H` needs its capitals. A comma with nothing after it is refused.
-- A mix isn't shown under a kind that neither side had any time of, unless it lowered that kind's limit.
-- A dispensing refers back for a release, as it does for a mix. If all that it shares came before any spell, that reads `the first 0m is as for scan line 4, above, as far as its row 1`.
-- A dispensing refers to the account that printed the last row that it shares, even if a later one has just the same history as its own.
-- If a probe has several readings at one time, both the warmest and the coldest count.
-- A blank temperature is a missed reading, and leaves a gap. One below absolute zero, such as a logger's -999, is refused.
-- The time just before a warm or frozen reading that ends a long gap counts as unmonitored too.
+- Mixed packs may be held for two reasons that no single pack had together, since each kind's total is taken by itself.
+- Unmonitored time doesn't use up the warm allowance. To assume the worst, make the two limits add up to the maker's allowance.
 - A temperature between `frozen_at` and `warm_above` is no exposure. To count chilling below 2 °C, raise `frozen_at`.
-- With `--at`, later scans change nothing, but an impossible one stops the run, since it may point to an earlier move that nobody scanned.
-- With `--at`, each probe's first later reading still counts back if it's out of range.
-- An account is never summarized. Each portion in stock lists all its spells, however long that makes the report.
+- If a probe has several readings at one time, both the warmest and the coldest count.
+- The time just before a warm or frozen reading that ends a long gap counts as unmonitored too.
+- If a logger is relabeled during a spell, that spell may count for up to `max_gap` longer, since two labels are two loggers even with the same `probe`.
+- Packs that aren't held can be released too. They count as within limits until a total passes the product's limit.
+- With `--at`, later scans change no count, total or limit, but an impossible one stops the run, since it may point to an earlier move that nobody scanned. Each probe's first later reading still counts back if it's out of range.
+
+### The report
 - Discarded packs aren't listed, whatever their exposure.
-- A lone CR inside a cell counts as a line break. A file whose last line has no line break is refused for that, before any of its rows is looked at.
-- A tie in a newest-first file is only refused once every row has been read. So a bad row or a batch's second spelling is reported first, wherever it is, and an impossible scan only afterwards.
+- After a mix, an account shows the spells of the packs that had the larger total, or of those that were there first if the totals were equal. The mix isn't shown under a kind that neither side had any time of, unless it lowered that kind's limit.
+- Only a dispensing refers back, and it does so for a release as for a spell or a mix. It names the account that printed the last row that it shares, even if a later one has just the same history as its own. If all that it shares came before any spell, that reads `the first 0m is as for scan line 4, above, as far as its row 1`.
+- The report names the places that have no readings at all, and then those that have a temperature but are in no scan, whatever `--at` says. Those are in the order that they first appear in the logs, as first spelled, even if that row's temperature is blank. One that first appears under an alias is spelled as in the `place` on that alias's row.
+
+### Reading the files
+- Names of places, probes, products and batches are compared without regard to case or to spaces at either end. That's still so once a batch code's invisible characters and leading zeros are dropped, so `00 417` is a second spelling of `417`, and `000` of `0`.
+- The same batch code under two products is two batches.
+- The lengths in `allows` may be in any case, as in `WARM 2H`, except that one such as `PT2H` needs its capitals. A comma with nothing after it is refused.
+- A blank temperature is a missed reading, and leaves a gap. One below absolute zero, such as a logger's -999, is refused.
+- A header that has a needed column, or `probe`, twice is refused. `by` and `allows` are only needed by a release, so a header that lacks one, or has it twice, is refused at the first release's line.
+- A lone CR inside a cell counts as a line break.
 - A scans file with no scans is refused, as is a scan of a product that has no limits.
-- The report names the places that have no readings at all.
-- It then names those that have a temperature but are in no scan, whatever `--at` says. They're in the order that they first appear, as first spelled, even if that row's temperature is blank.
-- Two labels for one place are two loggers, even with the same `probe`. So if a logger is only relabeled during a spell, that spell may count for up to `max_gap` longer.
-- If an alias's place is in no scan, the report names the place, and not the alias. It appears where the alias first does in the logs, spelled as on that alias's row.
-- An alias that's also in the `place` column is refused at the alias's own line, even if that's the same row. Any other fault in the aliases file is reported first.
+- An alias that's also in the `place` column is refused at the alias's own line, even if that's the same row.
+- If a file has several faults, a last line with no line break is reported before any row. In the scans, a bad row or a batch's second spelling comes next, wherever it is, then a tie in a newest-first file, and an impossible scan last. In the aliases, one that's also in the `place` column comes last.
