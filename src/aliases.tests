@@ -1,6 +1,6 @@
-import server/scenarios { CommandResult, run_command, write_file }
-import ./helpers { problem_in }
-import ./main
+import server/scenarios { CommandResult }
+import ./command { after_eight, log_file, refusal, run_on, steady, ten_in_depot }
+import ./helpers { problem_in, scans_header }
 
 // The scans name only the depot.
 fn read_rows(rows: Str) -> Aliases {
@@ -50,54 +50,24 @@ test "an alias can't be the place of an earlier row, a later one or its own" {
 
 // The rest of these tests run the real main.
 
-const ten_in_mill_road: Str = "2027-01-04T08:00:00Z,receive,Insulin,N41,10,,Mill Road\n"
+const ten_in_mill_road: Text =
+  scans_header + "2027-01-04T08:00:00Z,receive,Insulin,N41,10,,Mill Road\n"
+
 const one_alias: Str = "alias,place\nMR-FRIDGE-01,Mill Road\n"
 const two_aliases: Str = "alias,place\nMR-FRIDGE-01,Mill Road\nMR-FRIDGE-02,Mill Road\n"
 
-// Insulin may be warm for 1h, and unmonitored for 1h.
-fn run_on(scans: Str, aliases_file: Str, logs: [Text], options: Str = "") -> CommandResult {
-  limits = "product,warm_above,never_above,frozen_at,max_warm,max_frozen,max_unmonitored,max_gap\n"
-    + "Insulin,8,25,0,1h,0m,1h,30m\n"
-  with_header = "time,action,product,batch,packs,from,to\n{scans}"
-  files: [(Str, [u8])] = [
-    ("limits.csv", limits),
-    ("scans.csv", with_header),
-    ("aliases.csv", aliases_file),
-  ]
-
-  var result = CommandResult {}
-  scenarios.run(main.main, autostart: false, files: files, () => {
-    var command = "--limits limits.csv --scans scans.csv --aliases aliases.csv {options}"
-    for index, log in logs {
-      write_file("log{index}.csv", log)
-      command.add(" log{index}.csv")
-    }
-
-    result = run_command(command)
-  })
-
-  result
-}
-
-fn after_eight(minutes: Int) -> Text {
-  "2027-01-04T{(8 + minutes / 60).zero_pad(2)}:{(minutes % 60).zero_pad(2)}:00Z"
-}
-
-// A reading every half hour, from `first` minutes after 08:00.
-fn log_of(label: Str, first: Int, temperatures: [Int], probe: Str? = none) -> Text {
-  (heading, cell) = if probe is some(name) { (",probe", ",{name}") } else { ("", "") }
-  var log = "time,place,celsius{heading}\n"
-  for index, celsius in temperatures {
-    log.add("{after_eight(first + 30 * index)},{label},{celsius}{cell}\n")
-  }
-
-  log
-}
-
 test "readings under an alias count for its place" with scenarios {
   scans = ten_in_mill_road + "2027-01-04T08:30:00Z,move,Insulin,N41,4,Mill Road,Tote 1\n"
-  logs = [log_of("MR-FRIDGE-01", 0, [5; 5]), log_of("TL-0042", 30, [5, 12, 14, 5])]
-  expect run_on(scans, one_alias + "TL-0042,Tote 1\n", logs) == CommandResult {
+  tote_log = """
+    time,place,celsius
+    2027-01-04T08:30:00Z,TL-0042,5
+    2027-01-04T09:00:00Z,TL-0042,12
+    2027-01-04T09:30:00Z,TL-0042,14
+    2027-01-04T10:00:00Z,TL-0042,5
+
+    """
+  logs = [log_file([steady("MR-FRIDGE-01", 5, from: 0, to: 120)]), tote_log]
+  expect run_on(scans, logs, aliases: one_alias + "TL-0042,Tote 1\n") == CommandResult {
     exit_code: 1,
     stdout: """
       Stock at 2027-01-04 10:00 UTC: hold 4 packs for review.
@@ -120,8 +90,8 @@ test "readings under an alias count for its place" with scenarios {
 test "aliases match as other names do, and the report spells a place as the scans do"
     with scenarios {
   file = "place,note,alias\nMILL ROAD ,by the door, mr-fridge-01\nQuay Street,,QS-FRIDGE-01\n"
-  logs = [log_of("MR-Fridge-01", 0, [5; 5])]
-  expect run_on(ten_in_mill_road, file, logs, "--all") == CommandResult {
+  logs = [log_file([steady("MR-Fridge-01", 5, from: 0, to: 120)])]
+  expect run_on(ten_in_mill_road, logs, "--all", aliases: file) == CommandResult {
     stdout: """
       Stock at 2027-01-04 10:00 UTC: nothing to hold.
       10 packs received = 0 to hold + 10 within limits + 0 dispensed + 0 discarded
@@ -141,11 +111,14 @@ test "aliases match as other names do, and the report spells a place as the scan
 
 test "a place may have readings under several aliases and its own name" with scenarios {
   logs = [
-    log_of("MR-FRIDGE-01", 0, [5, 5]),
-    log_of("Mill Road", 60, [4]),
-    log_of("MR-FRIDGE-02", 180, [5, 6]),
+    log_file([steady("MR-FRIDGE-01", 5, from: 0, to: 30)]),
+    log_file([steady("Mill Road", 4, from: 60, to: 60)]),
+    log_file([
+      steady("MR-FRIDGE-02", 5, from: 180, to: 180),
+      steady("MR-FRIDGE-02", 6, from: 210, to: 210),
+    ]),
   ]
-  expect run_on(ten_in_mill_road, two_aliases, logs) == CommandResult {
+  expect run_on(ten_in_mill_road, logs, aliases: two_aliases) == CommandResult {
     exit_code: 1,
     stdout: """
       Stock at 2027-01-04 11:30 UTC: hold 10 packs for review.
@@ -166,8 +139,8 @@ test "a place may have readings under several aliases and its own name" with sce
 }
 
 test "a label that isn't listed is still unused, and named" with scenarios {
-  logs = [log_of("MR-FRIDGE-01", 0, [5; 5])]
-  expect run_on(ten_in_mill_road, "alias,place\n", logs) == CommandResult {
+  logs = [log_file([steady("MR-FRIDGE-01", 5, from: 0, to: 120)])]
+  expect run_on(ten_in_mill_road, logs, aliases: "alias,place\n") == CommandResult {
     exit_code: 1,
     stdout: """
       Stock at 2027-01-04 10:00 UTC: hold 10 packs for review.
@@ -189,25 +162,27 @@ test "a label that isn't listed is still unused, and named" with scenarios {
   }
 }
 
-fn refusal(message: Str) -> CommandResult {
-  CommandResult { exit_code: 2, stderr: "fridgetime: aliases.csv:{message}\n" }
-}
-
 test "a bad row names the aliases file and its line, and gives no report" with scenarios {
-  logs = [log_of("MR-FRIDGE-01", 0, [5; 3])]
-  expect run_on(ten_in_mill_road, one_alias + "TL-0042, \n", logs)
-    == refusal("3: place should be a name, but it's blank")
-  expect run_on(ten_in_mill_road, one_alias + "TL-0042,Tote 1\nmr-fridge-01,Mill Road\n", logs)
-    == refusal("4: mr-fridge-01 is already an alias, on line 2")
-  expect run_on(ten_in_mill_road, "alias,place\nFridge 1,Mill Road\nMR-FRIDGE-01,Fridge 1\n", logs)
-    == refusal("2: Fridge 1 is a place in this file, so it can't be an alias")
+  logs = [log_file([steady("MR-FRIDGE-01", 5, from: 0, to: 60)])]
+  expect run_on(ten_in_mill_road, logs, aliases: one_alias + "TL-0042, \n")
+    == refusal("aliases.csv:3: place should be a name, but it's blank")
+  expect run_on(
+    ten_in_mill_road,
+    logs,
+    aliases: one_alias + "TL-0042,Tote 1\nmr-fridge-01,Mill Road\n",
+  ) == refusal("aliases.csv:4: mr-fridge-01 is already an alias, on line 2")
+  expect run_on(
+    ten_in_mill_road,
+    logs,
+    aliases: "alias,place\nFridge 1,Mill Road\nMR-FRIDGE-01,Fridge 1\n",
+  ) == refusal("aliases.csv:2: Fridge 1 is a place in this file, so it can't be an alias")
 }
 
 test "a place that's only scanned after --at can't be an alias" with scenarios {
   scans = ten_in_mill_road + "2027-01-04T09:00:00Z,move,Insulin,N41,4,Mill Road,Tote 1\n"
-  logs = [log_of("MR-FRIDGE-01", 0, [5; 3])]
-  expect run_on(scans, one_alias + "tote 1,Mill Road\n", logs, "--at 2027-01-04T08:30:00Z")
-    == refusal("3: tote 1 is a place in the scans, so it can't be an alias")
+  logs = [log_file([steady("MR-FRIDGE-01", 5, from: 0, to: 60)])]
+  expect run_on(scans, logs, "--at 2027-01-04T08:30:00Z", aliases: one_alias + "tote 1,Mill Road\n")
+    == refusal("aliases.csv:3: tote 1 is a place in the scans, so it can't be an alias")
 }
 
 test "a cold logger doesn't hide a warm one that has another label" with scenarios {
@@ -218,24 +193,30 @@ test "a cold logger doesn't hide a warm one that has another label" with scenari
   )
   probe: Str? = each(none, "1")
   logs = [
-    log_of(warm, 0, [15; 5], probe),
-    log_of(cold, 5, [4; 4], probe),
-    log_of(cold, 25, [4; 4], probe),
+    log_file([steady(warm, 15, from: 0, to: 120)], probe),
+    log_file([steady(cold, 4, from: 5, to: 95)], probe),
+    log_file([steady(cold, 4, from: 25, to: 115)], probe),
   ]
 
-  result = run_on(ten_in_mill_road, two_aliases, logs)
+  result = run_on(ten_in_mill_road, logs, aliases: two_aliases)
   expect result.exit_code == 1 and result.stdout.contains("warm for 2h, OVER the limit of 1h")
 }
 
 test "one alias is one probe, however it's spelled and whichever file it's in" with scenarios {
-  logs = [log_of("MR-FRIDGE-01", 0, [15]), log_of("mr-fridge-01", 5, [4, 4])]
-  expect run_on(ten_in_mill_road, one_alias, logs, "--all").stdout.contains("warm for 5m, within")
+  logs = [
+    log_file([steady("MR-FRIDGE-01", 15, from: 0, to: 0)]),
+    log_file([steady("mr-fridge-01", 4, from: 5, to: 35)]),
+  ]
+  expect run_on(ten_in_mill_road, logs, "--all", aliases: one_alias).stdout
+    .contains("warm for 5m, within")
 }
 
 test "an alias's place is named if it has readings but no scans" with scenarios {
   file = one_alias + "QS-00,QUAY STREET\nQS-01,Quay Street\nQS-02,quay street\nTL-0042,Tote 1\n"
-  logs = ["MR-FRIDGE-01", "Annex", "QS-01", "QS-02"].map(label => log_of(label, 0, [5]))
-  expect run_on(ten_in_mill_road, file, logs) == CommandResult {
+  logs = ["MR-FRIDGE-01", "Annex", "QS-01", "QS-02"].map(label => log_file([
+    steady(label, 5, from: 0, to: 0),
+  ]))
+  expect run_on(ten_in_mill_road, logs, aliases: file) == CommandResult {
     stdout: """
       Stock at 2027-01-04 08:00 UTC: nothing to hold.
       10 packs received = 0 to hold + 10 within limits + 0 dispensed + 0 discarded
@@ -255,7 +236,7 @@ data Logged { minute: Minute, tag: Tag, celsius: Degrees }
 // Each trip takes a new pack from the depot to the tote, and no scan names the annex. `sites` has
 // the place of each tag that's an alias.
 fn run_trips(trips: [Minute], sites: [Site?; 4], rows: [Logged]) -> CommandResult {
-  var scans = "2027-01-04T08:00:00Z,receive,Insulin,N41,10,,Depot\n", file = "alias,place\n"
+  var scans = copy ten_in_depot, file = "alias,place\n"
   for minute in trips {
     scans.add("{after_eight(minute)},receive,Insulin,N41,1,,Depot\n")
     scans.add("{after_eight(minute)},move,Insulin,N41,1,Depot,Tote\n")
@@ -267,7 +248,7 @@ fn run_trips(trips: [Minute], sites: [Site?; 4], rows: [Logged]) -> CommandResul
   }
 
   lines = rows.map(row => "{after_eight(row.minute)},{row.tag},{row.celsius}\n")
-  run_on(scans, file, ["time,place,celsius\n{lines.join("")}"], "--all")
+  run_on(scans, ["time,place,celsius\n{lines.join("")}"], "--all", aliases: file)
 }
 
 test "an alias never changes where packs are, or how many are there" (

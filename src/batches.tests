@@ -1,15 +1,16 @@
-import ./helpers { minute, problem_in, release_of }
+import ./helpers { limits_header, minute, problem_in, release_of }
 import ./places { Place }
 import ./products
 import ./wording
 
 fn parse_rows(rows: [Str], more_columns: Str = "") -> List<Batch> {
   var places = Places.new()
-  known = products.parse("""
-    product,warm_above,never_above,frozen_at,max_warm,max_frozen,max_unmonitored,max_gap
-    Insulin,8,25,0,1h,0m,2h,15m
-    Vaccine,8,25,0,1h,0m,2h,15m
-    """)
+  known = products.parse(
+    limits_header + """
+      Insulin,8,25,0,1h,0m,2h,15m
+      Vaccine,8,25,0,1h,0m,2h,15m
+      """
+  )
   parse(
     "time,action,product,batch,packs,from,to{more_columns}\n{rows.join("\n")}",
     known,

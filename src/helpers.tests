@@ -1,7 +1,14 @@
-// Short ways to write times, limits and logs in tests.
+// Short ways to write headers, times, limits and logs in tests. command.tests has the helpers for
+// running the whole command.
 import ./limits { Allowance, Celsius, Kind, Limits, Release }
 import ./sheet { BadLine }
 import ./temperatures { Log, Probe, Reading, Spell }
+
+pub const limits_header: Str =
+  "product,warm_above,never_above,frozen_at,max_warm,max_frozen,max_unmonitored,max_gap\n"
+
+pub const scans_header: Str = "time,action,product,batch,packs,from,to\n"
+pub const releases_header: Str = "time,action,product,batch,packs,from,to,by,allows\n"
 
 pub fn minute(n: Int) -> Moment { Moment.epoch() + n * 1m }
 

@@ -3,49 +3,17 @@ import unicode
 import server/scenarios {
   CommandResult, read_file, read_file_bytes, run_command, start_command, write_file,
 }
-
-const example_files: [(Str, [u8])] = embed "../example/"
-const example_report: [u8] = embed "../example/report.txt"
-const example: Str = "--limits limits.csv --scans scans.csv fridges.csv totes.csv"
-const scans_header: Str = "time,action,product,batch,packs,from,to\n"
-const ten_in_depot: Str = "2027-01-04T08:00:00Z,receive,Insulin,N41,10,,Depot\n"
+import ./command {
+  after_eight, every_input, example, example_report, log_file, refusal, run_on, steady,
+  ten_in_depot, with_example,
+}
+import ./helpers { scans_header }
 
 const cut_off: Str =
   "the last line doesn't end with a line break, so the file may be cut off. If it's whole, add one"
 
 const broken_cell: Str =
   "a cell has a line break in it, so a stray quote may hide rows. Remove the quote or the break"
-
-fn with_example(scene: fn()) {
-  scenarios.run(main, autostart: false, files: example_files, scene)
-}
-
-fn refusal(message: Str) -> CommandResult {
-  CommandResult { exit_code: 2, stderr: "fridgetime: {message}\n" }
-}
-
-// Runs the command on these scans and logs. The first log is log1.csv.
-fn run_on(scans: Str, logs: [Str], options: Str = "", max_warm: Str = "1h") -> CommandResult {
-  write_file(
-    "limits.csv",
-    "product,warm_above,never_above,frozen_at,max_warm,max_frozen,max_unmonitored,max_gap\n"
-      + "Insulin,8,25,0,{max_warm},0m,1h,30m\n"
-      + "Vaccine,8,25,0,{max_warm},0m,1h,30m\n",
-  )
-  write_file("scans.csv", scans_header + scans)
-
-  var command = "--limits limits.csv --scans scans.csv {options}"
-  for index, log in logs {
-    write_file("log{index + 1}.csv", log)
-    command.add(" log{index + 1}.csv")
-  }
-
-  run_command(command)
-}
-
-fn after_eight(minutes: Int) -> Text {
-  "2027-01-04T{(8 + minutes / 60).zero_pad(2)}:{(minutes % 60).zero_pad(2)}:00Z"
-}
 
 test "the example's report" with scenarios {
   with_example(() => {
@@ -81,16 +49,14 @@ test "a misspelled place in a log is named" with scenarios {
     + "2027-01-04T08:15:00Z,Depto,30,\r\n"
     + "2027-01-04T08:30:00Z,Depot,5,\r\n"
 
-  with_example(() => {
-    expect run_on(ten_in_depot, [log]) == CommandResult {
-      stdout: """
-        Stock at 2027-01-04 08:30 UTC: nothing to hold.
-        10 packs received = 0 to hold + 10 within limits + 0 dispensed + 0 discarded
-        There are no scans for Depto, so the readings there aren't used.
+  expect run_on(ten_in_depot, [log]) == CommandResult {
+    stdout: """
+      Stock at 2027-01-04 08:30 UTC: nothing to hold.
+      10 packs received = 0 to hold + 10 within limits + 0 dispensed + 0 discarded
+      There are no scans for Depto, so the readings there aren't used.
 
-        """,
-    }
-  })
+      """,
+  }
 }
 
 test "places without scans come after those without readings, whatever --at says" with scenarios {
@@ -110,17 +76,15 @@ test "places without scans come after those without readings, whatever --at says
 
     """
 
-  with_example(() => {
-    expect run_on(scans, [log], "--at 2027-01-04T08:30:00Z") == CommandResult {
-      stdout: """
-        Stock at 2027-01-04 08:30 UTC: nothing to hold.
-        10 packs received = 0 to hold + 10 within limits + 0 dispensed + 0 discarded
-        There are no readings for Bench, so all time there is unmonitored.
-        There are no scans for Spare, Annex, so the readings there aren't used.
+  expect run_on(scans, [log], "--at 2027-01-04T08:30:00Z") == CommandResult {
+    stdout: """
+      Stock at 2027-01-04 08:30 UTC: nothing to hold.
+      10 packs received = 0 to hold + 10 within limits + 0 dispensed + 0 discarded
+      There are no readings for Bench, so all time there is unmonitored.
+      There are no scans for Spare, Annex, so the readings there aren't used.
 
-        """,
-    }
-  })
+      """,
+  }
 }
 
 type Site = depot | tote | spare | annex | van
@@ -133,11 +97,8 @@ fn Logged.spelling(self) -> Text {
   if @is_upper { @site.name.upper_ascii() } else { @site.name }
 }
 
-fn log_file(rows: [Logged]) -> Text {
-  lines = rows.map(
-    row => "{after_eight(row.minute)},{row.spelling()},{if row.is_missed { "" } else { "5" }}\n"
-  )
-  "time,place,celsius\n{lines.join("")}"
+fn Logged.line(self) -> Text {
+  "{after_eight(@minute)},{@spelling()},{if @is_missed { "" } else { "5" }}\n"
 }
 
 test "no reading is dropped unless the report names its place" (
@@ -156,17 +117,16 @@ test "no reading is dropped unless the report names its place" (
     if rows.any(it => it.site == row.site and not it.is_missed) { names.push(row.spelling()) }
   }
 
-  with_example(() => {
-    logs = [log_file(first_log), log_file(second_log)]
-    result = run_on(ten_in_depot + scans.join(""), [logs[0], logs[1]], "--at {after_eight(at)}")
-    expect result.exit_code == 0
-    expect result.stdout.lines().filter(line => line.contains("no scans")).join("\n")
-      == if names.is_empty() {
-        ""
-      } else {
-        "There are no scans for {names.join(", ")}, so the readings there aren't used."
-      }
-  })
+  logs =
+    [first_log, second_log].map(log => "time,place,celsius\n" + log.map(row => row.line()).join(""))
+  result = run_on(ten_in_depot + scans.join(""), logs, "--at {after_eight(at)}")
+  expect result.exit_code == 0
+  expect result.stdout.lines().filter(line => line.contains("no scans")).join("\n")
+    == if names.is_empty() {
+      ""
+    } else {
+      "There are no scans for {names.join(", ")}, so the readings there aren't used."
+    }
 }
 
 test "a cold probe doesn't hide a warm one" with scenarios {
@@ -176,26 +136,24 @@ test "a cold probe doesn't hide a warm one" with scenarios {
     if minutes % 30 == 0 { log.add("{after_eight(minutes)},Depot,door,15\n") }
   }
 
-  with_example(() => {
-    expect run_on(ten_in_depot, [log]) == CommandResult {
-      exit_code: 1,
-      stdout: """
-        Stock at 2027-01-04 10:00 UTC: hold 10 packs for review.
-        10 packs received = 10 to hold + 0 within limits + 0 dispensed + 0 discarded
+  expect run_on(ten_in_depot, [log]) == CommandResult {
+    exit_code: 1,
+    stdout: """
+      Stock at 2027-01-04 10:00 UTC: hold 10 packs for review.
+      10 packs received = 10 to hold + 0 within limits + 0 dispensed + 0 discarded
 
-        HOLD FOR REVIEW
-        Place  Product  Batch  Packs  Over the limit
-        Depot  Insulin  N41    10     warm 2h
+      HOLD FOR REVIEW
+      Place  Product  Batch  Packs  Over the limit
+      Depot  Insulin  N41    10     warm 2h
 
-        HOW THE EXPOSURE BUILT UP
+      HOW THE EXPOSURE BUILT UP
 
-        10 packs of Insulin, batch N41, in Depot
-          warm for 2h, OVER the limit of 1h
-            2027-01-04 08:00 to 2027-01-04 10:00  Depot  2h, up to 15 °C  total 2h
+      10 packs of Insulin, batch N41, in Depot
+        warm for 2h, OVER the limit of 1h
+          2027-01-04 08:00 to 2027-01-04 10:00  Depot  2h, up to 15 °C  total 2h
 
-        """,
-    }
-  })
+      """,
+  }
 }
 
 // The top probe is warm for 30m. As one probe, they'd be warm for only 2m.
@@ -235,16 +193,12 @@ fn nearly_probe(heading: Str) -> CommandResult {
 }
 
 test "a no-break space after the heading probe hides no warm probe" with scenarios {
-  with_example(() => {
-    expect run_on_two_probes("probe\u{a0}")
-      == CommandResult { exit_code: 1, stdout: top_probe_report }
-  })
+  expect run_on_two_probes("probe\u{a0}")
+    == CommandResult { exit_code: 1, stdout: top_probe_report }
 }
 
 test "a log whose probes are under the heading Probe ID is refused" with scenarios {
-  with_example(() => {
-    expect run_on_two_probes("Probe ID") == nearly_probe("Probe ID")
-  })
+  expect run_on_two_probes("Probe ID") == nearly_probe("Probe ID")
 }
 
 // What may stand beside a word in a heading.
@@ -276,7 +230,7 @@ test "however the probes' heading is written, they're told apart or the log is r
     nearly_probe(unicode.trim(heading))
   }
 
-  with_example(() => { expect run_on_two_probes(heading) == expected })
+  expect run_on_two_probes(heading) == expected
 }
 
 test "rows that name no probe are one more probe, and spells that overlap are shown as one"
@@ -298,28 +252,26 @@ test "rows that name no probe are one more probe, and spells that overlap are sh
 
     """
 
-  with_example(() => {
-    expect run_on(ten_in_depot, [with_column, without_column]) == CommandResult {
-      exit_code: 1,
-      stdout: """
-        Stock at 2027-01-04 10:00 UTC: hold 10 packs for review.
-        10 packs received = 10 to hold + 0 within limits + 0 dispensed + 0 discarded
+  expect run_on(ten_in_depot, [with_column, without_column]) == CommandResult {
+    exit_code: 1,
+    stdout: """
+      Stock at 2027-01-04 10:00 UTC: hold 10 packs for review.
+      10 packs received = 10 to hold + 0 within limits + 0 dispensed + 0 discarded
 
-        HOLD FOR REVIEW
-        Place  Product  Batch  Packs  Over the limit
-        Depot  Insulin  N41    10     warm 1h10m
+      HOLD FOR REVIEW
+      Place  Product  Batch  Packs  Over the limit
+      Depot  Insulin  N41    10     warm 1h10m
 
-        HOW THE EXPOSURE BUILT UP
+      HOW THE EXPOSURE BUILT UP
 
-        10 packs of Insulin, batch N41, in Depot
-          warm for 1h10m, OVER the limit of 1h
-            2027-01-04 08:00 to 2027-01-04 09:10  Depot  1h10m, up to 12 °C  total 1h10m
-          unmonitored for 20m, within the limit of 1h
-            2027-01-04 09:40 to 2027-01-04 10:00  Depot  20m  total 20m
+      10 packs of Insulin, batch N41, in Depot
+        warm for 1h10m, OVER the limit of 1h
+          2027-01-04 08:00 to 2027-01-04 09:10  Depot  1h10m, up to 12 °C  total 1h10m
+        unmonitored for 20m, within the limit of 1h
+          2027-01-04 09:40 to 2027-01-04 10:00  Depot  20m  total 20m
 
-        """,
-    }
-  })
+      """,
+  }
 }
 
 test "--at looks back, and --all shows what isn't held" with scenarios {
@@ -415,51 +367,43 @@ test "an account shows a mix of packs that were warm for equally long" with scen
   })
 }
 
-// A log in which each place has the same reading every half hour, from 08:00 to 09:30.
-fn steady_log(places: [(Str, Int)]) -> Text {
-  var log = "time,place,celsius\n"
-  for minutes in 0..=90 by 30 {
-    for (place, celsius) in places { log.add("{after_eight(minutes)},{place},{celsius}\n") }
-  }
-
-  log
-}
-
 test "a mix shows how hot the other packs got" with scenarios {
-  scans = """
+  scans = scans_header + """
     2027-01-04T08:00:00Z,receive,Insulin,N41,10,,Tote 1
     2027-01-04T08:10:00Z,receive,Insulin,N41,5,,Tote 2
     2027-01-04T09:30:00Z,move,Insulin,N41,10,Tote 1,Depot
     2027-01-04T09:30:00Z,move,Insulin,N41,5,Tote 2,Depot
 
     """
-  log = steady_log([("Depot", 5), ("Tote 1", 9), ("Tote 2", 24)])
+  log = log_file([
+    steady("Depot", 5, from: 0, to: 90),
+    steady("Tote 1", 9, from: 0, to: 90),
+    steady("Tote 2", 24, from: 0, to: 90),
+  ])
 
-  with_example(() => {
-    expect run_on(scans, [log]) == CommandResult {
-      exit_code: 1,
-      stdout: """
-        Stock at 2027-01-04 09:30 UTC: hold 15 packs for review.
-        15 packs received = 15 to hold + 0 within limits + 0 dispensed + 0 discarded
+  expect run_on(scans, [log]) == CommandResult {
+    exit_code: 1,
+    stdout: """
+      Stock at 2027-01-04 09:30 UTC: hold 15 packs for review.
+      15 packs received = 15 to hold + 0 within limits + 0 dispensed + 0 discarded
 
-        HOLD FOR REVIEW
-        Place  Product  Batch  Packs  Over the limit
-        Depot  Insulin  N41    15     warm 1h30m
+      HOLD FOR REVIEW
+      Place  Product  Batch  Packs  Over the limit
+      Depot  Insulin  N41    15     warm 1h30m
 
-        HOW THE EXPOSURE BUILT UP
+      HOW THE EXPOSURE BUILT UP
 
-        15 packs of Insulin, batch N41, in Depot
-          warm for 1h30m, OVER the limit of 1h
-            2027-01-04 08:00 to 2027-01-04 09:30  Tote 1  1h30m, up to 9 °C                             total 1h30m
-            2027-01-04 09:30                      Depot   mixed with packs that had 1h20m, up to 24 °C  total 1h30m
+      15 packs of Insulin, batch N41, in Depot
+        warm for 1h30m, OVER the limit of 1h
+          2027-01-04 08:00 to 2027-01-04 09:30  Tote 1  1h30m, up to 9 °C                             total 1h30m
+          2027-01-04 09:30                      Depot   mixed with packs that had 1h20m, up to 24 °C  total 1h30m
 
-        """,
-    }
-  })
+      """,
+  }
 }
 
 test "a mix shows how cold the other packs got, even through their own earlier mix" with scenarios {
-  scans = """
+  scans = scans_header + """
     2027-01-04T08:00:00Z,receive,Insulin,N41,10,,Tote 1
     2027-01-04T08:30:00Z,receive,Insulin,N41,5,,Tote 2
     2027-01-04T08:40:00Z,receive,Insulin,N41,2,,Tote 3
@@ -468,29 +412,32 @@ test "a mix shows how cold the other packs got, even through their own earlier m
     2027-01-04T09:30:00Z,move,Insulin,N41,7,Tote 2,Depot
 
     """
-  log = steady_log([("Depot", 5), ("Tote 1", -1), ("Tote 2", -2), ("Tote 3", -7)])
+  log = log_file([
+    steady("Depot", 5, from: 0, to: 90),
+    steady("Tote 1", -1, from: 0, to: 90),
+    steady("Tote 2", -2, from: 0, to: 90),
+    steady("Tote 3", -7, from: 0, to: 90),
+  ])
 
-  with_example(() => {
-    expect run_on(scans, [log]) == CommandResult {
-      exit_code: 1,
-      stdout: """
-        Stock at 2027-01-04 09:30 UTC: hold 17 packs for review.
-        17 packs received = 17 to hold + 0 within limits + 0 dispensed + 0 discarded
+  expect run_on(scans, [log]) == CommandResult {
+    exit_code: 1,
+    stdout: """
+      Stock at 2027-01-04 09:30 UTC: hold 17 packs for review.
+      17 packs received = 17 to hold + 0 within limits + 0 dispensed + 0 discarded
 
-        HOLD FOR REVIEW
-        Place  Product  Batch  Packs  Over the limit
-        Depot  Insulin  N41    17     frozen 1h30m
+      HOLD FOR REVIEW
+      Place  Product  Batch  Packs  Over the limit
+      Depot  Insulin  N41    17     frozen 1h30m
 
-        HOW THE EXPOSURE BUILT UP
+      HOW THE EXPOSURE BUILT UP
 
-        17 packs of Insulin, batch N41, in Depot
-          frozen for 1h30m, OVER the limit of 0m
-            2027-01-04 08:00 to 2027-01-04 09:30  Tote 1  1h30m, down to -1 °C                         total 1h30m
-            2027-01-04 09:30                      Depot   mixed with packs that had 1h, down to -7 °C  total 1h30m
+      17 packs of Insulin, batch N41, in Depot
+        frozen for 1h30m, OVER the limit of 0m
+          2027-01-04 08:00 to 2027-01-04 09:30  Tote 1  1h30m, down to -1 °C                         total 1h30m
+          2027-01-04 09:30                      Depot   mixed with packs that had 1h, down to -7 °C  total 1h30m
 
-        """,
-    }
-  })
+      """,
+  }
 }
 
 test "a dispensing refers back for what an earlier one told, and shows only what's new"
@@ -526,7 +473,7 @@ test "a dispensing refers back for what an earlier one told, and shows only what
 
 test "a dispensing that shares part of a spell refers back with its own temperature"
     with scenarios {
-  scans = """
+  scans = scans_header + """
     2027-01-04T08:00:00Z,receive,Insulin,N41,2,,Depot
     2027-01-04T08:30:00Z,move,Insulin,N41,1,Depot,Quay
     2027-01-04T09:00:00Z,dispense,Insulin,N41,1,Depot,
@@ -544,35 +491,33 @@ test "a dispensing that shares part of a spell refers back with its own temperat
 
     """
 
-  with_example(() => {
-    expect run_on(scans, [log], max_warm: "20m") == CommandResult {
-      exit_code: 1,
-      stdout: """
-        Stock at 2027-01-04 09:00 UTC: nothing to hold.
-        2 packs received = 0 to hold + 0 within limits + 2 dispensed + 0 discarded
+  expect run_on(scans, [log], max_warm: "20m") == CommandResult {
+    exit_code: 1,
+    stdout: """
+      Stock at 2027-01-04 09:00 UTC: nothing to hold.
+      2 packs received = 0 to hold + 0 within limits + 2 dispensed + 0 discarded
 
-        DISPENSED WHILE OVER A LIMIT
-        Time              Scan line  Place  Product  Batch  Packs  Over the limit
-        2027-01-04 09:00  4          Depot  Insulin  N41    1      warm 1h
-        2027-01-04 09:00  5          Quay   Insulin  N41    1      warm 30m
+      DISPENSED WHILE OVER A LIMIT
+      Time              Scan line  Place  Product  Batch  Packs  Over the limit
+      2027-01-04 09:00  4          Depot  Insulin  N41    1      warm 1h
+      2027-01-04 09:00  5          Quay   Insulin  N41    1      warm 30m
 
-        HOW THE EXPOSURE BUILT UP
+      HOW THE EXPOSURE BUILT UP
 
-        1 pack of Insulin, batch N41, dispensed at 2027-01-04 09:00 (scan line 4) from Depot
-          warm for 1h, OVER the limit of 20m
-            2027-01-04 08:00 to 2027-01-04 09:00  Depot  1h, up to 24 °C  total 1h
+      1 pack of Insulin, batch N41, dispensed at 2027-01-04 09:00 (scan line 4) from Depot
+        warm for 1h, OVER the limit of 20m
+          2027-01-04 08:00 to 2027-01-04 09:00  Depot  1h, up to 24 °C  total 1h
 
-        1 pack of Insulin, batch N41, dispensed at 2027-01-04 09:00 (scan line 5) from Quay
-          warm for 30m, OVER the limit of 20m
-            the first 30m, up to 9 °C, is as for scan line 4, above, as far as its row 1
+      1 pack of Insulin, batch N41, dispensed at 2027-01-04 09:00 (scan line 5) from Quay
+        warm for 30m, OVER the limit of 20m
+          the first 30m, up to 9 °C, is as for scan line 4, above, as far as its row 1
 
-        """,
-    }
-  })
+      """,
+  }
 }
 
 test "a dispensing refers back for a mix only if its packs were in it" with scenarios {
-  scans = """
+  scans = scans_header + """
     2027-01-04T08:00:00Z,receive,Insulin,N41,3,,Depot
     2027-01-04T08:30:00Z,receive,Insulin,N41,1,,Tote
     2027-01-04T08:35:00Z,move,Insulin,N41,1,Depot,Quay
@@ -591,42 +536,40 @@ test "a dispensing refers back for a mix only if its packs were in it" with scen
 
     """
 
-  with_example(() => {
-    expect run_on(scans, [log], max_warm: "20m") == CommandResult {
-      exit_code: 1,
-      stdout: """
-        Stock at 2027-01-04 08:55 UTC: nothing to hold.
-        4 packs received = 0 to hold + 0 within limits + 4 dispensed + 0 discarded
+  expect run_on(scans, [log], max_warm: "20m") == CommandResult {
+    exit_code: 1,
+    stdout: """
+      Stock at 2027-01-04 08:55 UTC: nothing to hold.
+      4 packs received = 0 to hold + 0 within limits + 4 dispensed + 0 discarded
 
-        DISPENSED WHILE OVER A LIMIT
-        Time              Scan line  Place  Product  Batch  Packs  Over the limit
-        2027-01-04 08:50  6          Depot  Insulin  N41    2      warm 30m
-        2027-01-04 08:55  7          Quay   Insulin  N41    1      warm 30m
-        2027-01-04 08:55  8          Depot  Insulin  N41    1      warm 30m
+      DISPENSED WHILE OVER A LIMIT
+      Time              Scan line  Place  Product  Batch  Packs  Over the limit
+      2027-01-04 08:50  6          Depot  Insulin  N41    2      warm 30m
+      2027-01-04 08:55  7          Quay   Insulin  N41    1      warm 30m
+      2027-01-04 08:55  8          Depot  Insulin  N41    1      warm 30m
 
-        HOW THE EXPOSURE BUILT UP
+      HOW THE EXPOSURE BUILT UP
 
-        2 packs of Insulin, batch N41, dispensed at 2027-01-04 08:50 (scan line 6) from Depot
-          warm for 30m, OVER the limit of 20m
-            2027-01-04 08:00 to 2027-01-04 08:30  Depot  30m, up to 9 °C                             total 30m
-            2027-01-04 08:40                      Depot  mixed with packs that had 10m, up to 24 °C  total 30m
+      2 packs of Insulin, batch N41, dispensed at 2027-01-04 08:50 (scan line 6) from Depot
+        warm for 30m, OVER the limit of 20m
+          2027-01-04 08:00 to 2027-01-04 08:30  Depot  30m, up to 9 °C                             total 30m
+          2027-01-04 08:40                      Depot  mixed with packs that had 10m, up to 24 °C  total 30m
 
-        1 pack of Insulin, batch N41, dispensed at 2027-01-04 08:55 (scan line 7) from Quay
-          warm for 30m, OVER the limit of 20m
-            the first 30m, up to 9 °C, is as for scan line 6, above, as far as its row 1
+      1 pack of Insulin, batch N41, dispensed at 2027-01-04 08:55 (scan line 7) from Quay
+        warm for 30m, OVER the limit of 20m
+          the first 30m, up to 9 °C, is as for scan line 6, above, as far as its row 1
 
-        1 pack of Insulin, batch N41, dispensed at 2027-01-04 08:55 (scan line 8) from Depot
-          warm for 30m, OVER the limit of 20m
-            the first 30m is as for scan line 6, above
+      1 pack of Insulin, batch N41, dispensed at 2027-01-04 08:55 (scan line 8) from Depot
+        warm for 30m, OVER the limit of 20m
+          the first 30m is as for scan line 6, above
 
-        """,
-    }
-  })
+      """,
+  }
 }
 
 test "a reference back counts an account's own rows, but takes its temperature from all before them"
     with scenarios {
-  scans = """
+  scans = scans_header + """
     2027-01-04T08:00:00Z,receive,Insulin,N41,2,,Ice
     2027-01-04T08:05:00Z,receive,Insulin,N41,1,,Tote
     2027-01-04T08:10:00Z,move,Insulin,N41,1,Tote,Ice
@@ -638,14 +581,16 @@ test "a reference back counts an account's own rows, but takes its temperature f
     2027-01-04T08:40:00Z,dispense,Insulin,N41,1,Depot,
 
     """
-  log = steady_log([("Depot", 5), ("Ice", -1), ("Tote", -7)])
+  log = log_file([
+    steady("Depot", 5, from: 0, to: 90),
+    steady("Ice", -1, from: 0, to: 90),
+    steady("Tote", -7, from: 0, to: 90),
+  ])
 
-  with_example(() => {
-    expect run_on(scans, [log]).stdout.lines().filter(line => line.contains("the first")) == [
-      "    the first 10m is as for scan line 5, above",
-      "    the first 30m, down to -7 °C, is as for scan line 9, above, as far as its row 3",
-    ]
-  })
+  expect run_on(scans, [log]).stdout.lines().filter(line => line.contains("the first")) == [
+    "    the first 10m is as for scan line 5, above",
+    "    the first 30m, down to -7 °C, is as for scan line 9, above, as far as its row 3",
+  ]
 }
 
 test "a dispensing never refers back to another batch's account" with scenarios {
@@ -732,7 +677,7 @@ fn respelled(line: Int, code: Str, other_line: Int, other: Str) -> CommandResult
 
 test "a batch that's spelled in two ways is refused, whatever --at says" with scenarios {
   code = each("417", "00417\u{200b}")
-  scans = """
+  scans = scans_header + """
     2027-01-04T08:00:00Z,receive,Insulin,00417,5,,Tote
     2027-01-04T08:00:00Z,receive,Insulin,{code},5,,Depot
     2027-01-04T08:30:00Z,move,Insulin,00417,5,Tote,Depot
@@ -740,15 +685,13 @@ test "a batch that's spelled in two ways is refused, whatever --at says" with sc
 
     """
 
-  with_example(() => {
-    expect run_on(scans, [warm_tote_log], each("", "--at 2027-01-04T07:00:00Z"), max_warm: "20m")
-      == respelled(3, code, 2, "00417")
-  })
+  expect run_on(scans, [warm_tote_log], each("", "--at 2027-01-04T07:00:00Z"), max_warm: "20m")
+    == respelled(3, code, 2, "00417")
 }
 
 test "scans that are newest first are refused at a batch's first tie, whatever --at says"
     with scenarios {
-  scans = """
+  scans = scans_header + """
     2027-01-04T08:40:00Z,discard,Insulin,N41,9,Depot,
     2027-01-04T08:30:00Z,dispense,Insulin,N41,1,Depot,
     2027-01-04T08:30:00Z,move,Insulin,N41,5,Tote,Depot
@@ -757,50 +700,44 @@ test "scans that are newest first are refused at a batch's first tie, whatever -
 
     """
 
-  with_example(() => {
-    expect run_on(scans, [warm_tote_log], each("", "--at 2027-01-04T08:00:00Z"), max_warm: "20m")
-      == refusal(
-        "scans.csv:4: the newest scans come first, and this one has the same batch and time as "
-          + "line 3, so their order is in doubt. Please list the scans as they happened"
-      )
-  })
+  expect run_on(scans, [warm_tote_log], each("", "--at 2027-01-04T08:00:00Z"), max_warm: "20m")
+    == refusal(
+      "scans.csv:4: the newest scans come first, and this one has the same batch and time as "
+        + "line 3, so their order is in doubt. Please list the scans as they happened"
+    )
 }
 
 test "scans that are newest first are accepted if only different batches tie" with scenarios {
-  scans = """
+  scans = scans_header + """
     2027-01-04T08:30:00Z,move,Insulin,00417,5,Tote,Depot
     2027-01-04T08:00:00Z,receive,Vaccine,417,3,,Depot
     2027-01-04T08:00:00Z,receive,Insulin,00417,5,,Tote
 
     """
 
-  with_example(() => {
-    expect run_on(scans, [warm_tote_log], max_warm: "20m") == CommandResult {
-      exit_code: 1,
-      stdout: """
-        Stock at 2027-01-04 08:30 UTC: hold 5 packs for review.
-        8 packs received = 5 to hold + 3 within limits + 0 dispensed + 0 discarded
+  expect run_on(scans, [warm_tote_log], max_warm: "20m") == CommandResult {
+    exit_code: 1,
+    stdout: """
+      Stock at 2027-01-04 08:30 UTC: hold 5 packs for review.
+      8 packs received = 5 to hold + 3 within limits + 0 dispensed + 0 discarded
 
-        HOLD FOR REVIEW
-        Place  Product  Batch  Packs  Over the limit
-        Depot  Insulin  00417  5      warm 30m
+      HOLD FOR REVIEW
+      Place  Product  Batch  Packs  Over the limit
+      Depot  Insulin  00417  5      warm 30m
 
-        HOW THE EXPOSURE BUILT UP
+      HOW THE EXPOSURE BUILT UP
 
-        5 packs of Insulin, batch 00417, in Depot
-          warm for 30m, OVER the limit of 20m
-            2027-01-04 08:00 to 2027-01-04 08:30  Tote  30m, up to 15 °C  total 30m
+      5 packs of Insulin, batch 00417, in Depot
+        warm for 30m, OVER the limit of 20m
+          2027-01-04 08:00 to 2027-01-04 08:30  Tote  30m, up to 15 °C  total 30m
 
-        """,
-    }
-  })
+      """,
+  }
 }
 
 test "a log that's cut off in its last number is refused" with scenarios {
   log = "time,place,celsius\n2027-01-04T08:00:00Z,Depot,5\n2027-01-04T08:15:00Z,Depot,3"
-  with_example(() => {
-    expect run_on(ten_in_depot, [log]) == refusal("log1.csv:3: {cut_off}")
-  })
+  expect run_on(ten_in_depot, [log]) == refusal("log1.csv:3: {cut_off}")
 }
 
 test "a log that's cut off inside a character is refused in the same way" with scenarios {
@@ -821,14 +758,10 @@ test "a log in which two stray quotes swallow a row is refused" with scenarios {
 
     """
 
-  with_example(() => {
-    expect run_on(ten_in_depot, [log]) == refusal("log1.csv:2: {broken_cell}")
-  })
+  expect run_on(ten_in_depot, [log]) == refusal("log1.csv:2: {broken_cell}")
 }
 
 type Input = limits | scans | aliases | fridges | totes
-
-const every_input: Text = "{example} --aliases aliases.csv"
 
 // Returns a file of the example, with one more column, which the command ignores.
 fn with_notes(input: Input, line_ending: Str) -> Text {

@@ -1,12 +1,9 @@
-import ./helpers { problem_in, usual_limits }
+import ./helpers { limits_header, problem_in, usual_limits }
 
-const header =
-  "product,warm_above,never_above,frozen_at,max_warm,max_frozen,max_unmonitored,max_gap\n"
-
-fn problem(rows: Str) -> Text { problem_in(() => _ = parse(header + rows)) }
+fn problem(rows: Str) -> Text { problem_in(() => _ = parse(limits_header + rows)) }
 
 test "limits are read, and found whatever the case" {
-  products = parse(header + "Insulin,8,25,0,1h,0,2h,15m\nVaccine,8.5,,-0.5,3d,1h30m,0m,1h\n")
+  products = parse(limits_header + "Insulin,8,25,0,1h,0,2h,15m\nVaccine,8.5,,-0.5,3d,1h30m,0m,1h\n")
   expect products.find("INSULIN")?.limits == usual_limits
   expect products.find("vaccine") is some(vaccine)
     and vaccine.limits.never_above is none

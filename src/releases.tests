@@ -1,37 +1,10 @@
 // These tests run the real main on records that have releases.
-import server/scenarios { CommandResult, run_command }
-import ./main
-
-// Insulin may be warm for 1h, and unmonitored for 1h.
-fn run_on(scans: Str, log: Str, options: Str = "") -> CommandResult {
-  limits = "product,warm_above,never_above,frozen_at,max_warm,max_frozen,max_unmonitored,max_gap\n"
-    + "Insulin,8,25,0,1h,0m,1h,30m\n"
-  with_header = "time,action,product,batch,packs,from,to,by,allows\n{scans}"
-  files: [(Str, [u8])] = [("limits.csv", limits), ("scans.csv", with_header), ("log.csv", log)]
-
-  var result = CommandResult {}
-  scenarios.run(main.main, autostart: false, files: files, () => {
-    result = run_command("--limits limits.csv --scans scans.csv {options} log.csv")
-  })
-
-  result
-}
-
-// Each place has its temperature every half hour, between two times in minutes after 08:00.
-fn log_of(stretches: [(Str, Int, Int, Int)]) -> Text {
-  var log = "time,place,celsius\n"
-  for (place, celsius, first, last) in stretches {
-    for minutes in first..=last by 30 {
-      clock = "{(8 + minutes / 60).zero_pad(2)}:{(minutes % 60).zero_pad(2)}"
-      log.add("2027-01-04T{clock}:00Z,{place},{celsius}\n")
-    }
-  }
-
-  log
-}
+import server/scenarios { CommandResult }
+import ./command { log_file, refusal, run_on, steady }
+import ./helpers { releases_header }
 
 test "held packs that join released ones get them all held" with scenarios {
-  scans = """
+  scans = releases_header + """
     2027-01-04T08:00:00Z,receive,Insulin,N41,10,,Tote 1,,
     2027-01-04T11:00:00Z,move,Insulin,N41,10,Tote 1,Depot,,
     2027-01-04T11:30:00Z,release,Insulin,N41,10,Depot,,duty pharmacist,warm 5h
@@ -39,9 +12,13 @@ test "held packs that join released ones get them all held" with scenarios {
     2027-01-04T12:00:00Z,move,Insulin,N41,5,Tote 2,Depot,,
 
     """
-  log = log_of([("Tote 1", 12, 0, 180), ("Depot", 5, 180, 240), ("Tote 2", 10, 120, 240)])
+  log = log_file([
+    steady("Tote 1", 12, from: 0, to: 180),
+    steady("Depot", 5, from: 180, to: 240),
+    steady("Tote 2", 10, from: 120, to: 240),
+  ])
 
-  expect run_on(scans, log) == CommandResult {
+  expect run_on(scans, [log]) == CommandResult {
     exit_code: 1,
     stdout: """
       Stock at 2027-01-04 12:00 UTC: hold 15 packs for review.
@@ -64,15 +41,19 @@ test "held packs that join released ones get them all held" with scenarios {
 }
 
 test "a release leaves the kinds that it doesn't name" with scenarios {
-  scans = """
+  scans = releases_header + """
     2027-01-04T08:00:00Z,receive,Insulin,N41,10,,Tote 1,,
     2027-01-04T09:30:00Z,move,Insulin,N41,10,Tote 1,Depot,,
     2027-01-04T10:00:00Z,release,Insulin,N41,10,Depot,,duty pharmacist,"Unmonitored 2h, warm 1h30m"
 
     """
-  log = log_of([("Tote 1", 12, 0, 60), ("Tote 1", 27, 90, 90), ("Depot", 5, 90, 120)])
+  log = log_file([
+    steady("Tote 1", 12, from: 0, to: 60),
+    steady("Tote 1", 27, from: 90, to: 90),
+    steady("Depot", 5, from: 90, to: 120),
+  ])
 
-  expect run_on(scans, log) == CommandResult {
+  expect run_on(scans, [log]) == CommandResult {
     exit_code: 1,
     stdout: """
       Stock at 2027-01-04 10:00 UTC: hold 10 packs for review.
@@ -96,7 +77,7 @@ test "a release leaves the kinds that it doesn't name" with scenarios {
 }
 
 test "a release replaces an earlier one, and one after --at changes nothing" with scenarios {
-  scans = """
+  scans = releases_header + """
     2027-01-04T08:00:00Z,receive,Insulin,N41,10,,Tote 1,,
     2027-01-04T09:30:00Z,move,Insulin,N41,10,Tote 1,Depot,,
     2027-01-04T10:00:00Z,release,Insulin,N41,10,Depot,,duty pharmacist,warm 5h
@@ -104,9 +85,9 @@ test "a release replaces an earlier one, and one after --at changes nothing" wit
     2027-01-04T11:00:00Z,release,Insulin,N41,10,Depot,,duty pharmacist,warm 1d
 
     """
-  log = log_of([("Tote 1", 12, 0, 90), ("Depot", 5, 90, 180)])
+  log = log_file([steady("Tote 1", 12, from: 0, to: 90), steady("Depot", 5, from: 90, to: 180)])
 
-  expect run_on(scans, log, "--at 2027-01-04T10:45:00Z") == CommandResult {
+  expect run_on(scans, [log], "--at 2027-01-04T10:45:00Z") == CommandResult {
     exit_code: 1,
     stdout: """
       Stock at 2027-01-04 10:45 UTC: hold 10 packs for review.
@@ -129,23 +110,22 @@ test "a release replaces an earlier one, and one after --at changes nothing" wit
 }
 
 test "a release of only some of the packs is refused, whatever --at says" with scenarios {
-  scans = """
+  scans = releases_header + """
     2027-01-04T08:00:00Z,receive,Insulin,N41,10,,Tote 1,,
     2027-01-04T09:30:00Z,move,Insulin,N41,10,Tote 1,Depot,,
     2027-01-04T10:00:00Z,release,Insulin,N41,6,Depot,,duty pharmacist,warm 2h
 
     """
-  log = log_of([("Tote 1", 12, 0, 90), ("Depot", 5, 90, 120)])
+  log = log_file([steady("Tote 1", 12, from: 0, to: 90), steady("Depot", 5, from: 90, to: 120)])
 
-  expect run_on(scans, log, each("", "--at 2027-01-04T09:00:00Z")) == CommandResult {
-    exit_code: 2,
-    stderr: "fridgetime: scans.csv:4: this releases 6 packs of Insulin, batch N41, "
-      + "but has to be for all those in Depot, which has 10 at that time\n",
-  }
+  expect run_on(scans, [log], each("", "--at 2027-01-04T09:00:00Z")) == refusal(
+    "scans.csv:4: this releases 6 packs of Insulin, batch N41, "
+      + "but has to be for all those in Depot, which has 10 at that time"
+  )
 }
 
 test "released packs are counted apart, and can be dispensed" with scenarios {
-  scans = """
+  scans = releases_header + """
     2027-01-04T08:00:00Z,receive,Insulin,N41,10,,Tote 1,,
     2027-01-04T09:30:00Z,move,Insulin,N41,10,Tote 1,Depot,,
     2027-01-04T10:00:00Z,release,Insulin,N41,10,Depot,,duty pharmacist,warm 2h
@@ -153,9 +133,13 @@ test "released packs are counted apart, and can be dispensed" with scenarios {
     2027-01-04T10:30:00Z,receive,Insulin,N41,5,,Quay,,
 
     """
-  log = log_of([("Tote 1", 12, 0, 90), ("Depot", 5, 90, 180), ("Quay", 5, 150, 180)])
+  log = log_file([
+    steady("Tote 1", 12, from: 0, to: 90),
+    steady("Depot", 5, from: 90, to: 180),
+    steady("Quay", 5, from: 150, to: 180),
+  ])
 
-  expect run_on(scans, log) == CommandResult {
+  expect run_on(scans, [log]) == CommandResult {
     stdout: """
       Stock at 2027-01-04 11:00 UTC: nothing to hold.
       15 packs received = 0 to hold + 9 released + 5 within limits + 1 dispensed + 0 discarded
@@ -169,7 +153,7 @@ test "released packs are counted apart, and can be dispensed" with scenarios {
 }
 
 test "both parts of a split keep a limit, and are held again once they pass it" with scenarios {
-  scans = """
+  scans = releases_header + """
     2027-01-04T08:00:00Z,receive,Insulin,N41,10,,Tote 1,,
     2027-01-04T09:30:00Z,move,Insulin,N41,10,Tote 1,Depot,,
     2027-01-04T10:00:00Z,release,Insulin,N41,10,Depot,,duty pharmacist,warm 2h
@@ -177,14 +161,14 @@ test "both parts of a split keep a limit, and are held again once they pass it" 
     2027-01-04T11:00:00Z,move,Insulin,N41,3,Tote 2,Quay,,
 
     """
-  log = log_of([
-    ("Tote 1", 12, 0, 90),
-    ("Depot", 5, 90, 210),
-    ("Tote 2", 10, 150, 210),
-    ("Quay", 5, 180, 210),
+  log = log_file([
+    steady("Tote 1", 12, from: 0, to: 90),
+    steady("Depot", 5, from: 90, to: 210),
+    steady("Tote 2", 10, from: 150, to: 210),
+    steady("Quay", 5, from: 180, to: 210),
   ])
 
-  expect run_on(scans, log) == CommandResult {
+  expect run_on(scans, [log]) == CommandResult {
     exit_code: 1,
     stdout: """
       Stock at 2027-01-04 11:30 UTC: hold 4 packs for review.
@@ -212,7 +196,7 @@ test "both parts of a split keep a limit, and are held again once they pass it" 
 }
 
 test "packs that join released ones lower their limit" with scenarios {
-  scans = """
+  scans = releases_header + """
     2027-01-04T08:00:00Z,receive,Insulin,N41,10,,Tote 1,,
     2027-01-04T11:00:00Z,move,Insulin,N41,10,Tote 1,Depot,,
     2027-01-04T11:30:00Z,release,Insulin,N41,10,Depot,,duty pharmacist,warm 5h
@@ -221,14 +205,14 @@ test "packs that join released ones lower their limit" with scenarios {
     2027-01-04T12:00:00Z,receive,Insulin,N41,3,,Annex,,
 
     """
-  log = log_of([
-    ("Tote 1", 12, 0, 180),
-    ("Depot", 5, 180, 240),
-    ("Tote 2", 10, 210, 240),
-    ("Annex", 5, 240, 240),
+  log = log_file([
+    steady("Tote 1", 12, from: 0, to: 180),
+    steady("Depot", 5, from: 180, to: 240),
+    steady("Tote 2", 10, from: 210, to: 240),
+    steady("Annex", 5, from: 240, to: 240),
   ])
 
-  expect run_on(scans, log, "--all") == CommandResult {
+  expect run_on(scans, [log], "--all") == CommandResult {
     stdout: """
       Stock at 2027-01-04 12:00 UTC: nothing to hold.
       18 packs received = 0 to hold + 15 released + 3 within limits + 0 dispensed + 0 discarded
@@ -257,7 +241,7 @@ test "packs that join released ones lower their limit" with scenarios {
 }
 
 test "a later release doesn't take a dispensing off the list" with scenarios {
-  scans = """
+  scans = releases_header + """
     2027-01-04T08:00:00Z,receive,Insulin,N41,10,,Tote 1,,
     2027-01-04T09:30:00Z,move,Insulin,N41,10,Tote 1,Depot,,
     2027-01-04T10:00:00Z,dispense,Insulin,N41,2,Depot,,,
@@ -265,9 +249,9 @@ test "a later release doesn't take a dispensing off the list" with scenarios {
     2027-01-04T10:00:00Z,dispense,Insulin,N41,3,Depot,,,
 
     """
-  log = log_of([("Tote 1", 12, 0, 90), ("Depot", 5, 90, 120)])
+  log = log_file([steady("Tote 1", 12, from: 0, to: 90), steady("Depot", 5, from: 90, to: 120)])
 
-  expect run_on(scans, log) == CommandResult {
+  expect run_on(scans, [log]) == CommandResult {
     exit_code: 1,
     stdout: """
       Stock at 2027-01-04 10:00 UTC: nothing to hold.
@@ -292,36 +276,41 @@ test "a later release doesn't take a dispensing off the list" with scenarios {
 }
 
 test "a held row's cell can be pasted in, and then leaves no time" with scenarios {
-  scans = """
+  scans = releases_header + """
     2027-01-04T07:59:59.999999Z,receive,Insulin,N41,10,,Tote 1,,
     2027-01-04T13:00:00Z,move,Insulin,N41,10,Tote 1,Depot,,
 
     """
-  log = log_of([("Tote 1", 27, 90, 150), ("Tote 1", -1, 180, 300), ("Depot", 5, 300, 330)])
+  log = log_file([
+    steady("Tote 1", 27, from: 90, to: 150),
+    steady("Tote 1", -1, from: 180, to: 300),
+    steady("Depot", 5, from: 300, to: 330),
+  ])
   cell = "warm 2h, hot 2h, frozen 2h30m, unmonitored 1h30m0.000001s"
-  expect run_on(scans, log).stdout.lines()[5] == "Depot  Insulin  N41    10     {cell}"
+  expect run_on(scans, [log]).stdout.lines()[5] == "Depot  Insulin  N41    10     {cell}"
 
-  result = run_on("{scans}2027-01-04T13:30:00Z,release,Insulin,N41,10,Depot,,Ana,\"{cell}\"\n", log)
+  result =
+    run_on("{scans}2027-01-04T13:30:00Z,release,Insulin,N41,10,Depot,,Ana,\"{cell}\"\n", [log])
   expect result.exit_code == 0
   expect result.stdout.lines()[5]
     == "Depot  Insulin  N41    10     warm 0m, hot 0m, frozen 0m, unmonitored 0m"
 }
 
 test "a log that comes in late holds released packs again" with scenarios {
-  scans = """
+  scans = releases_header + """
     2027-01-04T08:00:00Z,receive,Insulin,N41,10,,Depot,,
     2027-01-04T10:00:00Z,release,Insulin,N41,10,Depot,,Ana,unmonitored 2h
 
     """
-  expect run_on(scans, log_of([])).exit_code == 0
+  expect run_on(scans, [log_file([])]).exit_code == 0
 
-  result = run_on(scans, log_of([("Depot", 12, 0, 120)]))
+  result = run_on(scans, [log_file([steady("Depot", 12, from: 0, to: 120)])])
   expect result.exit_code == 1
   expect result.stdout.lines()[5] == "Depot  Insulin  N41    10     warm 2h"
 }
 
 test "a dispensing refers back for a release, even one that came before any spell" with scenarios {
-  scans = """
+  scans = releases_header + """
     2027-01-04T08:00:00Z,receive,Insulin,N41,2,,Depot,,
     2027-01-04T08:00:00Z,release,Insulin,N41,2,Depot,,Ana,"warm 90m, frozen 1h"
     2027-01-04T08:00:00Z,move,Insulin,N41,1,Depot,Quay,,
@@ -329,9 +318,9 @@ test "a dispensing refers back for a release, even one that came before any spel
     2027-01-04T10:00:00Z,dispense,Insulin,N41,1,Quay,,,
 
     """
-  log = log_of([("Depot", 12, 0, 120), ("Quay", 9, 0, 120)])
+  log = log_file([steady("Depot", 12, from: 0, to: 120), steady("Quay", 9, from: 0, to: 120)])
 
-  expect run_on(scans, log).stdout.cut_text("BUILT UP\n\n").1 == """
+  expect run_on(scans, [log]).stdout.cut_text("BUILT UP\n\n").1 == """
     1 pack of Insulin, batch N41, dispensed at 2027-01-04 10:00 (scan line 5) from Depot
       warm for 2h, OVER the limit of 1h30m, raised from 1h
         2027-01-04 08:00                      Depot  released up to 1h30m by Ana  total 0m
@@ -346,7 +335,7 @@ test "a dispensing refers back for a release, even one that came before any spel
 }
 
 test "a dispensing doesn't refer back for a release that came after its packs left" with scenarios {
-  scans = """
+  scans = releases_header + """
     2027-01-04T08:00:00Z,receive,Insulin,N41,2,,Bench,,
     2027-01-04T10:00:00Z,move,Insulin,N41,1,Bench,Quay,,
     2027-01-04T10:00:00Z,release,Insulin,N41,1,Bench,,Ana,unmonitored 90m
@@ -355,7 +344,7 @@ test "a dispensing doesn't refer back for a release that came after its packs le
 
     """
 
-  expect run_on(scans, log_of([])).stdout.cut_text("BUILT UP\n\n").1 == """
+  expect run_on(scans, [log_file([])]).stdout.cut_text("BUILT UP\n\n").1 == """
     1 pack of Insulin, batch N41, dispensed at 2027-01-04 10:00 (scan line 5) from Bench
       unmonitored for 2h, OVER the limit of 1h30m, raised from 1h
         2027-01-04 08:00 to 2027-01-04 10:00  Bench  2h                           total 2h
