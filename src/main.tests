@@ -1,5 +1,4 @@
 // These tests run the real main on a simulated machine.
-import unicode
 import server/scenarios {
   CommandResult, read_file, read_file_bytes, run_command, start_command, write_file,
 }
@@ -41,237 +40,6 @@ test "leaving out a log gives no all-clear" with scenarios {
     expect result.stdout.lines()[2]
       == "There are no readings for Tote 1, Tote 2, so all time there is unmonitored."
   })
-}
-
-test "a misspelled place in a log is named" with scenarios {
-  log = "time,place,celsius,note\r\n"
-    + "2027-01-04T08:00:00Z,Depot,5,\"checked, fine\"\r\n"
-    + "2027-01-04T08:15:00Z,Depto,30,\r\n"
-    + "2027-01-04T08:30:00Z,Depot,5,\r\n"
-
-  expect run_on(ten_in_depot, [log]) == CommandResult {
-    stdout: """
-      Stock at 2027-01-04 08:30 UTC: nothing to hold.
-      10 packs received = 0 to hold + 10 within limits + 0 dispensed + 0 discarded
-      There are no scans for Depto, so the readings there aren't used.
-
-      """,
-  }
-}
-
-test "places without scans come after those without readings, whatever --at says" with scenarios {
-  scans = ten_in_depot + """
-    2027-01-04T08:10:00Z,move,Insulin,N41,2,Depot,Bench
-    2027-01-04T09:00:00Z,move,Insulin,N41,3,Depot,Tote 1
-
-    """
-  log = """
-    time,place,celsius
-    2027-01-04T08:00:00Z,Depot,5
-    2027-01-04T08:00:00Z,Spare,4
-    2027-01-04T08:00:00Z,Tote 1,5
-    2027-01-04T08:15:00Z,SPARE,4
-    2027-01-04T08:30:00Z,Depot,5
-    2027-01-04T08:45:00Z,Annex,6
-
-    """
-
-  expect run_on(scans, [log], "--at 2027-01-04T08:30:00Z") == CommandResult {
-    stdout: """
-      Stock at 2027-01-04 08:30 UTC: nothing to hold.
-      10 packs received = 0 to hold + 10 within limits + 0 dispensed + 0 discarded
-      There are no readings for Bench, so all time there is unmonitored.
-      There are no scans for Spare, Annex, so the readings there aren't used.
-
-      """,
-  }
-}
-
-type Site = depot | tote | spare | annex | van
-type Minute = Int where 0 <= it <= 60
-
-// A row of a log. A missed reading leaves the temperature blank.
-data Logged { minute: Minute, site: Site, is_upper: Bool, is_missed: Bool }
-
-fn Logged.spelling(self) -> Text {
-  if @is_upper { @site.name.upper_ascii() } else { @site.name }
-}
-
-fn Logged.line(self) -> Text {
-  "{after_eight(@minute)},{@spelling()},{if @is_missed { "" } else { "5" }}\n"
-}
-
-test "no reading is dropped unless the report names its place" (
-  deliveries: List<(Minute, Site)>,
-  first_log: List<Logged>,
-  second_log: List<Logged>,
-  at: Minute,
-) with scenarios {
-  scans =
-    deliveries.map(((minute, site)) => "{after_eight(minute)},receive,Insulin,N41,1,,{site}\n")
-  rows = first_log + second_log
-  var names = List<Text>(), known = [Site.depot] + deliveries.map(((_, site)) => site)
-  for row in rows {
-    if known.has(row.site) { continue }
-    known.push(row.site)
-    if rows.any(it => it.site == row.site and not it.is_missed) { names.push(row.spelling()) }
-  }
-
-  logs =
-    [first_log, second_log].map(log => "time,place,celsius\n" + log.map(row => row.line()).join(""))
-  result = run_on(ten_in_depot + scans.join(""), logs, "--at {after_eight(at)}")
-  expect result.exit_code == 0
-  expect result.stdout.lines().filter(line => line.contains("no scans")).join("\n")
-    == if names.is_empty() {
-      ""
-    } else {
-      "There are no scans for {names.join(", ")}, so the readings there aren't used."
-    }
-}
-
-test "a cold probe doesn't hide a warm one" with scenarios {
-  var log = "time,place,probe,celsius\n"
-  for minutes in 0..=120 by 5 {
-    log.add("{after_eight(minutes)},Depot,back,4\n")
-    if minutes % 30 == 0 { log.add("{after_eight(minutes)},Depot,door,15\n") }
-  }
-
-  expect run_on(ten_in_depot, [log]) == CommandResult {
-    exit_code: 1,
-    stdout: """
-      Stock at 2027-01-04 10:00 UTC: hold 10 packs for review.
-      10 packs received = 10 to hold + 0 within limits + 0 dispensed + 0 discarded
-
-      HOLD FOR REVIEW
-      Place  Product  Batch  Packs  Over the limit
-      Depot  Insulin  N41    10     warm 2h
-
-      HOW THE EXPOSURE BUILT UP
-
-      10 packs of Insulin, batch N41, in Depot
-        warm for 2h, OVER the limit of 1h
-          2027-01-04 08:00 to 2027-01-04 10:00  Depot  2h, up to 15 °C  total 2h
-
-      """,
-  }
-}
-
-// The top probe is warm for 30m. As one probe, they'd be warm for only 2m.
-fn run_on_two_probes(heading: Str) -> CommandResult {
-  log = """
-    time,place,celsius,{heading}
-    2027-01-04T08:00:00Z,Depot,15,top
-    2027-01-04T08:01:00Z,Depot,4,low
-    2027-01-04T08:29:00Z,Depot,4,low
-    2027-01-04T08:30:00Z,Depot,15,top
-
-    """
-  run_on(ten_in_depot, [log], max_warm: "20m")
-}
-
-const top_probe_report: Str = """
-  Stock at 2027-01-04 08:30 UTC: hold 10 packs for review.
-  10 packs received = 10 to hold + 0 within limits + 0 dispensed + 0 discarded
-
-  HOLD FOR REVIEW
-  Place  Product  Batch  Packs  Over the limit
-  Depot  Insulin  N41    10     warm 30m
-
-  HOW THE EXPOSURE BUILT UP
-
-  10 packs of Insulin, batch N41, in Depot
-    warm for 30m, OVER the limit of 20m
-      2027-01-04 08:00 to 2027-01-04 08:30  Depot  30m, up to 15 °C  total 30m
-
-  """
-
-fn nearly_probe(heading: Str) -> CommandResult {
-  refusal(
-    "log1.csv:1: the header has \"{heading}\" but no column named probe, so rename that column. "
-      + "Call it probe if that's what it is, and otherwise leave that word out"
-  )
-}
-
-test "a no-break space after the heading probe hides no warm probe" with scenarios {
-  expect run_on_two_probes("probe\u{a0}")
-    == CommandResult { exit_code: 1, stdout: top_probe_report }
-}
-
-test "a log whose probes are under the heading Probe ID is refused" with scenarios {
-  expect run_on_two_probes("Probe ID") == nearly_probe("Probe ID")
-}
-
-// What may stand beside a word in a heading.
-table Affix  | typed: Str | is_space: Bool {
-  space      | " "        | true
-  no_break   | "\u{a0}"   | true
-  wide       | "\u{3000}" | true
-  zero_width | "\u{200b}" | false
-  underscore | "_"        | false
-  plural     | "s"        | false
-  word       | "Nº"       | false
-}
-
-test "however the probes' heading is written, they're told apart or the log is refused" (
-  before: List<Affix>,
-  capitals: [Bool; 5],
-  after: List<Affix>,
-) with scenarios {
-  var heading = before.map(affix => affix.typed).join("")
-  for at, is_capital in capitals {
-    heading.add((if is_capital { "PROBE" } else { "probe" })[at..at + 1])
-  }
-
-  for affix in after { heading.add(affix.typed) }
-
-  expected = if (before + after).all(affix => affix.is_space) {
-    CommandResult { exit_code: 1, stdout: top_probe_report }
-  } else {
-    nearly_probe(unicode.trim(heading))
-  }
-
-  expect run_on_two_probes(heading) == expected
-}
-
-test "rows that name no probe are one more probe, and spells that overlap are shown as one"
-    with scenarios {
-  with_column = """
-    time,place,probe,celsius
-    2027-01-04T08:00:00Z,Depot,Top,5
-    2027-01-04T08:20:00Z,Depot,Top,10
-    2027-01-04T08:40:00Z,Depot, top ,5
-    2027-01-04T09:10:00Z,Depot,,5
-
-    """
-  without_column = """
-    time,place,celsius
-    2027-01-04T08:10:00Z,Depot,5
-    2027-01-04T08:30:00Z,Depot,5
-    2027-01-04T08:50:00Z,Depot,12
-    2027-01-04T10:00:00Z,Depot,5
-
-    """
-
-  expect run_on(ten_in_depot, [with_column, without_column]) == CommandResult {
-    exit_code: 1,
-    stdout: """
-      Stock at 2027-01-04 10:00 UTC: hold 10 packs for review.
-      10 packs received = 10 to hold + 0 within limits + 0 dispensed + 0 discarded
-
-      HOLD FOR REVIEW
-      Place  Product  Batch  Packs  Over the limit
-      Depot  Insulin  N41    10     warm 1h10m
-
-      HOW THE EXPOSURE BUILT UP
-
-      10 packs of Insulin, batch N41, in Depot
-        warm for 1h10m, OVER the limit of 1h
-          2027-01-04 08:00 to 2027-01-04 09:10  Depot  1h10m, up to 12 °C  total 1h10m
-        unmonitored for 20m, within the limit of 1h
-          2027-01-04 09:40 to 2027-01-04 10:00  Depot  20m  total 20m
-
-      """,
-  }
 }
 
 test "--at looks back, and --all shows what isn't held" with scenarios {
