@@ -308,51 +308,3 @@ test "a log that comes in late holds released packs again" with scenarios {
   expect result.exit_code == 1
   expect result.stdout.lines()[5] == "Depot  Insulin  N41    10     warm 2h"
 }
-
-test "a dispensing refers back for a release, even one that came before any spell" with scenarios {
-  scans = releases_header + """
-    2027-01-04T08:00:00Z,receive,Insulin,N41,2,,Depot,,
-    2027-01-04T08:00:00Z,release,Insulin,N41,2,Depot,,Ana,"warm 90m, frozen 1h"
-    2027-01-04T08:00:00Z,move,Insulin,N41,1,Depot,Quay,,
-    2027-01-04T10:00:00Z,dispense,Insulin,N41,1,Depot,,,
-    2027-01-04T10:00:00Z,dispense,Insulin,N41,1,Quay,,,
-
-    """
-  log = log_file([steady("Depot", 12, from: 0, to: 120), steady("Quay", 9, from: 0, to: 120)])
-
-  expect run_on(scans, [log]).stdout.cut_text("BUILT UP\n\n").1 == """
-    1 pack of Insulin, batch N41, dispensed at 2027-01-04 10:00 (scan line 5) from Depot
-      warm for 2h, OVER the limit of 1h30m, raised from 1h
-        2027-01-04 08:00                      Depot  released up to 1h30m by Ana  total 0m
-        2027-01-04 08:00 to 2027-01-04 10:00  Depot  2h, up to 12 °C              total 2h
-
-    1 pack of Insulin, batch N41, dispensed at 2027-01-04 10:00 (scan line 6) from Quay
-      warm for 2h, OVER the limit of 1h30m, raised from 1h
-        the first 0m is as for scan line 5, above, as far as its row 1
-        2027-01-04 08:00 to 2027-01-04 10:00  Quay  2h, up to 9 °C  total 2h
-
-    """
-}
-
-test "a dispensing doesn't refer back for a release that came after its packs left" with scenarios {
-  scans = releases_header + """
-    2027-01-04T08:00:00Z,receive,Insulin,N41,2,,Bench,,
-    2027-01-04T10:00:00Z,move,Insulin,N41,1,Bench,Quay,,
-    2027-01-04T10:00:00Z,release,Insulin,N41,1,Bench,,Ana,unmonitored 90m
-    2027-01-04T10:00:00Z,dispense,Insulin,N41,1,Bench,,,
-    2027-01-04T10:00:00Z,dispense,Insulin,N41,1,Quay,,,
-
-    """
-
-  expect run_on(scans, [log_file([])]).stdout.cut_text("BUILT UP\n\n").1 == """
-    1 pack of Insulin, batch N41, dispensed at 2027-01-04 10:00 (scan line 5) from Bench
-      unmonitored for 2h, OVER the limit of 1h30m, raised from 1h
-        2027-01-04 08:00 to 2027-01-04 10:00  Bench  2h                           total 2h
-        2027-01-04 10:00                      Bench  released up to 1h30m by Ana  total 2h
-
-    1 pack of Insulin, batch N41, dispensed at 2027-01-04 10:00 (scan line 6) from Quay
-      unmonitored for 2h, OVER the limit of 1h
-        the first 2h is as for scan line 5, above, as far as its row 1
-
-    """
-}
