@@ -3,7 +3,7 @@ import ./places { Place }
 import ./products
 import ./wording
 
-fn parse_rows(rows: [Str], more_columns: Str = "") -> List<Batch> {
+pub fn parse_rows(rows: [Str], more_columns: Str = "") -> List<Batch> {
   var places = Places.new()
   known = products.parse(
     limits_header + """
@@ -16,6 +16,22 @@ fn parse_rows(rows: [Str], more_columns: Str = "") -> List<Batch> {
     known,
     edit places,
   )
+}
+
+// spellings.tests and scan_order.tests draw their rows from these.
+pub type Drug = insulin | vaccine
+pub type Few = Int where 0 <= it <= 3
+
+// These are different batches, though some differ only by a zero.
+pub table Lot | code: Str {
+  plain       | "417"
+  trailing    | "4170"
+  lettered    | "n41"
+  inner       | "n041"
+}
+
+pub fn receipt(drug: Drug, code: Str, at: Int = 0) -> Text {
+  "{time.format(minute(at))},receive,{drug},{code},1,,Depot"
 }
 
 fn problem(row: Str) -> Text {
@@ -56,106 +72,6 @@ test "a scan that makes no sense is refused" {
 test "a time without a zone is refused, since it's ambiguous when the clocks change" {
   expect problem_in(() => _ = parse_rows(["2027-10-31T01:30:00,receive,Insulin,B1,1,,Depot"]))
     .starts_with("2: time should be a time with its zone")
-}
-
-type Drug = insulin | vaccine
-type Few = Int where 0 <= it <= 3
-
-// These are different batches, though some differ only by a zero.
-table Lot  | code: Str {
-  plain    | "417"
-  trailing | "4170"
-  lettered | "n41"
-  inner    | "n041"
-}
-
-table Invisible | typed: Str {
-  space         | "\u{200b}"
-  non_joiner    | "\u{200c}"
-  joiner        | "\u{200d}"
-  word_joiner   | "\u{2060}"
-  order_mark    | "\u{feff}"
-}
-
-// A batch, and how one row spells its code.
-data Spelling { drug: Drug, lot: Lot, zeros: Few, hidden: (Few, Invisible)?, is_upper: Bool }
-
-fn Spelling.typed(self) -> Text {
-  var code = "0".repeat(@zeros) + @lot.code
-  if @hidden is some((at, mark)) { code.insert(at, mark.typed) }
-  if @is_upper { code.upper_ascii() } else { code }
-}
-
-fn receipt(drug: Drug, code: Str, at: Int = 0) -> Text {
-  "{time.format(minute(at))},receive,{drug},{code},1,,Depot"
-}
-
-test "a batch's rows are never read as two batches, and only its second spelling is refused" (
-  spellings: List<Spelling>,
-) {
-  var rows = List<Text>(), firsts = Map<(Drug, Lot), (Int, Text)>()
-  for spelling in spellings {
-    (line, code) = (rows.size + 2, spelling.typed())
-    (first_line, first) = copy firsts.get_or_insert((spelling.drug, spelling.lot), (line, code))
-    row = receipt(spelling.drug, code)
-    if code.equals_no_case_ascii(first) {
-      rows.extend([row, receipt(spelling.drug, code.upper_ascii())])
-    } else {
-      found = problem_in(() => _ = parse_rows([rows.join("\n"), row, row]))
-      expect found.starts_with("{line}: ")
-      expect found.contains("batch {code}, differs from batch {first} on line {first_line} ")
-    }
-  }
-
-  expect parse_rows([rows.join("\n")]).size == firsts.size
-}
-
-test "spaces and accents don't hide a second spelling" {
-  (first, second) = each(
-    ("417", "417 \u{200b}"),
-    ("417", "\u{feff} 0417"),
-    ("417", "00 417"),
-    ("É1", "e\u{2060}\u{301}1"),
-    ("0", "000"),
-  )
-  expect problem_in(() => _ = parse_rows([receipt(:insulin, first), receipt(:insulin, second)]))
-    .starts_with("3: Insulin, batch {second}, differs from batch {first} on line 2 ")
-}
-
-data Delivery { at: Few, drug: Drug, lot: Lot }
-
-fn parse_deliveries(deliveries: [Delivery]) -> List<Batch> {
-  parse_rows([deliveries.map(it => receipt(it.drug, it.lot.code, it.at)).join("\n")])
-}
-
-test "scans that are listed backwards are refused, or else applied as they happened" (
-  deliveries: List<Delivery>,
-) {
-  listed = deliveries.sorted_by(it => it.at).reversed()
-  if listed.first()?.at == listed.last()?.at { return }  // Nothing shows that these are backwards.
-
-  batches = parse_deliveries(listed) catch e {
-    above = listed[..e.line - 2]
-    expect above.has(listed[e.line - 2]) and Set.of(above).size == above.size
-    return
-  }
-
-  for batch in batches {
-    expect batch.scans.map(scan => scan.line).reversed().is_sorted()
-  }
-}
-
-test "ties are accepted if all the times are the same, or if any is later than the one above" (
-  deliveries: List<Delivery>,
-  position: u8,
-) {
-  expect parse_deliveries(deliveries.map(it => Delivery { ..it, at: 0 })) succeeds
-
-  listed = deliveries.sorted_by(it => it.at).reversed()
-  cut = Int(position) % (listed.size + 1)
-  tied = Delivery { at: 1, drug: :insulin, lot: :plain }
-  later = Delivery { at: 2, drug: :vaccine, lot: :plain }
-  expect parse_deliveries(listed[..cut] + [tied, tied, later] + listed[cut..]) succeeds
 }
 
 const release_start: Str = "1970-01-01T00:00:00Z,release,Insulin,B1,1"

@@ -50,6 +50,15 @@ pub fn refusal(message: Str) -> CommandResult {
 // A file of scans, to which a test may add more.
 pub const ten_in_depot: Text = scans_header + "2027-01-04T08:00:00Z,receive,Insulin,N41,10,,Depot\n"
 
+pub const warm_tote_log: Str = """
+  time,place,celsius
+  2027-01-04T08:00:00Z,Tote,15
+  2027-01-04T08:30:00Z,Tote,15
+  2027-01-04T08:00:00Z,Depot,4
+  2027-01-04T08:30:00Z,Depot,4
+
+  """
+
 pub fn after_eight(minutes: Int) -> Text {
   "2027-01-04T{(8 + minutes / 60).zero_pad(2)}:{(minutes % 60).zero_pad(2)}:00Z"
 }

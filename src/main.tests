@@ -1,11 +1,6 @@
-// These tests run the real main on a simulated machine.
-import server/scenarios {
-  CommandResult, read_file, read_file_bytes, run_command, start_command, write_file,
-}
-import ./command {
-  after_eight, every_input, example, example_report, log_file, refusal, run_on, steady,
-  ten_in_depot, with_example,
-}
+// Tests the example, the options and the exit codes. A rule's tests are in the file named for it.
+import server/scenarios { CommandResult, run_command, start_command, write_file }
+import ./command { every_input, example, example_report, refusal, with_example }
 import ./helpers { scans_header }
 
 test "the example's report" with scenarios {
@@ -119,82 +114,6 @@ test "a look back is refused if a later scan shows that a move was never scanned
       "scans.csv:3: this takes 10 packs of Vaccine, batch V7, from Tote 1, which has 0 at that time"
     )
   })
-}
-
-const warm_tote_log: Str = """
-  time,place,celsius
-  2027-01-04T08:00:00Z,Tote,15
-  2027-01-04T08:30:00Z,Tote,15
-  2027-01-04T08:00:00Z,Depot,4
-  2027-01-04T08:30:00Z,Depot,4
-
-  """
-
-fn respelled(line: Int, code: Str, other_line: Int, other: Str) -> CommandResult {
-  refusal(
-    "scans.csv:{line}: Insulin, batch {code}, differs from batch {other} on line {other_line} "
-      + "only by leading zeros or invisible characters. Spell each batch in one way"
-  )
-}
-
-test "a batch that's spelled in two ways is refused, whatever --at says" with scenarios {
-  code = each("417", "00417\u{200b}")
-  scans = scans_header + """
-    2027-01-04T08:00:00Z,receive,Insulin,00417,5,,Tote
-    2027-01-04T08:00:00Z,receive,Insulin,{code},5,,Depot
-    2027-01-04T08:30:00Z,move,Insulin,00417,5,Tote,Depot
-    2027-01-04T08:40:00Z,dispense,Insulin,{code},1,Depot,
-
-    """
-
-  expect run_on(scans, [warm_tote_log], each("", "--at 2027-01-04T07:00:00Z"), max_warm: "20m")
-    == respelled(3, code, 2, "00417")
-}
-
-test "scans that are newest first are refused at a batch's first tie, whatever --at says"
-    with scenarios {
-  scans = scans_header + """
-    2027-01-04T08:40:00Z,discard,Insulin,N41,9,Depot,
-    2027-01-04T08:30:00Z,dispense,Insulin,N41,1,Depot,
-    2027-01-04T08:30:00Z,move,Insulin,N41,5,Tote,Depot
-    2027-01-04T08:01:00Z,receive,Insulin,N41,5,,Depot
-    2027-01-04T08:00:00Z,receive,Insulin,N41,5,,Tote
-
-    """
-
-  expect run_on(scans, [warm_tote_log], each("", "--at 2027-01-04T08:00:00Z"), max_warm: "20m")
-    == refusal(
-      "scans.csv:4: the newest scans come first, and this one has the same batch and time as "
-        + "line 3, so their order is in doubt. Please list the scans as they happened"
-    )
-}
-
-test "scans that are newest first are accepted if only different batches tie" with scenarios {
-  scans = scans_header + """
-    2027-01-04T08:30:00Z,move,Insulin,00417,5,Tote,Depot
-    2027-01-04T08:00:00Z,receive,Vaccine,417,3,,Depot
-    2027-01-04T08:00:00Z,receive,Insulin,00417,5,,Tote
-
-    """
-
-  expect run_on(scans, [warm_tote_log], max_warm: "20m") == CommandResult {
-    exit_code: 1,
-    stdout: """
-      Stock at 2027-01-04 08:30 UTC: hold 5 packs for review.
-      8 packs received = 5 to hold + 3 within limits + 0 dispensed + 0 discarded
-
-      HOLD FOR REVIEW
-      Place  Product  Batch  Packs  Over the limit
-      Depot  Insulin  00417  5      warm 30m
-
-      HOW THE EXPOSURE BUILT UP
-
-      5 packs of Insulin, batch 00417, in Depot
-        warm for 30m, OVER the limit of 20m
-          2027-01-04 08:00 to 2027-01-04 08:30  Tote  30m, up to 15 °C  total 30m
-
-      """,
-  }
 }
 
 test "a wrong command line is refused" with scenarios {
