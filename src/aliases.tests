@@ -202,6 +202,39 @@ test "a cold logger doesn't hide a warm one that has another label" with scenari
   expect result.exit_code == 1 and result.stdout.contains("warm for 2h, OVER the limit of 1h")
 }
 
+test "two aliases are two loggers, even if their probes have the same name" with scenarios {
+  log = """
+    time,place,celsius,probe
+    2027-01-04T08:00:00Z,D-01,15,1
+    2027-01-04T08:01:00Z,D-02,4,1
+    2027-01-04T08:29:00Z,D-02,4,1
+    2027-01-04T08:30:00Z,D-01,15,1
+    2027-01-04T08:30:00Z,Q-01,5,1
+
+    """
+  file = "alias,place\nD-01,Depot\nD-02,Depot\nQ-01,Quay\n"
+
+  expect run_on(ten_in_depot, [log], aliases: file, max_warm: "20m") == CommandResult {
+    exit_code: 1,
+    stdout: """
+      Stock at 2027-01-04 08:30 UTC: hold 10 packs for review.
+      10 packs received = 10 to hold + 0 within limits + 0 dispensed + 0 discarded
+      There are no scans for Quay, so the readings there aren't used.
+
+      HOLD FOR REVIEW
+      Place  Product  Batch  Packs  Over the limit
+      Depot  Insulin  N41    10     warm 30m
+
+      HOW THE EXPOSURE BUILT UP
+
+      10 packs of Insulin, batch N41, in Depot
+        warm for 30m, OVER the limit of 20m
+          2027-01-04 08:00 to 2027-01-04 08:30  Depot  30m, up to 15 °C  total 30m
+
+      """,
+  }
+}
+
 test "one alias is one probe, however it's spelled and whichever file it's in" with scenarios {
   logs = [
     log_file([steady("MR-FRIDGE-01", 15, from: 0, to: 0)]),

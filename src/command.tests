@@ -21,9 +21,12 @@ pub fn run_on(
   options: Str = "",
   aliases: Str? = none,
   max_warm: Str = "1h",
+  never_above: Str = "25",
 ) -> CommandResult {
   var limits: Text = limits_header
-  for product in ["Insulin", "Vaccine"] { limits.add("{product},8,25,0,{max_warm},0m,1h,30m\n") }
+  for product in ["Insulin", "Vaccine"] {
+    limits.add("{product},8,{never_above},0,{max_warm},0m,1h,30m\n")
+  }
 
   var files: List<(Text, Str)> = [("limits.csv", limits), ("scans.csv", scans)]
   var command = "--limits limits.csv --scans scans.csv {options}"

@@ -1,6 +1,6 @@
 // Tests the example, the options and the exit codes. A rule's tests are in the file named for it.
 import server/scenarios { CommandResult, run_command, start_command, write_file }
-import ./command { every_input, example, example_report, refusal, with_example }
+import ./command { every_input, example, example_report, refusal, run_on, with_example }
 import ./helpers { scans_header }
 
 test "the example's report" with scenarios {
@@ -29,6 +29,43 @@ test "leaving out a log gives no all-clear" with scenarios {
     expect result.stdout.lines()[2]
       == "There are no readings for Tote 1, Tote 2, so all time there is unmonitored."
   })
+}
+
+test "a second over a limit holds packs, and a product with no ceiling is never hot"
+    with scenarios {
+  scans = scans_header + """
+    2027-01-04T09:00:00+01:00,receive,Insulin,N41,10,,Tote
+    2027-01-04T08:20:00Z,move,Insulin,N41,6,Tote,Quay
+    2027-01-04T08:20:01Z,move,Insulin,N41,4,Tote,Depot
+
+    """
+  log = """
+    time,place,celsius
+    2027-01-04T08:00:00Z,Tote,30
+    2027-01-04T08:30:00Z,Tote,30
+    2027-01-04T08:20:00Z,Depot,5
+    2027-01-04T08:20:00Z,Quay,5
+
+    """
+
+  expect run_on(scans, [log], max_warm: "20m", never_above: "") == CommandResult {
+    exit_code: 1,
+    stdout: """
+      Stock at 2027-01-04 08:30 UTC: hold 4 packs for review.
+      10 packs received = 4 to hold + 6 within limits + 0 dispensed + 0 discarded
+
+      HOLD FOR REVIEW
+      Place  Product  Batch  Packs  Over the limit
+      Depot  Insulin  N41    4      warm 20m1s
+
+      HOW THE EXPOSURE BUILT UP
+
+      4 packs of Insulin, batch N41, in Depot
+        warm for 20m1s, OVER the limit of 20m
+          2027-01-04 08:00 to 2027-01-04 08:20:01  Tote  20m1s, up to 30 °C  total 20m1s
+
+      """,
+  }
 }
 
 test "--at looks back, and --all shows what isn't held" with scenarios {
@@ -114,6 +151,25 @@ test "a look back is refused if a later scan shows that a move was never scanned
       "scans.csv:3: this takes 10 packs of Vaccine, batch V7, from Tote 1, which has 0 at that time"
     )
   })
+}
+
+test "a look back is refused if a later scan takes from an empty place" with scenarios {
+  scans = scans_header + """
+    2027-01-04T08:00:00Z,receive,Insulin,N41,10,,Depot
+    2027-01-04T08:30:00Z,move,Insulin,N41,1,Tote,Quay
+
+    """
+  log = """
+    time,place,celsius
+    2027-01-04T08:00:00Z,Tote,15
+    2027-01-04T08:30:00Z,Tote,15
+    2027-01-04T08:30:00Z,Depot,4
+
+    """
+
+  expect run_on(scans, [log], "--at 2027-01-04T08:15:00Z", max_warm: "20m") == refusal(
+    "scans.csv:3: this takes 1 pack of Insulin, batch N41, from Tote, which has 0 at that time"
+  )
 }
 
 test "a wrong command line is refused" with scenarios {

@@ -131,3 +131,39 @@ test "a mix shows how cold the other packs got, even through their own earlier m
       """,
   }
 }
+
+test "a repeated scan counts twice, and the place that it empties passes on no history"
+    with scenarios {
+  scans = scans_header + """
+    2027-01-04T08:00:00Z,receive,Insulin,N41,10,,Tote
+    2027-01-04T08:30:00Z,move,Insulin,N41,10,Tote,Depot
+    2027-01-04T08:35:00Z,discard,Insulin,N41,5,Depot,
+    2027-01-04T08:35:00Z,discard,Insulin,N41,5,Depot,
+    2027-01-04T08:40:00Z,receive,Insulin,N41,4,,Depot
+
+    """
+  log = """
+    time,place,celsius
+    2027-01-04T08:00:00Z,Tote,15
+    2027-01-04T08:30:00Z,Tote,15
+    2027-01-04T08:30:00Z,Depot,4
+
+    """
+
+  expect run_on(scans, [log], "--all", max_warm: "20m") == CommandResult {
+    stdout: """
+      Stock at 2027-01-04 08:40 UTC: nothing to hold.
+      14 packs received = 0 to hold + 4 within limits + 0 dispensed + 10 discarded
+
+      WITHIN LIMITS
+      Place  Product  Batch  Packs  Over the limit
+      Depot  Insulin  N41    4      no
+
+      HOW THE EXPOSURE BUILT UP
+
+      4 packs of Insulin, batch N41, in Depot
+        no exposure
+
+      """,
+  }
+}

@@ -71,6 +71,42 @@ test "rows that name no probe are one more probe, and spells that overlap are sh
   }
 }
 
+test "both extremes of one time count, and blank readings leave a gap" with scenarios {
+  log = """
+    time,place,celsius
+    2027-01-04T08:00:00Z,Depot,5
+    2027-01-04T08:10:00Z,Depot,12
+    2027-01-04T08:10:00Z,Depot,-1
+    2027-01-04T08:20:00Z,Depot,5
+    2027-01-04T08:50:00Z,Depot,
+    2027-01-04T09:20:00Z,Depot,
+
+    """
+
+  expect run_on(ten_in_depot, [log], max_warm: "20m") == CommandResult {
+    exit_code: 1,
+    stdout: """
+      Stock at 2027-01-04 09:20 UTC: hold 10 packs for review.
+      10 packs received = 10 to hold + 0 within limits + 0 dispensed + 0 discarded
+
+      HOLD FOR REVIEW
+      Place  Product  Batch  Packs  Over the limit
+      Depot  Insulin  N41    10     frozen 20m
+
+      HOW THE EXPOSURE BUILT UP
+
+      10 packs of Insulin, batch N41, in Depot
+        warm for 20m, within the limit of 20m
+          2027-01-04 08:00 to 2027-01-04 08:20  Depot  20m, up to 12 °C  total 20m
+        frozen for 20m, OVER the limit of 0m
+          2027-01-04 08:00 to 2027-01-04 08:20  Depot  20m, down to -1 °C  total 20m
+        unmonitored for 30m, within the limit of 1h
+          2027-01-04 08:50 to 2027-01-04 09:20  Depot  30m  total 30m
+
+      """,
+  }
+}
+
 // The top probe is warm for 30m. As one probe, they'd be warm for only 2m.
 fn run_on_two_probes(heading: Str) -> CommandResult {
   log = """

@@ -221,3 +221,101 @@ test "a dispensing doesn't refer back for a release that came after its packs le
 
     """
 }
+
+test "a reference back counts a spell that a scan cut in two as one row" with scenarios {
+  scans = scans_header + """
+    2027-01-04T08:00:00Z,receive,Insulin,N41,4,,Ice
+    2027-01-04T08:10:00Z,dispense,Insulin,N41,1,Ice,
+    2027-01-04T08:15:00Z,receive,Insulin,N41,1,,Tote
+    2027-01-04T08:20:00Z,move,Insulin,N41,1,Tote,Ice
+    2027-01-04T08:25:00Z,discard,Insulin,N41,1,Ice,
+    2027-01-04T08:30:00Z,move,Insulin,N41,1,Ice,Depot
+    2027-01-04T08:40:00Z,dispense,Insulin,N41,2,Ice,
+    2027-01-04T08:40:00Z,dispense,Insulin,N41,1,Depot,
+
+    """
+  log = """
+    time,place,celsius
+    2027-01-04T08:00:00Z,Ice,-1
+    2027-01-04T08:30:00Z,Ice,-1
+    2027-01-04T08:15:00Z,Tote,-7
+    2027-01-04T08:30:00Z,Depot,5
+
+    """
+
+  expect run_on(scans, [log], max_warm: "20m") == CommandResult {
+    exit_code: 1,
+    stdout: """
+      Stock at 2027-01-04 08:40 UTC: nothing to hold.
+      5 packs received = 0 to hold + 0 within limits + 4 dispensed + 1 discarded
+
+      DISPENSED WHILE OVER A LIMIT
+      Time              Scan line  Place  Product  Batch  Packs  Over the limit
+      2027-01-04 08:10  3          Ice    Insulin  N41    1      frozen 10m
+      2027-01-04 08:40  8          Ice    Insulin  N41    2      frozen 40m
+      2027-01-04 08:40  9          Depot  Insulin  N41    1      frozen 30m
+
+      HOW THE EXPOSURE BUILT UP
+
+      1 pack of Insulin, batch N41, dispensed at 2027-01-04 08:10 (scan line 3) from Ice
+        frozen for 10m, OVER the limit of 0m
+          2027-01-04 08:00 to 2027-01-04 08:10  Ice  10m, down to -1 °C  total 10m
+
+      2 packs of Insulin, batch N41, dispensed at 2027-01-04 08:40 (scan line 8) from Ice
+        frozen for 40m, OVER the limit of 0m
+          the first 10m is as for scan line 3, above
+          2027-01-04 08:10 to 2027-01-04 08:20  Ice  10m, down to -1 °C                           total 20m
+          2027-01-04 08:20                      Ice  mixed with packs that had 5m, down to -7 °C  total 20m
+          2027-01-04 08:20 to 2027-01-04 08:40  Ice  20m, down to -1 °C                           total 40m
+
+      1 pack of Insulin, batch N41, dispensed at 2027-01-04 08:40 (scan line 9) from Depot
+        frozen for 30m, OVER the limit of 0m
+          the first 30m, down to -7 °C, is as for scan line 8, above, as far as its row 3
+
+      """,
+  }
+}
+
+test "packs that share only a release refer back for 0m, and are judged by its limit"
+    with scenarios {
+  scans = releases_header + """
+    2027-01-04T08:00:00Z,receive,Insulin,N41,2,,Depot,,
+    2027-01-04T08:00:00Z,release,Insulin,N41,2,Depot,,duty pharmacist,warm PT25M
+    2027-01-04T08:00:00Z,move,Insulin,N41,1,Depot,Quay,,
+    2027-01-04T08:30:00Z,dispense,Insulin,N41,1,Depot,,,
+    2027-01-04T08:30:00Z,dispense,Insulin,N41,1,Quay,,,
+
+    """
+  log = """
+    time,place,celsius
+    2027-01-04T08:00:00Z,Depot,12
+    2027-01-04T08:00:00Z,Quay,9
+
+    """
+
+  expect run_on(scans, [log], max_warm: "20m") == CommandResult {
+    exit_code: 1,
+    stdout: """
+      Stock at 2027-01-04 08:30 UTC: nothing to hold.
+      2 packs received = 0 to hold + 0 within limits + 2 dispensed + 0 discarded
+
+      DISPENSED WHILE OVER A LIMIT
+      Time              Scan line  Place  Product  Batch  Packs  Over the limit
+      2027-01-04 08:30  5          Depot  Insulin  N41    1      warm 30m
+      2027-01-04 08:30  6          Quay   Insulin  N41    1      warm 30m
+
+      HOW THE EXPOSURE BUILT UP
+
+      1 pack of Insulin, batch N41, dispensed at 2027-01-04 08:30 (scan line 5) from Depot
+        warm for 30m, OVER the limit of 25m, raised from 20m
+          2027-01-04 08:00                      Depot  released up to 25m by duty pharmacist  total 0m
+          2027-01-04 08:00 to 2027-01-04 08:30  Depot  30m, up to 12 °C                       total 30m
+
+      1 pack of Insulin, batch N41, dispensed at 2027-01-04 08:30 (scan line 6) from Quay
+        warm for 30m, OVER the limit of 25m, raised from 20m
+          the first 0m is as for scan line 5, above, as far as its row 1
+          2027-01-04 08:00 to 2027-01-04 08:30  Quay  30m, up to 9 °C  total 30m
+
+      """,
+  }
+}

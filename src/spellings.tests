@@ -25,6 +25,24 @@ test "a batch that's spelled in two ways is refused, whatever --at says" with sc
     == respelled(3, code, 2, "00417")
 }
 
+test "a second spelling is reported before a tie in a newest-first file" with scenarios {
+  scans = scans_header + """
+    2027-01-04T08:30:00Z,dispense,Insulin,417,1,Depot,
+    2027-01-04T08:30:00Z,move,Insulin,417,5,Tote,Depot
+    2027-01-04T08:00:00Z,receive,Insulin,00417,5,,Tote
+
+    """
+  log = """
+    time,place,celsius
+    2027-01-04T08:00:00Z,Tote,15
+    2027-01-04T08:30:00Z,Tote,15
+    2027-01-04T08:30:00Z,Depot,4
+
+    """
+
+  expect run_on(scans, [log], max_warm: "20m") == respelled(4, "00417", 2, "417")
+}
+
 table Invisible | typed: Str {
   space         | "\u{200b}"
   non_joiner    | "\u{200c}"
