@@ -214,29 +214,17 @@ pub fn History.kinds_over(self, limits: Limits) -> List<Kind> {
   Kind.all.filter(kind => @total(kind) > limits.allowance(kind))
 }
 
-// Returns the entries of one kind, oldest first.
-pub fn History.entries(self, kind: Kind) -> List<Entry> { @entries_after(kind, _ => false) }
-
-// Goes back from the newest entry until one `is_known`, and returns those after it, oldest first. A
-// scan cuts a spell in two even for the packs that stay behind, so this joins the parts again.
-pub fn History.entries_after(self, kind: Kind, is_known: fn(Entry) -> Bool) -> List<Entry> {
-  var entries = List<Entry>(), next = copy @trails[Int(kind)].newest
-  while next is some(link) and not is_known(link.entry) {
-    if edit entries.last() is some(later) and joined(link.entry, later, kind) is some(whole) {
-      later = whole
-    } else {
-      entries.push(link.entry)
-    }
-
-    next = link.earlier
-  }
-
-  entries.reverse()
-  entries
+// Goes back through the entries of one kind, so a caller that stops early pays for no older ones.
+pub fn History.newest_first(self, kind: Kind) -> Entries {
+  Entries { rest: @trails[Int(kind)].newest?.value }
 }
 
-fn joined(earlier: Entry, later: Entry, kind: Kind) -> Entry? {
-  if earlier.place != later.place { return none }
-  (:spell(first), :spell(second)) = (earlier.event, later.event) else return none
-  Entry { ..later, event: :spell(try first.joined(second, kind)) }
+pub type Entries { rest: read Link? }
+
+pub Entries is Iterator {
+  fn next(edit self) -> read Entry? {
+    link = try @rest
+    @rest = link.earlier?.value
+    link.entry
+  }
 }

@@ -1,4 +1,5 @@
 import ./helpers { minute, release_of, spell, usual_limits }
+import ./story { Row, Story }
 
 const fridge = Place(0)
 const tote = Place(1)
@@ -9,6 +10,8 @@ fn history_of(spells: [(Kind, Place, Spell)]) -> History {
   history
 }
 
+fn History.rows(self, kind: Kind) -> List<Row> { Story.whole(self, kind).rows }
+
 test "spells add up, and those that touch in one place are shown as one" {
   history = history_of([
     (:warm, tote, spell(0, 10, 12)),
@@ -18,10 +21,10 @@ test "spells add up, and those that touch in one place are shown as one" {
   ])
 
   expect history.total(:warm) == 35m and history.total(:frozen) == 0s
-  expect history.entries(:warm) == [
-    Entry { place: tote, event: :spell(spell(0, 25, 12)), total: 25m },
-    Entry { place: fridge, event: :spell(spell(25, 30, 9)), total: 30m },
-    Entry { place: fridge, event: :spell(spell(40, 45, 10)), total: 35m },
+  expect history.rows(:warm) == [
+    Row { place: tote, event: :spell(spell(0, 25, 12)), total: 25m },
+    Row { place: fridge, event: :spell(spell(25, 30, 9)), total: 30m },
+    Row { place: fridge, event: :spell(spell(40, 45, 10)), total: 35m },
   ]
 }
 
@@ -31,10 +34,10 @@ test "a mix keeps the worst of each kind, whichever packs were there first" {
   for (first, second) in [(warmer, colder), (colder, warmer)] {
     mixed = first.mixed_with(second, fridge, minute(60), 7)
     expect mixed.total(:warm) == 50m and mixed.total(:frozen) == 5m
-    expect mixed.entries(:unmonitored) == []
-    expect mixed.entries(:warm) == [
-      Entry { place: tote, event: :spell(spell(0, 50, 12)), total: 50m },
-      Entry { place: fridge, event: :mixed(minute(60), 7, 20m, 9, none), total: 50m },
+    expect mixed.rows(:unmonitored) == []
+    expect mixed.rows(:warm) == [
+      Row { place: tote, event: :spell(spell(0, 50, 12)), total: 50m },
+      Row { place: fridge, event: :mixed(minute(60), 7, 20m, 9, none), total: 50m },
     ]
   }
 }
@@ -63,7 +66,7 @@ test "a release replaces the limits that it names, but never goes below the prod
 
   lowered = history.released([(:warm, 20m)])
   expect Kind.all.map(kind => lowered.limit(kind)) == [1h, 10m, 0s, 2h] and lowered.needs_review()
-  expect lowered.entries(:warm).last()?.event == :released(minute(200), 5, 20m, "Ana")
+  expect lowered.rows(:warm).last()?.event == :released(minute(200), 5, 20m, "Ana")
 }
 
 test "mixed packs get the smaller time left, whichever were there first" {
@@ -77,6 +80,6 @@ test "mixed packs get the smaller time left, whichever were there first" {
 test "a mix that lowers a limit is recorded, even if neither side has any time" {
   fresh = History.new(usual_limits)
   mixed = fresh.released([(:warm, 5h)]).mixed_with(fresh, fridge, minute(300), 7)
-  expect mixed.entries(:warm).last()?.event == :mixed(minute(300), 7, 0s, none, 1h)
-  expect mixed.entries(:frozen) == []
+  expect mixed.rows(:warm).last()?.event == :mixed(minute(300), 7, 0s, none, 1h)
+  expect mixed.rows(:frozen) == []
 }

@@ -1,10 +1,10 @@
 // Writes a review for the pharmacist: first the lists to act on, and then the reasons.
 import unicode
-import ./history { Entry }
 import ./limits { Celsius, Kind }
 import ./places { Places }
 import ./review { Dispensing, Finding, Review }
-import ./told { Recap, Story, Told }
+import ./story { Recap, Row, Story }
+import ./told { Told }
 import ./wording
 
 // Passes the report to `add` a piece at a time.
@@ -113,7 +113,7 @@ fn lengths(kinds: [Kind], length_of: fn(Kind) -> Duration) -> Text {
 
 // Packs in stock get their whole story, since the pharmacist decides on each portion by itself.
 fn stock_account(finding: Finding, places: Places) -> Text {
-  account(finding, "in", places, kind => Story { entries: finding.history.entries(kind) })
+  account(finding, "in", places, kind => Story.whole(finding.history, kind))
 }
 
 // Explains one finding's totals. `relation` is the words that go before its place.
@@ -131,11 +131,10 @@ fn account(finding: Finding, relation: Str, places: Places, story_of: fn(Kind) -
     raised = if limit > usual { ", raised from {wording.length(usual)}" } else { "" }
     text.add("{wording.length(limit)}{raised}\n")
 
-    Story { recap, entries } = story_of(kind)
+    Story { recap, rows } = story_of(kind)
     if recap is some(it) { text.add("    {reference_back(it, kind)}\n") }
 
-    rows = entries.map(entry => entry_cells(entry, kind, places))
-    table = unicode.format_table(rows, [])
+    table = unicode.format_table(rows.map(row => row_cells(row, kind, places)), [])
     for line in table.lines() { text.add("    {line}\n") }
   }
 
@@ -150,8 +149,8 @@ fn reference_back(recap: Recap, kind: Kind) -> Text {
   "the first {exposure(total, extreme, kind)}{comma} {source}, as far as its row {row}"
 }
 
-fn entry_cells(entry: Entry, kind: Kind, places: Places) -> List<Text> {
-  (period, what) = match entry.event {
+fn row_cells(row: Row, kind: Kind, places: Places) -> List<Text> {
+  (period, what) = match row.event {
     :spell(spell) => (
       "{wording.moment(spell.start)} to {wording.moment(spell.end)}",
       exposure(spell.length(), spell.extreme, kind),
@@ -165,7 +164,7 @@ fn entry_cells(entry: Entry, kind: Kind, places: Places) -> List<Text> {
       (wording.moment(time), "released up to {wording.length(length)} by {by}")
   }
 
-  [period, places.name(entry.place), what, "total {wording.length(entry.total)}"]
+  [period, places.name(row.place), what, "total {wording.length(row.total)}"]
 }
 
 // As in "1h20m, up to 24 °C".
