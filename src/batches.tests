@@ -1,6 +1,9 @@
+import time
 import ./helpers { limits_header, minute, problem_in, release_of }
+import ./limits { Allowance, Kind }
 import ./places { Place }
 import ./products
+import ./scans { Action }
 import ./wording
 
 pub fn parse_rows(rows: [Str], more_columns: Str = "") -> List<Batch> {

@@ -1,7 +1,7 @@
 // Replays every batch, and decides which packs a pharmacist has to look at.
 part review_terms
 
-import ./batches { Batch }
+import ./batch { Batch }
 import ./history { History }
 import ./ledger
 import ./limits { Kind }

@@ -1,6 +1,7 @@
 // Tests that tied scans are refused if the newest come first, and only then.
 import server/scenarios { CommandResult }
-import ./batches { Drug, Few, Lot, parse_rows, receipt, Batch }
+import ./batch { Batch }
+import ./batches { Drug, Few, Lot, parse_rows, receipt }
 import ./command { refusal, run_on, warm_tote_log }
 import ./helpers { scans_header }
 
