@@ -1,4 +1,5 @@
 // One batch of a product, with its scans in order of time.
+import unicode
 import ./products { Product }
 import ./scans { Scan, in_order }
 
@@ -27,3 +28,12 @@ pub spec fn Batch.scans_by(self, time: Moment) -> [Scan] {
 
   @scans[..@scans.find_where(scan => scan.time > time) else @scans.size]
 }
+
+// What tells one batch from another. Two makers can use the same code, so it has the product too.
+pub type BatchKey { product: Text, code_key: Text }
+
+pub fn BatchKey.new(product: Product, code: Str) -> BatchKey {
+  BatchKey { product: product.name, code_key: unicode.name_key(code) }
+}
+
+pub fn Batch.key(self) -> BatchKey { BatchKey.new(@product, @code) }

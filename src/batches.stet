@@ -1,6 +1,5 @@
 // Reads the file of scans, and sorts them into batches.
-import unicode
-import ./batch { Batch }
+import ./batch { Batch, BatchKey }
 import ./places { Places }
 import ./products { Product, Products }
 import ./scan_order { ScanOrder }
@@ -15,15 +14,14 @@ type Draft { product: Product, code: Text, scans: List<Scan> = [] }
 const columns: [Str] = ["time", "action", "product", "batch", "packs", "from", "to"]
 
 pub fn parse(text: Str, products: Products, edit places: Places) -> List<Batch> {
-  // Two makers can use the same code, so the key has the product too.
-  var rows = Sheet.new(text, columns), drafts = Map<(Text, Text), Draft>()
+  var rows = Sheet.new(text, columns), drafts = Map<BatchKey, Draft>()
   var spellings = Spellings.new(), order = ScanOrder.new()
   while rows.next() {
     name = rows.name("product")
     product = products.find(name) else fail rows.problem("no limits were given for {name}")
     code = rows.name("batch")
     scan = scan_row.parse(rows, edit places)
-    key = (copy product.name, unicode.name_key(code))
+    key = BatchKey.new(product, code)
     if not drafts.has(key) { spellings.add(rows, product, code) }
     drafts.get_or_insert_by(key, () => Draft { product, code }).scans.push(scan)
     order.add(scan.time)

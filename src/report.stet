@@ -1,5 +1,6 @@
 // Writes a review for the pharmacist: first the lists to act on, and then the reasons.
 import unicode
+import ./batch { BatchKey }
 import ./limits { Celsius, Kind }
 import ./places { Places }
 import ./review { Dispensing, Finding, Review }
@@ -37,10 +38,9 @@ pub fn write<E>(review: Review, places: Places, show_all: Bool, add: fn(Str) fai
   if held.size + dispensed.size + not_held.size > 0 { add("\nHOW THE EXPOSURE BUILT UP\n") }
   for finding in held { add(stock_account(finding, places)) }
 
-  var told_by_batch = Map<(Text, Text), Told>()
+  var told_by_batch = Map<BatchKey, Told>()
   for Dispensing { finding, scan } in dispensed {
-    key = (copy finding.batch.product.name, copy finding.batch.code)
-    edit told = told_by_batch.get_or_insert(key, Told.new())
+    edit told = told_by_batch.get_or_insert(finding.batch.key(), Told.new())
     relation = "dispensed at {wording.moment(scan.time)} (scan line {scan.line}) from"
     add(account(finding, relation, places, kind => told.tell(finding.history, kind, scan.line)))
   }
