@@ -3,7 +3,7 @@ part proofs/stock
 
 import ./history { History }
 import ./ledger
-import ./limits { Kind, Limits }
+import ./limits { Kind, Limits, Release }
 import ./places { Place }
 import ./portion { Portion }
 import ./scans { Packs, Scan, in_order }
@@ -230,52 +230,90 @@ pub fn Stock.apply(edit self, scan: Scan, logs: Logs) -> History {
     every kind: Kind { @counted(to, kind) >= (old self).counted(from, kind) }
   }
 
-  if scan.action is :release(place, release) {
-    if scan.packs != @packs_in(place) { fail Refusal.not_all(place, @packs_in(place)) }
-    var history = @history_in(place, scan.time, logs)
-    history.release(release, @limits, place, scan.time, scan.line)
-    @portions[place] = Portion { packs: scan.packs, history, counted_to: scan.time }
-    return history
-  }
-
-  var carried = History.new(@limits), left_behind = 0
-  if scan.action.source() is some(from) {
-    left_behind = @packs_in(from) - scan.packs
-    if left_behind < 0 { fail Refusal.too_few(from, @packs_in(from)) }
-    carried = @history_in(from, scan.time, logs)
-  } else if scan.packs > Int.max_value() - @received {
-    fail Refusal.too_many_to_count
-  }
-
-  if scan.action.destination() is some(to) {
-    present = @history_in(to, scan.time, logs)
-    history = if @portions.has(to) {
-      present.mixed_with(carried, to, scan.time, scan.line)
-    } else {
-      carried
-    }
-
-    prove every kind: Kind {
-      history.total(kind) == max(carried.total(kind), present.total(kind))
-    }
-
-    @portions[to] = Portion { packs: @packs_in(to) + scan.packs, history, counted_to: scan.time }
-  }
-
-  if scan.action.source() is some(from) {
-    if left_behind == 0 {
-      @portions.swap_remove(from)
-    } else {
-      @portions[from] = Portion { packs: left_behind, history: carried, counted_to: scan.time }
-    }
-  }
-
   match scan.action {
-    :receive(_) => @received += scan.packs
-    :move(_, _) | :release(_, _) => {}
-    :dispense(_) => @dispensed += scan.packs
-    :discard(_) => @discarded += scan.packs
+    :receive(to) => {
+      if scan.packs > Int.max_value() - @received { fail Refusal.too_many_to_count }
+      history = History.new(@limits)
+      put_down(edit @portions, to, history, scan, logs, @limits)
+      @received += scan.packs
+      history
+    }
+    :move(from, to) => {
+      history = pick_up(edit @portions, from, scan, logs, @limits)
+      put_down(edit @portions, to, history, scan, logs, @limits)
+      history
+    }
+    :dispense(from) => {
+      history = pick_up(edit @portions, from, scan, logs, @limits)
+      @dispensed += scan.packs
+      history
+    }
+    :discard(from) => {
+      history = pick_up(edit @portions, from, scan, logs, @limits)
+      @discarded += scan.packs
+      history
+    }
+    :release(place, release) => release_all(edit @portions, place, release, scan, logs, @limits)
+  }
+}
+
+// The steps of a scan take just the portions, since a Stock's counts don't add up between them.
+
+// Splits the scanned packs off from those in `place`, and returns the history that both parts have.
+fn pick_up(
+  edit portions: Map<Place, Portion>,
+  place: Place,
+  scan: Scan,
+  logs: Logs,
+  limits: Limits,
+) -> History {
+  here = portions.get(place) else fail Refusal.too_few(place, 0)
+  left_behind = here.packs - scan.packs
+  if left_behind < 0 { fail Refusal.too_few(place, here.packs) }
+
+  history = here.history_at(scan.time, place, logs.of(place), limits)
+  if left_behind == 0 {
+    portions.swap_remove(place)
+  } else {
+    portions[place] = Portion { packs: left_behind, history, counted_to: scan.time }
   }
 
-  carried
+  history
+}
+
+// Puts the scanned packs in `place`, where they mix with any that are there.
+fn put_down(
+  edit portions: Map<Place, Portion>,
+  place: Place,
+  carried: History,
+  scan: Scan,
+  logs: Logs,
+  limits: Limits,
+) {
+  portions[place] = match portions.get(place) {
+    none => Portion { packs: scan.packs, history: carried, counted_to: scan.time }
+    some(here) => {
+      present = here.history_at(scan.time, place, logs.of(place), limits)
+      history = present.mixed_with(carried, place, scan.time, scan.line)
+      Portion { packs: here.packs + scan.packs, history, counted_to: scan.time }
+    }
+  }
+}
+
+// Gives the packs in `place` their new limits, and returns their history.
+fn release_all(
+  edit portions: Map<Place, Portion>,
+  place: Place,
+  release: Release,
+  scan: Scan,
+  logs: Logs,
+  limits: Limits,
+) -> History {
+  here = portions.get(place) else fail Refusal.not_all(place, 0)
+  if here.packs != scan.packs { fail Refusal.not_all(place, here.packs) }
+
+  var history = here.history_at(scan.time, place, logs.of(place), limits)
+  history.release(release, limits, place, scan.time, scan.line)
+  portions[place] = Portion { packs: scan.packs, history, counted_to: scan.time }
+  history
 }
