@@ -64,7 +64,7 @@ pub fn review(batches: [Batch], logs: Logs, places: Places, time: Moment) -> Rev
 
     (stock, dispensed_over_limit) = replay(batch, logs, places, time)
     found.dispensed_over_limit.append(dispensed_over_limit)
-    (held, released, cleared) = assess(batch, stock, logs, time)
+    Assessment { held, released, cleared } = assess(batch, stock, logs, time)
     found.held.append(held)
     found.released.append(released)
     found.cleared.append(cleared)
@@ -173,40 +173,35 @@ fn check_later_scans(take stock: Stock, batch: Batch, first: Size, logs: Logs, p
   }
 }
 
-// Sorts a batch's portions into those to hold, those released and those within their product's
-// limits.
-fn assess(
-  batch: Batch,
-  stock: Stock,
-  logs: Logs,
-  time: Moment,
-) -> (List<Finding>, List<Finding>, List<Finding>) {
+// A batch's portions, sorted as a Review lists them.
+data Assessment {
+  held: List<Finding> = [],
+  released: List<Finding> = [],
+  cleared: List<Finding> = [],
+}
+
+fn assess(batch: Batch, stock: Stock, logs: Logs, time: Moment) -> Assessment {
   from batch
   proved require stock.follows(batch.scans_by(time), logs) and stock.limits == batch.product.limits
 
   // Every pack in stock is in one of the lists.
-  claim packs_in(result.0)
-      + packs_in(result.1)
-      + packs_in(result.2)
-      + stock.dispensed
-      + stock.discarded
-    == stock.received
+  claim packs_in(result.all()) + stock.dispensed + stock.discarded == stock.received
 
   // A portion is held if it's over a limit, and only then.
   claim every place: Place {
     if is_over(batch, place, logs, time) {
-      any finding in result.0 { finding.place == place }
+      any finding in result.held { finding.place == place }
     }
   }
 
-  claim every finding in result.0 { is_over(batch, finding.place, logs, time) }
-  claim every finding in result.1 { is_released(batch, finding.place, logs, time) }
-  claim every finding in result.2 {
+  claim every finding in result.held { is_over(batch, finding.place, logs, time) }
+  claim every finding in result.released { is_released(batch, finding.place, logs, time) }
+  claim every finding in result.cleared {
     not is_over(batch, finding.place, logs, time)
       and not is_released(batch, finding.place, logs, time)
   }
 
-  claim every finding in result.0 + result.1 + result.2 {
+  claim every finding in result.all() {
     identical(finding.batch, batch) and finding.is_true(logs, time)
   }
 
@@ -221,26 +216,17 @@ fn assess(
     if is_over(batch, place, logs, time) { stock.portions.has(place) }
   }
 
-  var held = List<Finding>(), released = List<Finding>(), cleared = List<Finding>()
+  var sorted = Assessment {}
   portions = stock.portions.entry_list()
   for at, MapEntry { key: place, value: portion } in portions {
-    invariant packs_in(held) + packs_in(released) + packs_in(cleared)
-      == portions[..at].sum(entry => entry.value.packs)
+    invariant packs_in(sorted.all()) == portions[..at].sum(entry => entry.value.packs)
     invariant every entry in portions[..at] {
       if is_over(batch, entry.key, logs, time) {
-        any finding in held { finding.place == entry.key }
+        any finding in sorted.held { finding.place == entry.key }
       }
     }
 
-    invariant every finding in held {
-      identical(finding.batch, batch) and finding.is_true(logs, time)
-    }
-
-    invariant every finding in released {
-      identical(finding.batch, batch) and finding.is_true(logs, time)
-    }
-
-    invariant every finding in cleared {
+    invariant every finding in sorted.all() {
       identical(finding.batch, batch) and finding.is_true(logs, time)
     }
 
@@ -248,15 +234,15 @@ fn assess(
     finding = Finding { batch, place, packs: portion.packs, history }
     prove finding.is_true(logs, time)
     if history.needs_review() {
-      held.push(finding)
+      sorted.held.push(finding)
     } else if history.kinds_over(stock.limits).is_empty() {
-      cleared.push(finding)
+      sorted.cleared.push(finding)
     } else {
-      released.push(finding)
+      sorted.released.push(finding)
     }
   }
 
-  (held, released, cleared)
+  sorted
 }
 
 fn explain(refusal: Refusal, scan: Scan, batch: Batch, places: Places) -> BadLine {

@@ -60,6 +60,8 @@ spec fn Dispensing.is_true(self, logs: Logs, time: Moment) -> Bool {
   }
 }
 
+spec fn Assessment.all(self) -> [Finding] { @held + @released + @cleared }
+
 spec fn packs_in(findings: [Finding]) -> Int { findings.sum(finding => finding.packs) }
 
 // The counts on the report's second line add up, and are those of the scans.
