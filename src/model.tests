@@ -27,7 +27,7 @@ type Deed =
 
 data Lot { drug: Drug, code: Code }
 data Step { wait: Wait, lot: Lot, packs: Few, deed: Deed }
-data Row { minute: Int, lot: Lot, packs: Int, deed: Deed }  // of the scans file
+data Scan { minute: Int, lot: Lot, packs: Int, deed: Deed }
 data Reading { minute: Minute, shelf: Shelf, label: Label, probe: Probe, degrees: Degrees }
 
 // A row of a log. A missed reading leaves the temperature blank.
@@ -180,13 +180,13 @@ fn World.wait_a_minute(edit self) {
   @now += 1
 }
 
-fn World.pick(edit self, row: Row, line: Int, shelf: Shelf) -> List<Pack> {
+fn World.pick(edit self, scan: Scan, line: Int, shelf: Shelf) -> List<Pack> {
   var picked = List<Pack>()
-  while picked.size < row.packs {
-    at = @packs.find_where(pack => pack.lot == row.lot and pack.shelf == shelf)
+  while picked.size < scan.packs {
+    at = @packs.find_where(pack => pack.lot == scan.lot and pack.shelf == shelf)
       else fail Impossible {
-        message: "scans:{line}: this takes {counted(row.packs)} of {row.lot.drug}, "
-          + "batch {row.lot.code}, from {shelf}, which has {picked.size} at that time",
+        message: "scans:{line}: this takes {counted(scan.packs)} of {scan.lot.drug}, "
+          + "batch {scan.lot.code}, from {shelf}, which has {picked.size} at that time",
       }
 
     picked.push(@packs.remove(at))
@@ -248,17 +248,17 @@ fn World.put(edit self, packs: [Pack], shelf: Shelf) {
   }
 }
 
-fn World.release(edit self, row: Row, line: Int, shelf: Shelf, grant: Grant) {
-  present = @packs.count(pack => pack.lot == row.lot and pack.shelf == shelf)
-  if present != row.packs {
+fn World.release(edit self, scan: Scan, line: Int, shelf: Shelf, grant: Grant) {
+  present = @packs.count(pack => pack.lot == scan.lot and pack.shelf == shelf)
+  if present != scan.packs {
     fail Impossible {
-      message: "scans:{line}: this releases {counted(row.packs)} of {row.lot.drug}, batch "
-        + "{row.lot.code}, but has to be for all those in {shelf}, which has {present} at that time",
+      message: "scans:{line}: this releases {counted(scan.packs)} of {scan.lot.drug}, batch "
+        + "{scan.lot.code}, but has to be for all those in {shelf}, which has {present} at that time",
     }
   }
 
   for edit pack in @packs {
-    if pack.lot != row.lot or pack.shelf != shelf { continue }
+    if pack.lot != scan.lot or pack.shelf != shelf { continue }
     for (kind, minutes) in grant.lengths() {
       pack.allowed[kind] = max(minutes, pack.lot.drug.allowed[kind])
       pack.allowed_if_apart[kind] = pack.allowed[kind]
@@ -268,19 +268,19 @@ fn World.release(edit self, row: Row, line: Int, shelf: Shelf, grant: Grant) {
   }
 }
 
-fn World.scan(edit self, row: Row, line: Int) {
-  if row.deed is :release(shelf, grant) { return @release(row, line, shelf, grant) }
+fn World.apply(edit self, scan: Scan, line: Int) {
+  if scan.deed is :release(shelf, grant) { return @release(scan, line, shelf, grant) }
 
-  (_, from, to) = row.deed.columns()
-  allowed = row.lot.drug.allowed
+  (_, from, to) = scan.deed.columns()
+  allowed = scan.lot.drug.allowed
   packs = match from {
-    some(shelf) => @pick(row, line, shelf)
+    some(shelf) => @pick(scan, line, shelf)
     none =>
-      List.filled(row.packs, Pack { lot: row.lot, shelf: :a, allowed, allowed_if_apart: allowed })
+      List.filled(scan.packs, Pack { lot: scan.lot, shelf: :a, allowed, allowed_if_apart: allowed })
   }
 
   if to is some(shelf) { @put(packs, shelf) }
-  match row.deed {
+  match scan.deed {
     :receive(_) => @received += packs.size
     :move(_, _) | :release(_, _) => {}
     :dispense(_) => @dispensed += packs.size
@@ -288,16 +288,16 @@ fn World.scan(edit self, row: Row, line: Int) {
   }
 
   for pack in packs { pack.check_mixes_let_nothing_through() }
-  if row.deed is :dispense(_) and is_over(packs[0]) {
+  if scan.deed is :dispense(_) and is_over(packs[0]) {
     @alerts.push(Alert { minute: @now, line, packs })
   }
 }
 
 // Looks through the whole file each minute, so it needs no sorting.
-fn World.run(edit self, rows: [Row], until: Int) {
+fn World.run(edit self, scans: [Scan], until: Int) {
   loop {
-    for index, row in rows {
-      if row.minute == @now { @scan(row, index + 2) }
+    for index, scan in scans {
+      if scan.minute == @now { @apply(scan, index + 2) }
     }
 
     if @now == until { return }
@@ -447,13 +447,13 @@ fn outline(report: Str) -> Text {
 
 // A row of an account: the running totals before and after it, and the number of mixes and releases
 // that its kind has had by the end of it.
-data Printed { kind: Int, from: Int, to: Int, notes: Int }
+data Row { kind: Int, from: Int, to: Int, notes: Int }
 
 data Telling {
   shown: List<Tick> = [],     // the minutes that an account shows as spells
   referred: List<Tick> = [],  // those that it refers to an earlier account for
   referred_kinds: List<Int> = [],
-  rows: List<Printed> = [],
+  rows: List<Row> = [],
   notes: List<Note> = [],   // the mixes and releases in it, and in the part that it refers to
   quoted: List<Heat> = [],  // likewise, the temperatures
 }
@@ -558,7 +558,7 @@ fn read_account(
     if heat_in(line, kind) is some(heat) { telling.quoted.push(heat) }
     if line.starts_with("    ") {
       expect line.ends_with("total {hours(total)}")
-      telling.rows.push(Printed { kind, from, to: total, notes: telling.notes_under(kind).size })
+      telling.rows.push(Row { kind, from, to: total, notes: telling.notes_under(kind).size })
     }
   }
 
@@ -567,11 +567,14 @@ fn read_account(
 }
 
 // An account, with just the part that it refers to, shows the most extreme reading that its packs
-// may have met, and their mixes and releases. That's so whether or not it stands alone.
-fn Telling.check_temperatures(self, pack: Pack, kind: Int) {
+// may have met. That's so whether or not it stands alone.
+fn Telling.check_extreme(self, pack: Pack, kind: Int) {
   expect extreme(@quoted, kind) == extreme(pack.met, kind)
+}
 
-  // A kind that has no time is left out, even if it was released.
+// Likewise, it shows their mixes and releases. A kind that has no time is left out, even if it was
+// released.
+fn Telling.check_notes(self, pack: Pack, kind: Int) {
   expect @notes_under(kind) == pack.notes.filter(it => it.kind == kind and pack.minutes[kind] > 0)
 }
 
@@ -584,7 +587,10 @@ fn World.check_accounts(self, report: Str, shows_all: Bool) {
   for at, packs in held + @alerts.map(alert => alert.packs) + @not_held(shows_all) {
     pack = packs[0]
     telling = read_account(accounts[at], pack.lot.drug, @readings, above)
-    for kind in 0..4 { telling.check_temperatures(pack, kind) }
+    for kind in 0..4 {
+      telling.check_extreme(pack, kind)
+      telling.check_notes(pack, kind)
+    }
 
     Telling { shown, referred, .. } = telling
     expect (referred + shown).sorted_by(it => it.kind) == pack.ticks.sorted_by(it => it.kind)
@@ -605,13 +611,13 @@ fn minute_of(day: Str, clock: Str) -> Int {
 
 // Turns steps into scans, in order of time. Each takes no more packs than are there, and a release
 // is of them all, except that the step at `slip` is of one too many.
-fn rows_for(steps: [Step], slip: Int?) -> List<Row> {
-  var rows = List<Row>(), counts = Map<(Lot, Shelf), Int>(), minute = 0
+fn scans_for(steps: [Step], slip: Int?) -> List<Scan> {
+  var scans = List<Scan>(), counts = Map<(Lot, Shelf), Int>(), minute = 0
   for drug in Drug.all {
     for code in Code.all {
       lot = Lot { drug, code }
       for shelf in [Shelf.a, :b] {
-        rows.push(Row { minute, lot, packs: 4, deed: :receive(shelf) })
+        scans.push(Scan { minute, lot, packs: 4, deed: :receive(shelf) })
         counts[(lot, shelf)] = 4
       }
     }
@@ -632,15 +638,15 @@ fn rows_for(steps: [Step], slip: Int?) -> List<Row> {
     }
 
     if to is some(shelf) { counts.get_or_insert((lot, shelf), 0) += packs }
-    if packs > 0 { rows.push(Row { minute, lot, packs, deed }) }
+    if packs > 0 { scans.push(Scan { minute, lot, packs, deed }) }
   }
 
-  rows
+  scans
 }
 
 // A batch's scans in one minute keep their order, since that order is part of what they say.
-fn shuffled(rows: [Row], seed: u64) -> List<Row> {
-  var groups = rows.group_by(row => (row.minute, row.lot)).values(), rng = random.new(seed)
+fn shuffled(scans: [Scan], seed: u64) -> List<Scan> {
+  var groups = scans.group_by(scan => (scan.minute, scan.lot)).values(), rng = random.new(seed)
   rng.shuffle(edit groups)
   groups.flat_map(group => group)
 }
@@ -674,9 +680,9 @@ type Records {
   latest: Int = 0,
 }
 
-fn Records.new(rows: [Row], logged: [Logged]) -> Records {
+fn Records.new(scans: [Scan], logged: [Logged]) -> Records {
   var records = Records {}
-  for Row { minute, lot, packs, deed } in rows {
+  for Scan { minute, lot, packs, deed } in scans {
     (action, from, to) = deed.columns()
     records.scans.add("{stamp(minute)},{action},{lot.drug},{lot.code},{packs},")
     decision = if deed is :release(_, grant) { "Ana,\"{grant.cell()}\"" } else { "," }
@@ -715,32 +721,32 @@ fn Records.mention(edit self, minute: Int, shelf: Shelf) {
 }
 
 // Whether scans are possible depends on neither the logs nor the report's time.
-fn refusal_of(rows: [Row], until: Int) -> Text? {
-  minutes = rows.map(row => row.minute)
+fn refusal_of(scans: [Scan], until: Int) -> Text? {
+  minutes = scans.map(scan => scan.minute)
   if minutes.reversed().is_sorted() and minutes.first() != minutes.last() {
-    for index, row in rows {
-      above =
-        rows[..index].find_where(it => it.lot == row.lot and it.minute == row.minute) else continue
+    for index, scan in scans {
+      above = scans[..index].find_where(it => it.lot == scan.lot and it.minute == scan.minute)
+        else continue
       return "scans:{index + 2}: the newest scans come first, and this one has the same batch and time "
         + "as line {above + 2}, so their order is in doubt. Please list the scans as they happened"
     }
   }
 
   var world = World { readings: [], named: [], scanned: [] }
-  world.run(rows, until) catch e { return e.message }
+  world.run(scans, until) catch e { return e.message }
   none
 }
 
 // Without `at`, the report is as of the latest time in the files.
 fn check_against_model(
-  rows: [Row],
+  scans: [Scan],
   logged: [Logged],
   at: Int?,
   shows_all: Bool,
   has_aliases: Bool = false,
 ) {
   records =
-    Records.new(rows, logged.map(entry => if has_aliases { entry } else { entry.without_alias() }))
+    Records.new(scans, logged.map(entry => if has_aliases { entry } else { entry.without_alias() }))
   var command = "--limits limits --scans scans depot branch plain"
   if at is some(minute) { command.add(" --at {stamp(minute)}") }
   if shows_all { command.add(" --all") }
@@ -757,12 +763,12 @@ fn check_against_model(
   scenarios.run(main.main, autostart: false, files: files, () => {
     result = run_command(command)
     var world = World { readings: records.readings, named: records.named, scanned: records.scanned }
-    if refusal_of(rows, records.latest) is some(message) {
+    if refusal_of(scans, records.latest) is some(message) {
       expect result == CommandResult { exit_code: 2, stderr: "fridgetime: {message}\n" }
       return
     }
 
-    world.run(rows, at else records.latest)
+    world.run(scans, at else records.latest)
     is_all_clear = world.alerts.is_empty() and not world.packs.any(pack => is_over(pack))
     expect outline(result.stdout) == world.report(shows_all)
     expect result.exit_code == (if is_all_clear { 0 } else { 1 }) and result.stderr.is_empty()
@@ -781,9 +787,9 @@ test "the report matches a model of every pack and minute" (
   offset: Offset?,
   shows_all: Bool,
 ) with scenarios {
-  rows = rows_for(steps, none)
-  at = offset.map(minutes => max(rows[rows.size - 1].minute + minutes, 0))
-  check_against_model(shuffled(rows, seed), logged, at, shows_all)
+  scans = scans_for(steps, none)
+  at = offset.map(minutes => max(scans[scans.size - 1].minute + minutes, 0))
+  check_against_model(shuffled(scans, seed), logged, at, shows_all)
 }
 
 test "the report matches the model when one batch is dispensed after every step" (
@@ -798,7 +804,7 @@ test "the report matches the model when one batch is dispensed after every step"
     [restock, Step { ..step, lot }] + sales
   })
 
-  check_against_model(rows_for(busy, none), logged, none, true)
+  check_against_model(scans_for(busy, none), logged, none, true)
 }
 
 test "the report matches the model when one batch is released before every step" (
@@ -812,7 +818,7 @@ test "the report matches the model when one batch is released before every step"
     [Step { wait: 0, lot, packs: 1, deed: :release(shelf, grant) }, Step { ..step, lot }]
   })
 
-  check_against_model(rows_for(busy, none), logged, none, shows_all)
+  check_against_model(scans_for(busy, none), logged, none, shows_all)
 }
 
 test "the report matches the model when a pack is set aside, and dispensed after those that stayed" (
@@ -831,7 +837,7 @@ test "the report matches the model when a pack is set aside, and dispensed after
     ]
   })
 
-  check_against_model(rows_for(busy, none), logged, none, false)
+  check_against_model(scans_for(busy, none), logged, none, false)
 }
 
 test "the report matches the model when the logs use aliases" (
@@ -839,7 +845,7 @@ test "the report matches the model when the logs use aliases" (
   steps: List<Step>,
   at: Minute?,
 ) with scenarios {
-  check_against_model(rows_for(steps, none), logged, at, true, has_aliases: true)
+  check_against_model(scans_for(steps, none), logged, at, true, has_aliases: true)
 }
 
 test "a scan of one pack too many stops the run, wherever it comes and whatever the report's time" (
@@ -849,13 +855,13 @@ test "a scan of one pack too many stops the run, wherever it comes and whatever 
   seed: u64,
   at: Minute?,
 ) with scenarios {
-  rows = rows_for(before + [slip] + after, before.size)
-  check_against_model(shuffled(rows, seed), [], at, false)
+  scans = scans_for(before + [slip] + after, before.size)
+  check_against_model(shuffled(scans, seed), [], at, false)
 }
 
 test "the outcome matches the model when the newest scans come first" (
   steps: List<Step>,
   at: Minute?,
 ) with scenarios {
-  check_against_model(rows_for(steps, none).sorted_by(row => -row.minute), [], at, false)
+  check_against_model(scans_for(steps, none).sorted_by(scan => -scan.minute), [], at, false)
 }
