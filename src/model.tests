@@ -13,10 +13,21 @@ type Minute = Int where 0 <= it <= 90
 type Degrees = Int where -1 <= it <= 10
 type Few = Int where 1 <= it <= 4
 type Wait = Int where 0 <= it <= 12
-type KindIndex = Int where 0 <= it <= 3
+type Kind = warm | hot | frozen | unmonitored
 
-// What a release allows for one of `kinds`, and for any of the others.
-data Grant { kind: KindIndex, minutes: Minute, others: [Minute?; 4] }
+data ByKind<T> { warm: T, hot: T, frozen: T, unmonitored: T }
+
+fn ByKind.of(self, kind: Kind) -> edit T {
+  match kind {
+    :warm => @warm
+    :hot => @hot
+    :frozen => @frozen
+    :unmonitored => @unmonitored
+  }
+}
+
+// What a release allows for one kind, and for any of the others.
+data Grant { kind: Kind, minutes: Minute, others: ByKind<Minute?> }
 
 type Deed =
   | receive(Shelf)
@@ -53,46 +64,54 @@ const aliases_file = """
   second-c,c
 
   """
-const kinds: [Str] = ["warm", "hot", "frozen", "unmonitored"]
 
-table Drug | warm_above: Int | frozen_at: Int | gap: Int | allowed: [Int; 4] {
-  x        | 8               | 0              | 15       | [10, 0, 0, 20]
-  y        | 6               | 1              | 10       | [25, 0, 5, 50]
+table Drug | warm_above: Int | frozen_at: Int | gap: Int {
+  x        | 8               | 0              | 15
+  y        | 6               | 1              | 10
 }
 
-// One minute of one of `kinds`, which packs spent on a shelf.
-data Tick { kind: Int, shelf: Shelf, minute: Int }
+fn Drug.allowed(self) -> ByKind<Int> {
+  match self {
+    :x => ByKind { warm: 10, hot: 0, frozen: 0, unmonitored: 20 }
+    :y => ByKind { warm: 25, hot: 0, frozen: 5, unmonitored: 50 }
+  }
+}
 
-// A temperature during one of `kinds`.
-data Heat { kind: Int, degrees: Int }
+// One minute of one kind, which packs spent on a shelf.
+data Tick { kind: Kind, shelf: Shelf, minute: Int }
 
-// A mix or a release, as an account should tell of it under one of `kinds`.
-data Note { kind: Int, words: Text }
+// A temperature during one kind of exposure.
+data Heat { kind: Kind, degrees: Int }
+
+// A mix or a release, as an account should tell of it under one kind.
+data Note { kind: Kind, words: Text }
+
+const no_minutes: ByKind<Int> = ByKind { warm: 0, hot: 0, frozen: 0, unmonitored: 0 }
 
 data Pack {
   lot: Lot,
   shelf: Shelf,
-  minutes: [Int; 4] = [0; 4],  // a total for each of `kinds`
-  allowed: [Int; 4],           // its limit for each
-  allowed_if_apart: [Int; 4],  // its limits and totals, had it never been mixed
-  minutes_if_apart: [Int; 4] = [0; 4],
+  minutes: ByKind<Int> = no_minutes,  // a total for each kind
+  allowed: ByKind<Int>,               // its limit for each
+  allowed_if_apart: ByKind<Int>,      // its limits and totals, had it never been mixed
+  minutes_if_apart: ByKind<Int> = no_minutes,
   ticks: List<Tick> = [],  // the minutes that explain its totals
   notes: List<Note> = [],  // the mixes and releases among those minutes
   met: List<Heat> = [],    // all that this pack, or any that it can't be told from, has met
 }
 
-fn extreme(heats: [Heat], kind: Int) -> Int? {
+fn extreme(heats: [Heat], kind: Kind) -> Int? {
   degrees = heats.filter(heat => heat.kind == kind).map(heat => heat.degrees)
-  match kinds[kind] {
-    "warm" | "hot" => degrees.max()
-    "frozen" => degrees.min()
-    else => none
+  match kind {
+    :warm | :hot => degrees.max()
+    :frozen => degrees.min()
+    :unmonitored => none
   }
 }
 
-fn how_extreme(heats: [Heat], kind: Int) -> Text {
+fn how_extreme(heats: [Heat], kind: Kind) -> Text {
   degrees = extreme(heats, kind) else return ""
-  ", {if kinds[kind] == "frozen" { "down" } else { "up" }} to {degrees} °C"
+  ", {if kind is :frozen { "down" } else { "up" }} to {degrees} °C"
 }
 
 // Packs that were dispensed while over a limit.
@@ -128,17 +147,17 @@ fn Deed.columns(self) -> (Str, Shelf?, Shelf?) {
 }
 
 // Each kind that it names, with its minutes.
-fn Grant.lengths(self) -> List<(Int, Int)> {
-  var lengths: List<(Int, Int)> = [(@kind, @minutes)]
-  for kind, other in @others {
-    if kind != @kind and other is some(minutes) { lengths.push((kind, minutes)) }
+fn Grant.lengths(self) -> List<(Kind, Int)> {
+  var lengths: List<(Kind, Int)> = [(@kind, @minutes)]
+  for kind in Kind.all {
+    if kind != @kind and @others.of(kind) is some(minutes) { lengths.push((kind, minutes)) }
   }
 
   lengths
 }
 
 fn Grant.cell(self) -> Text {
-  @lengths().map(((kind, minutes)) => "{kinds[kind]} {minutes}m").join(", ")
+  @lengths().map(((kind, minutes)) => "{kind} {minutes}m").join(", ")
 }
 
 // The readings that speak for one minute on a shelf. Each probe of each label has its own.
@@ -154,22 +173,22 @@ fn nearby(readings: [Reading], drug: Drug, shelf: Shelf, now: Int) -> List<Readi
   })
 }
 
-fn exposure(near: [Reading], drug: Drug, now: Int) -> [Bool; 4] {
-  [
-    near.any(reading => reading.degrees > drug.warm_above),
-    near.any(reading => drug is :y and reading.degrees > 9),
-    near.any(reading => reading.degrees <= drug.frozen_at),
-    not near.any(reading => reading.minute <= now),
-  ]
+fn is_exposed(near: [Reading], drug: Drug, kind: Kind, now: Int) -> Bool {
+  match kind {
+    :warm => near.any(reading => reading.degrees > drug.warm_above)
+    :hot => near.any(reading => drug is :y and reading.degrees > 9)
+    :frozen => near.any(reading => reading.degrees <= drug.frozen_at)
+    :unmonitored => not near.any(reading => reading.minute <= now)
+  }
 }
 
 fn World.wait_a_minute(edit self) {
   for edit pack in @packs {
     near = nearby(@readings, pack.lot.drug, pack.shelf, @now)
-    for kind, is_exposed in exposure(near, pack.lot.drug, @now) {
-      if not is_exposed { continue }
-      pack.minutes[kind] += 1
-      pack.minutes_if_apart[kind] += 1
+    for kind in Kind.all {
+      if not is_exposed(near, pack.lot.drug, kind, @now) { continue }
+      pack.minutes.of(kind) += 1
+      pack.minutes_if_apart.of(kind) += 1
       pack.ticks.push(Tick { kind, shelf: pack.shelf, minute: @now })
       for reading in near {
         pack.met.push_unique(Heat { kind, degrees: reading.degrees })
@@ -195,23 +214,23 @@ fn World.pick(edit self, scan: Scan, line: Int, shelf: Shelf) -> List<Pack> {
   picked
 }
 
-fn Pack.left(self, kind: Int) -> Int { @allowed[kind] - @minutes[kind] }
+fn Pack.left(self, kind: Kind) -> Int { @allowed.of(kind) - @minutes.of(kind) }
 
 // The mixes and releases that packs have been through, once `arrival` has joined `resident`.
 fn notes_of(resident: Pack, arrival: Pack, now: Int) -> List<Note> {
   var notes = List<Note>()
-  for kind in 0..4 {
-    is_worse = arrival.minutes[kind] > resident.minutes[kind]
+  for kind in Kind.all {
+    is_worse = arrival.minutes.of(kind) > resident.minutes.of(kind)
     (shown, other) = if is_worse { (arrival, resident) } else { (resident, arrival) }
     notes.extend(shown.notes.filter(note => note.kind == kind))
     is_lowered = other.left(kind) < shown.left(kind)
-    if shown.minutes[kind] == 0 and not is_lowered { continue }
+    if shown.minutes.of(kind) == 0 and not is_lowered { continue }
 
     var words =
-      "{shown_time(now)}|{resident.shelf}|mixed with packs that had {hours(other.minutes[kind])}"
+      "{shown_time(now)}|{resident.shelf}|mixed with packs that had {hours(other.minutes.of(kind))}"
     words.add(how_extreme(other.met, kind))
     if is_lowered {
-      words.add(", limit now {hours(shown.minutes[kind] + other.left(kind))}")
+      words.add(", limit now {hours(shown.minutes.of(kind) + other.left(kind))}")
     }
 
     notes.push(Note { kind, words })
@@ -224,8 +243,8 @@ fn World.put(edit self, packs: [Pack], shelf: Shelf) {
   arrival = packs[0]
   present = copy @packs.first_where(it => it.lot == arrival.lot and it.shelf == shelf)
   resident = present else arrival
-  ticks = arrival.ticks.filter(it => arrival.minutes[it.kind] > resident.minutes[it.kind])
-    + resident.ticks.filter(it => arrival.minutes[it.kind] <= resident.minutes[it.kind])
+  ticks = arrival.ticks.filter(it => arrival.minutes.of(it.kind) > resident.minutes.of(it.kind))
+    + resident.ticks.filter(it => arrival.minutes.of(it.kind) <= resident.minutes.of(it.kind))
   notes = if present is none { copy arrival.notes } else { notes_of(resident, arrival, @now) }
   met = Set.of(resident.met + arrival.met).keys()
 
@@ -239,10 +258,10 @@ fn World.put(edit self, packs: [Pack], shelf: Shelf) {
   for other in copy @packs {
     for edit pack in @packs {
       if pack.lot != other.lot or pack.shelf != other.shelf { continue }
-      for kind in 0..4 {
+      for kind in Kind.all {
         left = min(pack.left(kind), other.left(kind))
-        pack.minutes[kind] = max(pack.minutes[kind], other.minutes[kind])
-        pack.allowed[kind] = pack.minutes[kind] + left
+        pack.minutes.of(kind) = max(pack.minutes.of(kind), other.minutes.of(kind))
+        pack.allowed.of(kind) = pack.minutes.of(kind) + left
       }
     }
   }
@@ -260,8 +279,8 @@ fn World.release(edit self, scan: Scan, line: Int, shelf: Shelf, grant: Grant) {
   for edit pack in @packs {
     if pack.lot != scan.lot or pack.shelf != shelf { continue }
     for (kind, minutes) in grant.lengths() {
-      pack.allowed[kind] = max(minutes, pack.lot.drug.allowed[kind])
-      pack.allowed_if_apart[kind] = pack.allowed[kind]
+      pack.allowed.of(kind) = max(minutes, pack.lot.drug.allowed().of(kind))
+      pack.allowed_if_apart.of(kind) = pack.allowed.of(kind)
       words = "{shown_time(@now)}|{shelf}|released up to {hours(minutes)} by Ana"
       pack.notes.push(Note { kind, words })
     }
@@ -272,7 +291,7 @@ fn World.apply(edit self, scan: Scan, line: Int) {
   if scan.deed is :release(shelf, grant) { return @release(scan, line, shelf, grant) }
 
   (_, from, to) = scan.deed.columns()
-  allowed = scan.lot.drug.allowed
+  allowed = scan.lot.drug.allowed()
   packs = match from {
     some(shelf) => @pick(scan, line, shelf)
     none =>
@@ -306,20 +325,20 @@ fn World.run(edit self, scans: [Scan], until: Int) {
 }
 
 fn is_over(pack: Pack) -> Bool {
-  [0, 1, 2, 3].any(kind => pack.minutes[kind] > pack.allowed[kind])
+  Kind.all.any(kind => pack.minutes.of(kind) > pack.allowed.of(kind))
 }
 
 type Standing = held | released | cleared
 
 fn Pack.standing(self) -> Standing {
   if is_over(self) { return :held }
-  is_past_usual = [0, 1, 2, 3].any(kind => @minutes[kind] > @lot.drug.allowed[kind])
+  is_past_usual = Kind.all.any(kind => @minutes.of(kind) > @lot.drug.allowed().of(kind))
   if is_past_usual { :released } else { :cleared }
 }
 
 fn Pack.check_mixes_let_nothing_through(self) {
-  for kind in 0..4 {
-    expect @left(kind) <= @allowed_if_apart[kind] - @minutes_if_apart[kind]
+  for kind in Kind.all {
+    expect @left(kind) <= @allowed_if_apart.of(kind) - @minutes_if_apart.of(kind)
   }
 }
 
@@ -333,13 +352,13 @@ fn counted(packs: Int) -> Text { "{packs} {if packs == 1 { "pack" } else { "pack
 fn table_row(packs: [Pack]) -> Text {
   Pack { lot, shelf, minutes, allowed, .. } = packs[0]
   reasons = if packs[0].standing() is :released {
-    [0, 1, 2, 3]
-      .filter(kind => minutes[kind] > lot.drug.allowed[kind])
-      .map(kind => "{kinds[kind]} {hours(allowed[kind] - minutes[kind])}")
+    Kind.all
+      .filter(kind => minutes.of(kind) > lot.drug.allowed().of(kind))
+      .map(kind => "{kind} {hours(allowed.of(kind) - minutes.of(kind))}")
   } else {
-    [0, 1, 2, 3]
-      .filter(kind => minutes[kind] > allowed[kind])
-      .map(kind => "{kinds[kind]} {hours(minutes[kind])}")
+    Kind.all
+      .filter(kind => minutes.of(kind) > allowed.of(kind))
+      .map(kind => "{kind} {hours(minutes.of(kind))}")
   }
 
   verdict = if reasons.is_empty() { "no" } else { reasons.join(", ") }
@@ -350,9 +369,10 @@ fn account(packs: [Pack], relation: Str) -> Text {
   pack = packs[0]
   var text = "{counted(packs.size)} of {pack.lot.drug}, batch {pack.lot.code}, "
     + "{relation} {pack.shelf}\n"
-  if pack.minutes == [0; 4] { text.add("  no exposure\n") }
-  for kind, minutes in pack.minutes {
-    (allowed, usual) = (pack.allowed[kind], pack.lot.drug.allowed[kind])
+  if pack.minutes == no_minutes { text.add("  no exposure\n") }
+  for kind in Kind.all {
+    minutes = pack.minutes.of(kind)
+    (allowed, usual) = (pack.allowed.of(kind), pack.lot.drug.allowed().of(kind))
     limit = if allowed == usual {
       hours(usual)
     } else {
@@ -361,7 +381,7 @@ fn account(packs: [Pack], relation: Str) -> Text {
 
     verdict = if minutes > allowed { "OVER" } else { "within" }
     if minutes > 0 {
-      text.add("  {kinds[kind]} for {hours(minutes)}, {verdict} the limit of {limit}\n")
+      text.add("  {kind} for {hours(minutes)}, {verdict} the limit of {limit}\n")
     }
   }
 
@@ -447,20 +467,20 @@ fn outline(report: Str) -> Text {
 
 // A row of an account: the running totals before and after it, and the number of mixes and releases
 // that its kind has had by the end of it.
-data Row { kind: Int, from: Int, to: Int, notes: Int }
+data Row { kind: Kind, from: Int, to: Int, notes: Int }
 
 data Telling {
   shown: List<Tick> = [],     // the minutes that an account shows as spells
   referred: List<Tick> = [],  // those that it refers to an earlier account for
-  referred_kinds: List<Int> = [],
+  referred_kinds: List<Kind> = [],
   rows: List<Row> = [],
   notes: List<Note> = [],   // the mixes and releases in it, and in the part that it refers to
   quoted: List<Heat> = [],  // likewise, the temperatures
 }
 
-fn Telling.notes_under(self, kind: Int) -> List<Note> { @notes.filter(note => note.kind == kind) }
+fn Telling.notes_under(self, kind: Kind) -> List<Note> { @notes.filter(note => note.kind == kind) }
 
-fn heat_in(line: Str, kind: Int) -> Heat? {
+fn heat_in(line: Str, kind: Kind) -> Heat? {
   (before, some(_)) = line.cut_text(" °C") else return none
   Heat {
     kind,
@@ -472,7 +492,7 @@ fn heat_in(line: Str, kind: Int) -> Heat? {
 fn Telling.follow(
   edit self,
   line: Str,
-  kind: Int,
+  kind: Kind,
   drug: Drug,
   readings: [Reading],
   above: Map<Text, Telling>,
@@ -520,7 +540,7 @@ fn read_account(
   readings: [Reading],
   above: Map<Text, Telling>,
 ) -> Telling {
-  var telling = Telling {}, kind = 0, stated = "0m", total = 0, told_to = 0
+  var telling = Telling {}, kind = Kind.warm, stated = "0m", total = 0, told_to = 0
   for line in account.lines() {
     if not line.starts_with("    ") {
       expect hours(total) == stated
@@ -530,7 +550,7 @@ fn read_account(
     from = total
     match line.words().list() {
       [name, "for", length, ..] => {
-        kind = kinds.find(name) else panic("that's a kind")
+        kind = Kind.from_name(name) else panic("that's a kind")
         stated = length.trim_suffix(",")
       }
       ["the", "first", ..] => {
@@ -544,7 +564,7 @@ fn read_account(
         shelf = Shelf.from_name(place) else panic("that's a place")
         expect told_to <= start and length.trim_suffix(",") == hours(end - start)
         for minute in start..end {
-          expect exposure(nearby(readings, drug, shelf, minute), drug, minute)[kind]
+          expect is_exposed(nearby(readings, drug, shelf, minute), drug, kind, minute)
           telling.shown.push(Tick { kind, shelf, minute })
         }
 
@@ -568,14 +588,15 @@ fn read_account(
 
 // An account, with just the part that it refers to, shows the most extreme reading that its packs
 // may have met. That's so whether or not it stands alone.
-fn Telling.check_extreme(self, pack: Pack, kind: Int) {
+fn Telling.check_extreme(self, pack: Pack, kind: Kind) {
   expect extreme(@quoted, kind) == extreme(pack.met, kind)
 }
 
 // Likewise, it shows their mixes and releases. A kind that has no time is left out, even if it was
 // released.
-fn Telling.check_notes(self, pack: Pack, kind: Int) {
-  expect @notes_under(kind) == pack.notes.filter(it => it.kind == kind and pack.minutes[kind] > 0)
+fn Telling.check_notes(self, pack: Pack, kind: Kind) {
+  expect @notes_under(kind)
+    == pack.notes.filter(it => it.kind == kind and pack.minutes.of(kind) > 0)
 }
 
 // Each account tells of exactly the minutes that its own packs were exposed. The accounts of a
@@ -587,13 +608,14 @@ fn World.check_accounts(self, report: Str, shows_all: Bool) {
   for at, packs in held + @alerts.map(alert => alert.packs) + @not_held(shows_all) {
     pack = packs[0]
     telling = read_account(accounts[at], pack.lot.drug, @readings, above)
-    for kind in 0..4 {
+    for kind in Kind.all {
       telling.check_extreme(pack, kind)
       telling.check_notes(pack, kind)
     }
 
     Telling { shown, referred, .. } = telling
-    expect (referred + shown).sorted_by(it => it.kind) == pack.ticks.sorted_by(it => it.kind)
+    expect (referred + shown).sorted_by(it => Int(it.kind))
+      == pack.ticks.sorted_by(it => Int(it.kind))
 
     if @alerts.get(at - held.size) is some(alert) {
       for tick in shown { expect shown_for_dispensings.add((pack.lot, tick)) }
