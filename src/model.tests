@@ -1,80 +1,13 @@
 // Compares the printed report with a model that follows every pack for every minute. The model
 // calls none of the program's code.
-import random
 import time
 import server/scenarios { CommandResult, run_command }
 import ./main
-
-type Shelf = a | b | c
-type Code = k | m
-type Probe = unnamed | door | back
-type Label = own | first | second  // A log names a shelf by its own name, or by one of two aliases.
-type Minute = Int where 0 <= it <= 90
-type Degrees = Int where -1 <= it <= 10
-type Few = Int where 1 <= it <= 4
-type Wait = Int where 0 <= it <= 12
-type Kind = warm | hot | frozen | unmonitored
-
-data ByKind<T> { warm: T, hot: T, frozen: T, unmonitored: T }
-
-fn ByKind.of(self, kind: Kind) -> edit T {
-  match kind {
-    :warm => @warm
-    :hot => @hot
-    :frozen => @frozen
-    :unmonitored => @unmonitored
-  }
-}
-
-// What a release allows for one kind, and for any of the others.
-data Grant { kind: Kind, minutes: Minute, others: ByKind<Minute?> }
-
-type Deed =
-  | receive(Shelf)
-  | move(Shelf, Shelf)
-  | dispense(Shelf)
-  | discard(Shelf)
-  | release(Shelf, Grant)
-
-data Lot { drug: Drug, code: Code }
-data Step { wait: Wait, lot: Lot, packs: Few, deed: Deed }
-data Scan { minute: Int, lot: Lot, packs: Int, deed: Deed }
-data Reading { minute: Minute, shelf: Shelf, label: Label, probe: Probe, degrees: Degrees }
-
-// A row of a log. A missed reading leaves the temperature blank.
-type Logged = depot_log(Reading) | branch_log(Reading) | missed(Minute, Shelf, Label, Probe)
-
-// The products differ in every limit, and share their batch codes.
-const limits_file = """
-  product,warm_above,never_above,frozen_at,max_warm,max_frozen,max_unmonitored,max_gap
-  x,8,,0,10m,0m,20m,15m
-  y,6,9,1,25m,5m,50m,10m
-
-  """
-
-// No scan or log names d, and some name no c.
-const aliases_file = """
-  alias,place
-  FIRST-A,A
-  FIRST-B,B
-  FIRST-C,c
-  FIRST-D,d
-  second-a,a
-  second-b,b
-  second-c,c
-
-  """
-
-table Drug | warm_above: Int | frozen_at: Int | gap: Int {
-  x        | 8               | 0              | 15
-  y        | 6               | 1              | 10
-}
-
-fn Drug.allowed(self) -> ByKind<Int> {
-  match self {
-    :x => ByKind { warm: 10, hot: 0, frozen: 0, unmonitored: 20 }
-    :y => ByKind { warm: 25, hot: 0, frozen: 5, unmonitored: 50 }
-  }
+import ./model/draws { Step, Wait, scans_for, shuffled }
+import ./model/records { Records, aliases_file, limits_file }
+import ./model/terms {
+  ByKind, Drug, Grant, Kind, Logged, Lot, Minute, Reading, Scan, Shelf, counted, hours, shown_time,
+  stamp,
 }
 
 // One minute of one kind, which packs spent on a shelf.
@@ -130,35 +63,6 @@ type World {
 }
 
 data Impossible { message: Text }
-
-fn stamp(minute: Int) -> Text { time.format(Moment.epoch() + minute * 1m) }
-
-fn shown_time(minute: Int) -> Text { stamp(minute)[..16].replace("T", " ") }
-
-// The action, from and to of a scan.
-fn Deed.columns(self) -> (Str, Shelf?, Shelf?) {
-  match self {
-    :receive(shelf) => ("receive", none, shelf)
-    :move(source, destination) => ("move", source, destination)
-    :dispense(shelf) => ("dispense", shelf, none)
-    :discard(shelf) => ("discard", shelf, none)
-    :release(shelf, _) => ("release", shelf, none)
-  }
-}
-
-// Each kind that it names, with its minutes.
-fn Grant.lengths(self) -> List<(Kind, Int)> {
-  var lengths: List<(Kind, Int)> = [(@kind, @minutes)]
-  for kind in Kind.all {
-    if kind != @kind and @others.of(kind) is some(minutes) { lengths.push((kind, minutes)) }
-  }
-
-  lengths
-}
-
-fn Grant.cell(self) -> Text {
-  @lengths().map(((kind, minutes)) => "{kind} {minutes}m").join(", ")
-}
 
 // The readings that speak for one minute on a shelf. Each probe of each label has its own.
 fn nearby(readings: [Reading], drug: Drug, shelf: Shelf, now: Int) -> List<Reading> {
@@ -341,13 +245,6 @@ fn Pack.check_mixes_let_nothing_through(self) {
     expect @left(kind) <= @allowed_if_apart.of(kind) - @minutes_if_apart.of(kind)
   }
 }
-
-fn hours(minutes: Int) -> Text {
-  if minutes < 60 { return "{minutes}m" }
-  if minutes % 60 == 0 { "{minutes / 60}h" } else { "{minutes / 60}h{minutes % 60}m" }
-}
-
-fn counted(packs: Int) -> Text { "{packs} {if packs == 1 { "pack" } else { "packs" }}" }
 
 fn table_row(packs: [Pack]) -> Text {
   Pack { lot, shelf, minutes, allowed, .. } = packs[0]
@@ -629,117 +526,6 @@ fn World.check_accounts(self, report: Str, shows_all: Bool) {
 fn minute_of(day: Str, clock: Str) -> Int {
   moment = time.parse("{day}T{clock}:00Z") else panic("that's a time")
   (moment - Moment.epoch()) / 1m
-}
-
-// Turns steps into scans, in order of time. Each takes no more packs than are there, and a release
-// is of them all, except that the step at `slip` is of one too many.
-fn scans_for(steps: [Step], slip: Int?) -> List<Scan> {
-  var scans = List<Scan>(), counts = Map<(Lot, Shelf), Int>(), minute = 0
-  for drug in Drug.all {
-    for code in Code.all {
-      lot = Lot { drug, code }
-      for shelf in [Shelf.a, :b] {
-        scans.push(Scan { minute, lot, packs: 4, deed: :receive(shelf) })
-        counts[(lot, shelf)] = 4
-      }
-    }
-  }
-
-  for index, Step { wait, lot, packs: wanted, deed } in steps {
-    minute += wait
-    (_, from, to) = deed.columns()
-    if from == to { continue }
-
-    var packs = Int(wanted)
-    if deed is :release(shelf, _) {
-      packs = counts.get_or_insert((lot, shelf), 0) + (if index == slip { 1 } else { 0 })
-    } else if from is some(shelf) {
-      edit count = counts.get_or_insert((lot, shelf), 0)
-      packs = if index == slip { count + 1 } else { min(packs, count) }
-      count = max(count - packs, 0)
-    }
-
-    if to is some(shelf) { counts.get_or_insert((lot, shelf), 0) += packs }
-    if packs > 0 { scans.push(Scan { minute, lot, packs, deed }) }
-  }
-
-  scans
-}
-
-// A batch's scans in one minute keep their order, since that order is part of what they say.
-fn shuffled(scans: [Scan], seed: u64) -> List<Scan> {
-  var groups = scans.group_by(scan => (scan.minute, scan.lot)).values(), rng = random.new(seed)
-  rng.shuffle(edit groups)
-  groups.flat_map(group => group)
-}
-
-fn Probe.cell(self) -> Str {
-  if self is :unnamed { "" } else { @name }
-}
-
-fn Label.cell(self, shelf: Shelf) -> Text {
-  if self is :own { "{shelf}" } else { "{self}-{shelf}" }
-}
-
-fn Reading.place(self) -> Text { @label.cell(@shelf) }
-
-fn Logged.without_alias(self) -> Logged {
-  match self {
-    :depot_log(reading) => :depot_log(Reading { ..reading, label: :own })
-    :branch_log(reading) => :branch_log(Reading { ..reading, label: :own })
-    :missed(minute, shelf, _, probe) => :missed(minute, shelf, :own, probe)
-  }
-}
-
-type Records {
-  scans: Text = "time,action,product,batch,packs,from,to,by,allows\n",
-  depot_log: Text = "time,place,probe,celsius\n",
-  branch_log: Text = "celsius,Probe,place,time\n",
-  plain_log: Text = "time,place,celsius\n",
-  readings: List<Reading> = [],
-  named: List<Shelf> = [],
-  scanned: List<Shelf> = [],
-  latest: Int = 0,
-}
-
-fn Records.new(scans: [Scan], logged: [Logged]) -> Records {
-  var records = Records {}
-  for Scan { minute, lot, packs, deed } in scans {
-    (action, from, to) = deed.columns()
-    records.scans.add("{stamp(minute)},{action},{lot.drug},{lot.code},{packs},")
-    decision = if deed is :release(_, grant) { "Ana,\"{grant.cell()}\"" } else { "," }
-    records.scans.add("{from?.name else ""},{to?.name else ""},{decision}\n")
-    for shelf in [from, to].filter_map(it => it) { records.mention(minute, shelf) }
-  }
-
-  records.scanned = records.named
-  for entry in logged {
-    match entry {
-      :depot_log(it) =>
-        records.depot_log.add("{stamp(it.minute)},{it.place()},{it.probe.cell()},{it.degrees}\n")
-      :branch_log(it) if it.probe is :unnamed =>
-        records.plain_log.add("{stamp(it.minute)},{it.place()},{it.degrees}\n")
-      :branch_log(it) => records.branch_log.add(
-        "{it.degrees}, {it.probe.name.upper_ascii()},{it.place()},{stamp(it.minute)}\n"
-      )
-      :missed(minute, shelf, label, probe) => {
-        records.depot_log.add("{stamp(minute)},{label.cell(shelf)},{probe.cell()},\n")
-        records.mention(minute, shelf)
-      }
-    }
-
-    if entry is :depot_log(reading) | :branch_log(reading) {
-      records.readings.push(reading)
-      records.mention(reading.minute, reading.shelf)
-    }
-  }
-
-  records
-}
-
-fn Records.mention(edit self, minute: Int, shelf: Shelf) {
-  @named.push_unique(shelf)
-  @latest = max(@latest, minute)
 }
 
 // Whether scans are possible depends on neither the logs nor the report's time.
