@@ -8,6 +8,7 @@ pub type Probe = unnamed | door | back
 
 // A log names a shelf by its own name, or by one of two aliases.
 pub type Label = own | first | second
+
 pub type Minute = Int where 0 <= it <= 90
 pub type Degrees = Int where -1 <= it <= 10
 
