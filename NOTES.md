@@ -16,8 +16,7 @@
 
 ## Other rules that a user would notice
 ### Exposure
-- Packs arrive from the supplier with no exposure. So packs that may come back have to be moved to a named place, and not dispensed and then received again.
-- Two identical scans count twice.
+- Packs arrive from the supplier with no exposure.
 - A place passes on no history, and no raised limit, once it's empty of that batch.
 - Mixed packs may be held for two reasons that no single pack had together, since each kind's total is taken by itself.
 - Unmonitored time doesn't use up the warm allowance. To assume the worst, make the two limits add up to the maker's allowance.
