@@ -6,7 +6,7 @@ import ./ledger
 import ./limits { Kind, Limits, Release }
 import ./places { Place }
 import ./portion { Portion }
-import ./scans { Packs, Scan, in_order }
+import ./scans { Scan, in_order }
 import ./temperatures { Logs, cut_changes_nothing }
 
 pub type Count = Int where it >= 0

@@ -1,6 +1,6 @@
 import ./helpers { log_of, minute, release_of, usual_limits }
 import ./limits { Celsius }
-import ./scans { Action }
+import ./scans { Action, Packs }
 import ./temperatures { Log }
 
 const depot = Place(0)

@@ -1,6 +1,6 @@
 // A report's outline is its summary, its tables and its accounts' totals, without the rows that
 // explain them. This works out the model's, and takes the same from a printed report.
-import ./terms { Kind, Scan, counted, hours, shown_time }
+import ./terms { Kind, counted, hours, shown_time }
 import ./world { Pack, World, is_over, no_minutes }
 
 fn table_row(packs: [Pack]) -> Text {
